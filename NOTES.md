@@ -1,0 +1,26 @@
+# Notes
+
+## Open questions
+- **Which API do the providers have?** SPEC.md names none, so the program speaks one small JSON API,
+  which README.md gives. A real provider needs an adapter, which also has to build and seal the XML.
+- **When is a provider known not to have stamped a document?** Here it's when the call never left,
+  when the provider turned it away unread, or when it says that it has no such document after its
+  `settle_seconds` have passed. Each provider has to promise that time. One that acts on a call
+  later still can cause a second stamp.
+- **Does a rejection cost a credit?** Here only a stamp does.
+- **May a document that a provider rejected be corrected under the same folio?** Here it may not,
+  since content never changes once it has been sent. Nor is it offered to another provider.
+- **What does a replacement do to credit notes?** Here the cents already credited carry over to the
+  replacement, and the replaced invoice takes no more. Canceling the replaced invoice with the tax
+  authority is left to the user.
+
+## Rules that must always hold
+1. No document is stamped twice. It goes to a second provider only after the first is known not to
+   have stamped it, even if the program is killed in between.
+2. Credit notes never exceed the cents remaining on their invoice, counting those in flight.
+3. A document's content never changes between retries.
+4. No provider is asked for more stamps than were prepaid, counting those in flight.
+5. A credit note or a replacement is only sent with the identifier of the invoice that it cites.
+6. A document whose totals break the user's rules is never sent.
+7. The register leaves out no document, and never calls one rejected or blocked if it may have been
+   stamped.
