@@ -1,0 +1,36 @@
+import ./samples { credit_note, invoice, stamp }
+
+test "the content's spelling is fixed" {
+  expect credit_note("N", "A", 5).content(stamp(1))
+    == `{"document":{"kind":"credit_note","issuer":"AAA010101AAA","folio":"N","cites":"A",`
+      + `"receiver":"XAXX010101000","issued_at":"2027-03-01T08:00:00.000Z","currency":"MXN",`
+      + `"lines":[{"description":"Work","quantity":1.000000,"unit_price":5.000000,"taxes":[]}],`
+      + `"subtotal":5.00,"tax":0.00,"withheld":0.00,"total":5.00},`
+      + `"cited_uuid":"00000000-0000-0000-0000-000000000001"}`
+}
+
+fn read_changed(part: Str, changed: Str) -> Document {
+  json.decode_strict<Document>(json.encode(invoice("A")).replace(part, changed))
+}
+
+test "extra fields are passed on, less the spaces between them" {
+  document = read_changed(`"total"`, `"extra":{"uso": "G03","n":1.50},"total"`)
+  expect document.content(none).contains(`"extra":{"uso":"G03","n":1.50}`)
+}
+
+expect read_changed("AAA010101AAA", "Ñ&A010101AAA").issuer == "Ñ&A010101AAA"
+
+test "a malformed document isn't read" {
+  (part, changed) = each(
+    (`"total":100.00`, `"total":100.001`),
+    (`"total":100.00`, `"total":-1`),
+    (`"total":100.00`, `"total":1e30`),
+    (`"quantity":1.000000`, `"quantity":0`),
+    (`"invoice"`, `"credit_note"`),
+    (`"folio":"A"`, `"folio":"A","cites":"B"`),
+    (`"folio":"A"`, `"folio":" "`),
+    (`"tax"`, `"taxx"`),
+    ("AAA010101AAA", "aaa010101aaa"),
+  )
+  expect read_changed(part, changed) fails json.Error { .. }
+}

@@ -1,0 +1,38 @@
+// Documents for the other tests.
+import time
+import uuid { Uuid }
+import ./documents { Document, Id, Line, Money, Precise }
+
+pub const issuer = "AAA010101AAA"
+
+// Every scenario begins at this time.
+pub fn morning() -> Moment {
+  time.parse("2027-03-01T09:00:00Z") else panic("that's a time")
+}
+
+pub fn id(folio: Str) -> Id { Id { issuer, folio } }
+
+pub fn stamp(number: Int) -> Uuid { Uuid { high: 0, low: u64(number) } }
+
+// An invoice with no taxes, which was issued `age` ago.
+pub fn invoice(folio: Str, total: Money = 100, age: Duration = 1h) -> Document {
+  unit_price = Precise.from_decimal(total, :down) else panic("samples are small")
+  Document {
+    kind: :invoice,
+    issuer,
+    folio,
+    receiver: "XAXX010101000",
+    issued_at: morning() - age,
+    lines: [Line { description: "Work", quantity: 1, unit_price }],
+    subtotal: total,
+    total,
+  }
+}
+
+pub fn credit_note(folio: Str, cites: Str, total: Money, age: Duration = 1h) -> Document {
+  Document { ..invoice(folio, total, age), kind: :credit_note, cites }
+}
+
+pub fn replacement(folio: Str, cites: Str, total: Money, age: Duration = 1h) -> Document {
+  Document { ..invoice(folio, total, age), kind: :replacement, cites }
+}
