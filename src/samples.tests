@@ -1,7 +1,9 @@
 // Documents for the other tests.
+import json
 import time
 import uuid { Uuid }
 import ./documents { Document, Id, Line, Money, Precise }
+import ./rules { Rules }
 
 pub const issuer = "AAA010101AAA"
 
@@ -36,3 +38,7 @@ pub fn credit_note(folio: Str, cites: Str, total: Money, age: Duration = 1h) -> 
 pub fn replacement(folio: Str, cites: Str, total: Money, age: Duration = 1h) -> Document {
   Document { ..invoice(folio, total, age), kind: :replacement, cites }
 }
+
+pub fn as_lines(all: [Document]) -> Text { all.map(document => json.encode(document)).join("\n") }
+
+pub fn plain_rules() -> Rules { Rules { stamp_within_hours: 72, taxes: Map() } }

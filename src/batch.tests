@@ -1,0 +1,32 @@
+import ./samples { as_lines, invoice, plain_rules }
+
+test "items are ordered by deadline, and ties by line" {
+  input = as_lines([invoice("C", age: 1h), invoice("B", age: 2h), invoice("A", age: 1h)])
+  expect parse(input, plain_rules()).items.map(item => item.line) == [2, 1, 3]
+}
+
+test "bad lines are set aside, and blank ones are skipped" {
+  good = json.encode(invoice("A"))
+  batch = parse(concat(["\u{feff}{good}\r\n \n\{\}\n", [0xff]]), plain_rules())
+  expect batch.items.map(item => item.line) == [1]
+  expect batch.unreadable.map(bad => bad.line) == [3, 4]
+}
+
+test "wrong totals are a fault" {
+  batch = parse(as_lines([Document { ..invoice("A"), total: 99 }]), plain_rules())
+  expect batch.items[0].fault == "its total is 99.00 but should be 100.00"
+}
+
+test "a folio can't be repeated, except by another issuer" {
+  others = Document { ..invoice("A"), issuer: "BBB010101BBB" }
+  batch = parse(as_lines([invoice("A"), invoice("A", 5), others]), plain_rules())
+  expect batch.items.map(item => item.fault is none) == [false, false, true]
+}
+
+test "a damaged line is still accounted for" (position: u16, new_byte: u8) {
+  var input = json.encode(invoice("A")).into_bytes()
+  input[Int(position) % input.size] = new_byte
+  batch = parse(input, plain_rules())
+  expect batch.items.size + batch.unreadable.size
+    == input.split('\n').filter(part => not part.is_empty()).size
+}
