@@ -2,23 +2,75 @@
 import uuid { Uuid }
 import ./documents { Id }
 
+pub type Cents = Int where it >= 0
+
+// A document's kind, with the document that it cites.
+pub type Role = invoice | credit_note(Id) | replacement(Id)
+
+pub fn Role.cited(self) -> Id? {
+  match self {
+    :invoice => none
+    :credit_note(id) | :replacement(id) => id
+  }
+}
+
 // What's fixed about a document from the first time that it's sent. `hash` is of its whole content.
-pub data Terms { id: Id, hash: [u8; 32] }
+pub data Terms { id: Id, role: Role, receiver: Text, currency: Text, cents: Cents, hash: [u8; 32] }
 
 // What a provider is known to have done. After `unstamped`, the document may be sent again.
 pub type Outcome = stamped(Uuid) | rejected(Text) | unstamped
 
 // A document's latest submission. It's in flight until it has an outcome.
-pub data Entry { terms: Terms, provider: Text, outcome: Outcome? = none }
+pub data Entry {
+  terms: Terms,
+  provider: Text,
+  carried: Int,  // cents that had been credited on the invoices that this one replaces
+  outcome: Outcome? = none,
+}
 
 pub fn Entry.is_in_flight(self) -> Bool { @outcome is none }
 
 // Why a document can't be sent.
-pub type Refusal = content_changed | already_sent | no_credits
+pub type Refusal =
+  | content_changed
+  | already_sent
+  | no_credits
+  | cited_not_stamped
+  | awaits_others  // It depends on others in flight that cite the same invoice.
+  | cites_credit_note
+  | already_replaced
+  | other_receiver_or_currency
+  | exceeds_remaining(cents: Int)
+  | below_credited(cents: Int)
 
 pub data NotInFlight {}
 
-pub type Ledger { pub readonly entries: Map<Id, Entry> = Map(), spent: Map<Text, Int> = Map() }
+// Adds up the documents that cite one invoice, and are stamped or in flight.
+data Tally { credited: Int = 0, replacements: Int = 0, in_flight: Int = 0 }
+
+pub type Ledger {
+  pub readonly entries: Map<Id, Entry> = Map(),
+  spent: Map<Text, Int> = Map(),
+  tallies: Map<Id, Tally> = Map(),
+}
+  // Credit notes never exceed their invoice, counting those in flight.
+  claim every id: Id {
+    if @entries.get(id) is some(entry) and entry.outcome is some(:stamped(_)) {
+      entry.carried + credited_on(@entries, id) <= entry.terms.cents
+    } else {
+      credited_on(@entries, id) == 0
+    }
+  }
+  claim every _, entry in @entries { 0 <= entry.carried <= entry.terms.cents }
+  // No invoice is replaced twice.
+  claim every id: Id { replacements_of(@entries, id) <= 1 }
+  // The running totals agree with the entries.
+  claim every id: Id {
+    (@tallies.get(id)?.credited else 0) == credited_on(@entries, id)
+  }
+  claim every id: Id {
+    (@tallies.get(id)?.replacements else 0) == replacements_of(@entries, id)
+  }
   claim every provider: Text {
     (@spent.get(provider) else 0) == stamps_at(@entries, provider)
   }
@@ -44,6 +96,17 @@ spec fn stamps_at(entries: Map<Id, Entry>, provider: Text) -> Int {
   entries.values().count(entry => entry.provider == provider and could_count(entry))
 }
 
+// The most cents that may have been credited on this invoice.
+spec fn credited_on(entries: Map<Id, Entry>, id: Id) -> Int {
+  entries.values().sum(entry => {
+    if entry.terms.role == :credit_note(id) and could_count(entry) { entry.terms.cents } else { 0 }
+  })
+}
+
+spec fn replacements_of(entries: Map<Id, Entry>, id: Id) -> Int {
+  entries.values().count(entry => entry.terms.role == :replacement(id) and could_count(entry))
+}
+
 spec fn could_count(entry: Entry) -> Bool { entry.outcome is not some(:unstamped | :rejected(_)) }
 
 pub fn Ledger.new() -> Ledger { Ledger {} }
@@ -54,11 +117,49 @@ pub fn Ledger.has_credit(self, provider: Text, prepaid: Int) -> Bool {
   (@spent.get(provider) else 0) < prepaid
 }
 
+pub fn Ledger.stamp_of(self, id: Id) -> Uuid? {
+  if (try @entries.get(id)).outcome is some(:stamped(stamp)) { stamp } else { none }
+}
+
+fn Ledger.tally(self, id: Id) -> Tally { @tallies.get(id) else Tally {} }
+
 // Says why this document can't be sent to any provider now, or returns none if it can.
 pub fn Ledger.refusal(self, terms: Terms) -> Refusal? {
   if @entries.get(terms.id) is some(earlier) {
     if earlier.terms != terms { return :content_changed }
     if earlier.outcome is not some(:unstamped) { return :already_sent }
+  }
+
+  cited_id = try terms.role.cited()
+  cited = @entries.get(cited_id) else return :cited_not_stamped
+  if cited.outcome is not some(:stamped(_)) { return :cited_not_stamped }
+  if cited.terms.role is :credit_note(_) { return :cites_credit_note }
+
+  // What's in flight may yet fail, so it's no ground for a final refusal. And a replacement has to
+  // know exactly what it carries over.
+  tally = @tally(cited_id)
+  found = conflict(terms, cited, tally)
+  if tally.in_flight > 0 and (found is not none or terms.role is :replacement(_)) {
+    return :awaits_others
+  }
+
+  found
+}
+
+// Compares a credit note or a replacement with the stamped invoice that it cites.
+fn conflict(terms: Terms, cited: Entry, tally: Tally) -> Refusal? {
+  if tally.replacements > 0 { return :already_replaced }
+
+  credited = cited.carried + tally.credited
+  is_same_account =
+    terms.receiver == cited.terms.receiver and terms.currency == cited.terms.currency
+  if terms.role is :credit_note(_) {
+    remaining = cited.terms.cents - credited
+    if not is_same_account { return :other_receiver_or_currency }
+    if terms.cents > remaining { return :exceeds_remaining(remaining) }
+  } else if credited > 0 {
+    if not is_same_account { return :other_receiver_or_currency }
+    if terms.cents < credited { return :below_credited(credited) }
   }
 
   none
@@ -68,6 +169,16 @@ pub fn Ledger.refusal(self, terms: Terms) -> Refusal? {
 pub fn Ledger.begin(edit self, terms: Terms, provider: Text, prepaid: Int) {
   claim if succeeds and (old @entries).get(terms.id) is some(earlier) {
     earlier.outcome is some(:unstamped) and earlier.terms == terms
+  }
+
+  claim if succeeds and terms.role is :credit_note(cited) | :replacement(cited) {
+    (old @entries).get(cited) is some(entry)
+      and entry.outcome is some(:stamped(_))
+      and replacements_of(old @entries, cited) == 0
+  }
+
+  claim if succeeds and terms.role is :replacement(cited) {
+    @entries[terms.id].carried == (old @entries)[cited].carried + credited_on(old @entries, cited)
   }
 
   claim if succeeds { stamps_at(@entries, provider) <= prepaid }
@@ -85,15 +196,22 @@ pub fn Ledger.begin(edit self, terms: Terms, provider: Text, prepaid: Int) {
   claim if fails { identical(self, old self) }
 
   // A new invoice is only ever refused for lack of credits.
-  claim if not (old @entries).has(terms.id) {
+  claim if terms.role is :invoice and not (old @entries).has(terms.id) {
     succeeds == (stamps_at(old @entries, provider) < prepaid)
   }
 
   if @refusal(terms) is some(refusal) { fail refusal }
   if not @has_credit(provider, prepaid) { fail Refusal.no_credits }
 
+  var carried = 0
+  if terms.role.cited() is some(cited) {
+    tally = @tally(cited)
+    if terms.role is :replacement(_) { carried = @entries[cited].carried + tally.credited }
+    @tallies[cited] = Tally { ..tally.counting(terms, 1), in_flight: tally.in_flight + 1 }
+  }
+
   @spent.increment(provider)
-  @entries[terms.id] = Entry { terms, provider }
+  @entries[terms.id] = Entry { terms, provider, carried }
 }
 
 // Records what came of a document in flight, and frees what it held unless it was stamped.
@@ -107,6 +225,21 @@ pub fn Ledger.settle(edit self, id: Id, outcome: Outcome) {
   entry = @entries.get(id) else fail NotInFlight {}
   if not entry.is_in_flight() { fail NotInFlight {} }
 
+  if entry.terms.role.cited() is some(cited) {
+    tally = @tally(cited)
+    kept = if outcome is :stamped(_) { tally } else { tally.counting(entry.terms, -1) }
+    @tallies[cited] = Tally { ..kept, in_flight: tally.in_flight - 1 }
+  }
+
   if outcome is not :stamped(_) { @spent.get_or_insert(entry.provider, 0) -= 1 }
   @entries[id] = Entry { ..entry, outcome }
+}
+
+// Adds a document's share of its invoice, or with a sign of -1 gives it back.
+fn Tally.counting(self, terms: Terms, sign: Int) -> Tally {
+  match terms.role {
+    :invoice => self
+    :credit_note(_) => Tally { ..self, credited: @credited + sign * terms.cents }
+    :replacement(_) => Tally { ..self, replacements: @replacements + sign }
+  }
 }

@@ -1,6 +1,26 @@
 import ./samples { id, stamp }
 
-fn invoice(folio: Str) -> Terms { Terms { id: id(folio), hash: [0; 32] } }
+fn invoice(folio: Str, cents: Cents = 100) -> Terms {
+  Terms { id: id(folio), role: :invoice, receiver: "Ana", currency: "MXN", cents, hash: [0; 32] }
+}
+
+fn note(folio: Str, cites: Str, cents: Cents) -> Terms {
+  Terms { ..invoice(folio, cents), role: :credit_note(id(cites)) }
+}
+
+fn replacement(folio: Str, cites: Str, cents: Cents) -> Terms {
+  Terms { ..invoice(folio, cents), role: :replacement(id(cites)) }
+}
+
+fn with_stamped(all: [Terms]) -> Ledger {
+  var ledger = Ledger()
+  for number, terms in all {
+    ledger.begin(terms, "alfa", 9)
+    ledger.settle(terms.id, :stamped(stamp(number)))
+  }
+
+  ledger
+}
 
 test "a document moves on only once it's known to be unstamped" {
   var ledger = Ledger()
@@ -29,4 +49,63 @@ test "a credit is held in flight, and only a stamp spends it" {
   ledger.begin(invoice("B"), "alfa", 1)
   ledger.settle(id("B"), :stamped(stamp(1)))
   expect not ledger.has_credit("alfa", 1) and ledger.has_credit("beta", 1)
+}
+
+test "a citing document waits for its invoice's stamp" {
+  citing = each(note("N", "A", 1), replacement("R", "A", 1), note("N", "N", 0))
+  var ledger = Ledger()
+  expect ledger.refusal(citing) == :cited_not_stamped
+  ledger.begin(invoice("A"), "alfa", 9)
+  expect ledger.refusal(citing) == :cited_not_stamped
+  ledger.settle(id("A"), each(:unstamped, :rejected("no")))
+  expect ledger.refusal(citing) == :cited_not_stamped
+}
+
+test "a credit note in flight holds its cents until it's settled" {
+  var ledger = with_stamped([invoice("A", 100)])
+  ledger.begin(note("N1", "A", 60), "alfa", 9)
+  expect ledger.refusal(note("N2", "A", 40)) is none
+  expect ledger.refusal(note("N2", "A", 41)) == :awaits_others
+
+  ledger.settle(id("N1"), :unstamped)
+  ledger.begin(note("N2", "A", 41), "alfa", 9)
+  ledger.settle(id("N2"), :stamped(stamp(2)))
+  expect ledger.refusal(note("N1", "A", 60)) == :exceeds_remaining(59)
+}
+
+test "a credit note is for its invoice's receiver and currency, and can't be cited" {
+  ledger = with_stamped([invoice("A"), note("N", "A", 1)])
+  citing = each(note("M", "A", 1), replacement("R", "A", 1))
+  expect ledger.refusal(Terms { ..citing, receiver: "Bo" }) == :other_receiver_or_currency
+  expect ledger.refusal(Terms { ..citing, currency: "USD" }) == :other_receiver_or_currency
+  expect ledger.refusal(each(note("M", "N", 1), replacement("R", "N", 1))) == :cites_credit_note
+}
+
+test "an invoice with no credit notes can be replaced for another receiver" {
+  corrected = Terms { ..replacement("R", "A", 1), receiver: "Bo" }
+  expect with_stamped([invoice("A")]).refusal(corrected) is none
+}
+
+test "replacing an invoice doesn't let it be credited again" {
+  ledger = with_stamped([
+    invoice("A", 100),
+    note("N1", "A", 30),
+    replacement("B", "A", 90),
+    note("N2", "B", 20),
+    replacement("C", "B", 80),
+  ])
+  expect ledger.refusal(each(note("N3", "A", 1), replacement("D", "B", 90))) == :already_replaced
+  expect ledger.refusal(note("N3", "C", 31)) == :exceeds_remaining(30)
+  expect ledger.refusal(replacement("D", "C", 49)) == :below_credited(50)
+  expect ledger.refusal(replacement("D", "C", 50)) is none
+}
+
+test "a replacement and a credit note aren't in flight together" {
+  pair = [note("N", "A", 1), replacement("R", "A", 100)]
+  first = each(0, 1)
+  var ledger = with_stamped([invoice("A")])
+  ledger.begin(pair[first], "alfa", 9)
+  expect ledger.refusal(pair[1 - first]) == :awaits_others
+  ledger.settle(pair[first].id, :rejected("no"))
+  expect ledger.refusal(pair[1 - first]) is none
 }
