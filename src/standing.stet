@@ -1,0 +1,73 @@
+// Where a line of the batch stands, given the ledger. The scheduler and the register both ask here.
+import sha256
+import ./batch { Item }
+import ./documents { Amount, Document }
+import ./ledger { Entry, Ledger, Refusal, Role, Terms }
+
+// A document's content, and the terms that the ledger holds it to.
+pub type Sealed { pub readonly terms: Terms, pub readonly content: Text }
+
+pub type Standing =
+  | ready(Sealed)
+  | sent(Entry)  // It's in flight, or a provider has stamped or rejected it.
+  | blocked(reason: Text)
+  | rejected(reason: Text)
+
+pub fn standing_of(item: Item, ledger: Ledger, now: Moment) -> Standing {
+  claim if result is :ready(sealed) {
+    item.fault is none
+      and now <= item.deadline
+      and ledger.refusal(sealed.terms) is none
+      and sealed.terms.hash == sha256.sha256(sealed.content)
+  }
+
+  sealed = seal(item.document, ledger)
+  refusal = ledger.refusal(sealed.terms)
+
+  // What a provider has done, or may have, comes before today's rules and the time.
+  if refusal is some(:already_sent) { return :sent(ledger.entries[sealed.terms.id]) }
+  if item.fault is some(fault) { return :rejected(fault) }
+  if refusal is some(reason) { return explain(reason, item.document) }
+  if now > item.deadline { return :rejected("its deadline has passed") }
+  :ready(sealed)
+}
+
+fn seal(document: Document, ledger: Ledger) -> Sealed {
+  role = role_of(document)
+  cited_uuid = if role.cited() is some(cited) { ledger.stamp_of(cited) } else { none }
+  content = document.content(cited_uuid)
+  terms = Terms {
+    id: document.id(),
+    role,
+    receiver: document.receiver,
+    currency: document.currency,
+    cents: document.total.units,
+    hash: sha256.sha256(content),
+  }
+
+  Sealed { terms, content }
+}
+
+fn role_of(document: Document) -> Role {
+  cited = document.cited_id() else return :invoice
+  if document.kind is :credit_note { :credit_note(cited) } else { :replacement(cited) }
+}
+
+fn explain(refusal: Refusal, document: Document) -> Standing {
+  if refusal is :content_changed {
+    return :rejected("other content has already been sent under this folio")
+  }
+
+  cited = document.cites else panic("the other refusals are about a cited document")
+  match refusal {
+    :cited_not_stamped => :blocked("it waits for {cited} to be stamped")
+    :awaits_others => :blocked("it waits for an unresolved document that also cites {cited}")
+    :cites_credit_note => :rejected("{cited} is a credit note and can't be cited")
+    :already_replaced => :rejected("{cited} has been replaced")
+    :other_receiver_or_currency => :rejected("its receiver or currency isn't that of {cited}")
+    :exceeds_remaining(cents) => :rejected("only {Amount.units(cents)} remains on {cited}")
+    :below_credited(cents) =>
+      :rejected("its total is below the {Amount.units(cents)} credited on {cited}")
+    :content_changed | :already_sent | :no_credits => panic("that refusal isn't about a citation")
+  }
+}
