@@ -1,0 +1,41 @@
+// The ledger on disk: every change to it, in order, through all runs.
+import bytes { Bytes }
+import server/wal
+import ./documents { Id }
+import ./ledger { Ledger, Outcome, Terms }
+
+pub type Event = began(terms: Terms, provider: Text) | settled(id: Id, outcome: Outcome)
+
+// Events that happen together share a record, and so a sync.
+data Record { events: List<Event> }
+Record is Bytes { is_saved = true }
+
+pub unique type Journal { log: wal.BlockingLog }
+
+// Fails if the journal is damaged, or another run has it open.
+pub fn open(folder: Path) -> (Journal, Ledger) {
+  var ledger = Ledger()
+  log = wal.open_blocking(folder, "stamps", saved => {
+    record = bytes.try_decode<Record>(saved) else return false
+    for event in record.events {
+      replay(edit ledger, event) catch _ { return false }
+    }
+
+    true
+  })
+
+  (Journal { log }, ledger)
+}
+
+fn replay(edit ledger: Ledger, event: Event) {
+  match event {
+    // It was within the provider's credits then, whatever they are now.
+    :began(terms, provider) => ledger.begin(terms, provider, prepaid: Int.max_value())
+    :settled(id, outcome) => ledger.settle(id, outcome)
+  }
+}
+
+// Returns once the events would survive a power cut.
+pub fn Journal.save(edit self, take events: List<Event>) {
+  if not events.is_empty() { @log.append(bytes.encode(Record { events })) }
+}
