@@ -1,0 +1,136 @@
+// One provider's share of a run: when it may be called, and which documents it still has to answer
+// for. Times are measured from the start of the run, by a clock that can't be set.
+import ./documents { Id }
+import ./ledger { Outcome }
+import ./providers { Answer }
+
+const first_pause = 1s
+const max_rest = 8s    // between submissions to a provider that's failing
+const max_pause = 30s  // between lookups of one document
+
+pub data Limits { name: Text, credits: Int, concurrency: Int, settle: Duration, patience: Duration }
+
+// A submission whose fate isn't known. The provider may act on it until `settles_at`.
+pub data Inquiry { id: Id, settles_at: Duration, ask_at: Duration, pause: Duration = first_pause }
+
+fn is_sooner(a: Inquiry, b: Inquiry) -> Bool { a.ask_at < b.ask_at }
+
+// A run of failed submissions, with no stamp or rejection between them.
+data Trouble { since: Duration, rest: Duration = first_pause }
+
+pub type Lane {
+  pub readonly limits: Limits,
+  pub readonly calls: Int = 0,
+  pub readonly closed_because: Text? = none,  // It gets no more documents in this run.
+  inquiries: Heap<Inquiry> = Heap(),
+  unanswered: Set<Id> = Set(),  // documents whose latest lookup failed
+  trouble: Trouble? = none,
+  rests_until: Duration = 0s,
+}
+
+pub fn Lane.new(take limits: Limits) -> Lane { Lane { limits } }
+
+// When the provider can take another document, or none if that depends on an answer.
+pub fn Lane.next_submission_at(self) -> Duration? {
+  // Each document that a failing provider takes may be stuck there. So it gets one at a time, and
+  // none while it doesn't answer for the ones that it has.
+  max_calls = if @trouble is none { @limits.concurrency } else { 1 }
+  if @closed_because is not none or not @unanswered.is_empty() or @calls >= max_calls {
+    return none
+  }
+
+  @rests_until
+}
+
+pub fn Lane.next_lookup_at(self) -> Duration? {
+  if @calls < @limits.concurrency { @inquiries.peek()?.ask_at } else { none }
+}
+
+pub fn Lane.start_submission(edit self) { @calls += 1 }
+
+pub fn Lane.start_lookup(edit self, now: Duration) -> Inquiry? {
+  if (try @next_lookup_at()) > now { return none }
+  inquiry = @inquiries.pop(is_sooner) else panic("a lookup is due")
+  @calls += 1
+  Inquiry { ..inquiry, ask_at: now }
+}
+
+// Starts asking after a document that was sent at some time before `now`.
+pub fn Lane.inquire(edit self, take id: Id, now: Duration) {
+  inquiry = Inquiry { id, settles_at: now + @limits.settle, ask_at: now + first_pause }
+  @inquiries.push(inquiry, is_sooner)
+}
+
+// Returns the submission's outcome, or starts an inquiry if the answer doesn't show it.
+pub fn Lane.end_submission(edit self, id: Id, answer: Answer, now: Duration) -> Outcome? {
+  claim (result is some(:unstamped)) == (answer is :busy(_, _) | :closed(_))
+
+  @calls -= 1
+  match answer {
+    :report(:stamped(stamp)) => @recover(:stamped(stamp.uuid))
+    :report(:rejected(rejection)) => @recover(:rejected(rejection.reason))
+    :closed(reason) => {
+      @closed_because = reason
+      :unstamped
+    }
+    :busy(reason, retry_after) => {
+      @note_failure(reason, now, retry_after)
+      :unstamped
+    }
+    :report(:pending | :absent) => @doubt(id, "gave no verdict", now)
+    :unclear(reason) => @doubt(id, reason, now)
+  }
+}
+
+// Returns the submission's outcome if the answer shows it. Otherwise the provider is asked again
+// later, until patience runs out and the document is left unresolved.
+pub fn Lane.end_lookup(edit self, inquiry: Inquiry, answer: Answer, now: Duration) -> Outcome? {
+  // "Absent" is believed only if it was asked after the provider's last chance to act.
+  claim (result is some(:unstamped))
+    == (answer is :report(:absent) and inquiry.ask_at >= inquiry.settles_at)
+
+  @calls -= 1
+  @unanswered.swap_remove(inquiry.id)
+  is_settled = inquiry.ask_at >= inquiry.settles_at
+  match answer {
+    :report(:stamped(stamp)) => return @recover(:stamped(stamp.uuid))
+    :report(:rejected(rejection)) => return @recover(:rejected(rejection.reason))
+    :report(:absent) if is_settled => {
+      @rests_until = max(@rests_until, now + first_pause)  // The others get first pick.
+      return :unstamped
+    }
+    else => {}
+  }
+
+  if inquiry.ask_at >= inquiry.settles_at + @limits.patience { return none }
+  if answer is not :report(_) { @unanswered.add(inquiry.id) }
+  ask_at = if is_settled {
+    now + inquiry.pause
+  } else {
+    min(now + inquiry.pause, inquiry.settles_at)
+  }
+
+  @inquiries.push(
+    Inquiry { ..inquiry, ask_at, pause: min(inquiry.pause * 2, max_pause) },
+    is_sooner,
+  )
+  none
+}
+
+fn Lane.recover(edit self, take outcome: Outcome) -> Outcome {
+  @trouble = none
+  outcome
+}
+
+fn Lane.doubt(edit self, id: Id, reason: Str, now: Duration) -> Outcome? {
+  @note_failure(reason, now)
+  @inquire(id, now)
+  none
+}
+
+fn Lane.note_failure(edit self, reason: Str, now: Duration, retry_after: Duration = 0s) {
+  trouble = @trouble else Trouble { since: now }
+  if now + retry_after - trouble.since >= @limits.patience { @closed_because = reason }
+  @rests_until = max(@rests_until, now + max(trouble.rest, retry_after))
+  @trouble = Trouble { ..trouble, rest: min(trouble.rest * 2, max_rest) }
+}
