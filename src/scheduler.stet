@@ -1,0 +1,152 @@
+// Decides which calls to make next. It does no input or output, and is told the time.
+import sorted { SortedSet }
+import ./batch { Item }
+import ./documents { Id }
+import ./journal { Event }
+import ./lanes { Inquiry, Lane, Limits }
+import ./ledger { Ledger, Outcome }
+import ./providers { Answer }
+import ./standing { Sealed, standing_of }
+
+// A provider that has lost a document this often in one run isn't offered it again.
+const max_losses = 3
+
+pub type Request = submit(Sealed) | look_up(Inquiry)
+
+// `provider` is a position in the list of providers.
+pub data Call { provider: Size, request: Request }
+
+// The events have to be saved before any of the calls is made.
+pub data Step { events: List<Event>, calls: List<Call> }
+
+// An item is known by its position in `items`, so the lowest in a queue has the nearest deadline.
+pub type Scheduler {
+  items: [Item],
+  positions: Map<Id, Int>,
+  pub readonly ledger: Ledger,
+  pub readonly lanes: List<Lane>,
+  pub readonly inherited: List<Id> = [],  // what earlier runs left in flight
+  queues: List<SortedSet<Int>>,           // what's on offer to each provider
+  held: Map<Id, List<Int>> = Map(),       // blocked items, by the document that they cite
+  losses: Map<(Id, Int), Int> = Map(),    // by document and provider
+  unsaved: List<Event> = [],
+}
+
+pub fn Scheduler.new(items: [Item], take ledger: Ledger, providers: [Limits]) -> Scheduler {
+  var positions = Map<Id, Int>()
+  for position, item in items {
+    if item.fault is none { positions[item.document.id()] = position }
+  }
+
+  // An earlier run may have sent these an instant ago, so the whole time to settle starts again.
+  var lanes = providers.map(limits => Lane(limits)), inherited = List<Id>()
+  for id, entry in ledger.entries {
+    if not entry.is_in_flight() { continue }
+    inherited.push(id)
+    for edit lane in lanes {
+      if lane.limits.name == entry.provider { lane.inquire(id, 0s) }
+    }
+  }
+
+  queues = List.filled(lanes.size, SortedSet.of(positions.values()))
+  Scheduler { items, positions, ledger, lanes, inherited, queues }
+}
+
+// Starts every call that can start. `elapsed` is the time since the run began.
+pub fn Scheduler.step(edit self, elapsed: Duration, now: Moment) -> Step {
+  var calls = List<Call>()
+  for provider in 0..@lanes.size {
+    while @lanes[provider].start_lookup(elapsed) is some(inquiry) {
+      calls.push(Call { provider, request: :look_up(inquiry) })
+    }
+
+    while @next_submission_at(provider) is some(time) and time <= elapsed {
+      sealed = @take_nearest(provider, now) else continue
+      @begin(sealed, provider)
+      calls.push(Call { provider, request: :submit(sealed) })
+    }
+  }
+
+  Step { events: replace(edit @unsaved, []), calls }
+}
+
+pub fn Scheduler.hear(edit self, call: Call, answer: Answer, elapsed: Duration) {
+  match call.request {
+    :submit(sealed) => {
+      outcome = @lanes[call.provider].end_submission(sealed.terms.id, answer, elapsed) else return
+      @settle(sealed.terms.id, outcome)
+    }
+    :look_up(inquiry) => {
+      outcome = @lanes[call.provider].end_lookup(inquiry, answer, elapsed) else return
+      if outcome is :unstamped { @losses.increment((inquiry.id, call.provider)) }
+      @settle(inquiry.id, outcome)
+    }
+  }
+}
+
+// After a step, how long to wait for an answer before the next. Returns none when the run is over.
+pub fn Scheduler.time_to_wait(self, elapsed: Duration) -> Duration? {
+  var waits = List<Duration>()
+  for provider, lane in @lanes {
+    if lane.calls > 0 { waits.push(forever) }
+    if lane.next_lookup_at() is some(time) { waits.push(max(time - elapsed, 0s)) }
+    if @next_submission_at(provider) is some(time) { waits.push(max(time - elapsed, 0s)) }
+  }
+
+  waits.min()
+}
+
+fn Scheduler.next_submission_at(self, provider: Size) -> Duration? {
+  lane = @lanes[provider]
+  has_credit = @ledger.has_credit(lane.limits.name, lane.limits.credits)
+  if has_credit and not @queues[provider].is_empty() { lane.next_submission_at() } else { none }
+}
+
+// Takes the provider's most urgent item off all the queues, and returns it if it can be sent.
+fn Scheduler.take_nearest(edit self, provider: Size, now: Moment) -> Sealed? {
+  position = @queues[provider].pop_first() else panic("the queue has an item")
+  for edit queue in @queues { _ = queue.remove(position) }
+
+  item = @items[position]
+  match standing_of(item, @ledger, now) {
+    :ready(sealed) => return sealed
+    :blocked(_) => {
+      cited = item.document.cited_id() else panic("only a citing document is blocked")
+      @held.get_or_insert(cited, []).push(position)
+    }
+    :sent(_) | :rejected(_) => {}
+  }
+
+  none
+}
+
+fn Scheduler.begin(edit self, sealed: Sealed, provider: Size) {
+  limits = @lanes[provider].limits
+  @ledger.begin(sealed.terms, limits.name, limits.credits) catch _ {
+    panic("the document is ready, and the provider has a credit")
+  }
+
+  @unsaved.push(:began(sealed.terms, limits.name))
+  @lanes[provider].start_submission()
+}
+
+fn Scheduler.settle(edit self, id: Id, outcome: Outcome) {
+  @ledger.settle(id, outcome) catch _ { panic("a call is about a document in flight") }
+  @unsaved.push(:settled(id, outcome))
+  if outcome is :unstamped and @positions.get(id) is some(position) { @offer(position) }
+
+  // This may decide the documents that cite it, and those that cite the same invoice.
+  @release_held(id)
+  if @ledger.entries[id].terms.role.cited() is some(cited) { @release_held(cited) }
+}
+
+fn Scheduler.release_held(edit self, cited: Id) {
+  for position in @held.swap_remove(cited) else return { @offer(position) }
+}
+
+fn Scheduler.offer(edit self, position: Int) {
+  id = @items[position].document.id()
+  for provider in 0..@queues.size {
+    if (@losses.get((id, provider)) else 0) < max_losses { _ = @queues[provider].add(position) }
+  }
+}
