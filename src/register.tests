@@ -1,0 +1,59 @@
+import ./documents { Document }
+import ./lanes { Limits }
+import ./ledger { Ledger, Outcome }
+import ./samples { as_lines, credit_note, invoice, morning, plain_rules, stamp }
+
+fn Ledger.record(edit self, document: Document, outcome: Outcome?, provider: Str = "alfa") {
+  item = Item { line: 1, document, deadline: morning(), fault: none }
+  :ready(sealed) = standing_of(item, self, morning()) else panic("it's ready")
+  @begin(sealed.terms, provider, 9)
+  if outcome is some(known) { @settle(document.id(), known) }
+}
+
+fn register_of(input: Str, ledger: Ledger) -> List<Row> {
+  given = batch.parse(input, plain_rules())
+  alfa = Limits { name: "alfa", credits: 0, concurrency: 1, settle: 1s, patience: 1s }
+  rows(given, Scheduler(given.items, ledger, [alfa]), morning())
+}
+
+test "each line has a row, in the file's order" {
+  var ledger = Ledger()
+  ledger.record(invoice("A"), :stamped(stamp(1)))
+  ledger.record(invoice("B"), :rejected("unknown RFC"))
+  ledger.record(invoice("C"), none)
+  input = as_lines([
+    invoice("A"),
+    invoice("B"),
+    invoice("C"),
+    credit_note("N", "C", 5),
+    invoice("D", age: 9h),
+  ])
+
+  all = register_of("\{\}\n{input}", ledger)
+  expect summary(all) == "1 stamped, 2 rejected, 2 blocked, 1 unresolved"
+  expect csv.rows(to_csv(all), ',').map(cells => cells.join("|")).join("\n") == """
+    line|issuer|folio|kind|total|status|provider|uuid|detail
+    1|||||rejected|||"kind": is needed
+    2|AAA010101AAA|A|invoice|100.00|stamped|alfa|00000000-0000-0000-0000-000000000001|
+    3|AAA010101AAA|B|invoice|100.00|rejected|alfa||the provider says: unknown RFC
+    4|AAA010101AAA|C|invoice|100.00|unresolved|alfa||it may have been stamped; the next run asks again
+    5|AAA010101AAA|N|credit_note|5.00|blocked|||it waits for C to be stamped
+    6|AAA010101AAA|D|invoice|100.00|blocked|||alfa: no credits left
+    """
+}
+
+test "editing or removing a line doesn't hide what was sent" {
+  var ledger = Ledger()
+  ledger.record(invoice("Old"), :stamped(stamp(1)))
+  ledger.record(invoice("A"), :stamped(stamp(2)))
+  ledger.record(invoice("B"), none, "gone")
+
+  all = register_of(as_lines([invoice("A", 7)]), ledger)
+  expect all.map(row => "{row.line else 0} {row.folio} {row.status.name}")
+    == ["1 A rejected", "0 A stamped", "0 B unresolved"]
+  expect all[2].detail.contains("no longer listed")
+}
+
+test "a folio comes out exactly" (folio: Text) {
+  expect csv.rows(to_csv([Row { folio, status: :blocked }]), ',')[1][2] == folio
+}
