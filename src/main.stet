@@ -1,46 +1,76 @@
-// program [FILE]
+// stamp FOLDER DOCUMENTS
 //
-// Reads the named file, or standard input if there's none, and copies it to standard output.
+// Gets the documents stamped by the providers in FOLDER, and prints the register.
 import cli
+import client
 import io
-import system
+import settings
+import ./accounts { Account, Accounts }
+import ./batch
+import ./journal
+import ./register { Row }
+import ./rules { Rules }
+import ./runner
+import ./scheduler { Scheduler }
 
-// Reads a file, and writes the result.
-data Options { file: cli.File? }
-
-Options is cli.Cli { file as "FILE" }
-
-// The ways that a run can fail. Each one holds the message for the user.
-type Failure = read_failed(Text) | write_failed(Text)
-
-// This keeps the whole input in memory. If it may be large, use the reader's `each_line` instead.
-fn read_input(file: cli.File?) -> List<u8> {
-  reader = if file is some(named) { io.reader(named.path()) } else { io.stdin() }
-  reader.read_all()
+// Gets invoices, credit notes and replacements stamped, and prints the register as CSV.
+data Options {
+  folder: cli.File,     // has rules.json and providers.json, and keeps the journal
+  documents: cli.File,  // has a JSON document on each line
 }
 
-// If you add commands that change saved data, have them all save through one function, and check
-// your rules about that data there (`stet doc PROVE-MORE.change`).
-fn run(options: Options) {
-  input = read_input(options.file) catch e { fail Failure.read_failed("{e}") }
-  io.with_stdout(printer => printer(input)) catch e {
-    fail Failure.write_failed("the output is incomplete: {e.text()}")
+Options is cli.Cli { folder as "FOLDER", documents as "DOCUMENTS" }
+
+type Failure = cannot_start(LogLine) | cut_short(LogLine)
+
+fn read_accounts() -> List<Account> {
+  settings.load(() => {
+    settings.read_json<Accounts>("{cli.given<Options>().folder.path()}/providers.json").providers
+  })
+}
+
+fn stamp_all(folder: Path, documents: Path) -> List<Row> {
+  listed = read_accounts() catch e { fail Failure.cannot_start("{e}") }
+  clients = listed.map(account => account.client(folder) catch e {
+    fail Failure.cannot_start("provider {account.name}: {e}")
+  })
+
+  user_rules = settings.json_file<Rules>("{folder}/rules.json") catch e {
+    fail Failure.cannot_start("{e}")
   }
+
+  given = batch.parse(io.read(documents), user_rules) catch e { fail Failure.cannot_start("{e}") }
+  var (log, ledger) = journal.open("{folder}/journal") catch e {
+    fail Failure.cannot_start("can't open the journal: {e}")
+  }
+
+  var run = Scheduler(given.items, ledger, listed.map(account => account.limits()))
+  runner.work(edit run, edit log, clients) catch e {
+    fail Failure.cut_short("can't write the journal, so mend that and run this again: {e}")
+  }
+
+  register.rows(given, run, Clock.now())
 }
 
-// Prints the message on standard error, with any control characters escaped, and returns the code.
-fn report_error(exit_code: u8, message: Str) -> u8 {
-  io.report(exit_code, "program: {system.unquoted_line(message)}")
+fn run(options: Options) -> u8 {
+  rows = with Http = client.new_pool(quiet: true) {
+    stamp_all(options.folder.path(), options.documents.path())
+  }
+
+  io.write_stdout(register.to_csv(rows)) catch e {
+    fail Failure.cut_short("the register is incomplete, so run this again: {e}")
+  }
+
+  io.print_error(register.summary(rows))
+  if rows.all(row => row.status is :stamped) { 0 } else { 1 }
 }
 
 fn main() -> u8 {
-  options = cli.read<Options>("program") catch e { return cli.report(e) }
+  options = cli.read<Options>("stamp") catch e { return cli.report(e) }
   run(options) catch failure {
-    return match failure {
-      :read_failed(message) => report_error(2, message)
-      :write_failed(message) => report_error(3, message)
+    match failure {
+      :cannot_start(message) => io.report(2, "stamp: {message}")
+      :cut_short(message) => io.report(3, "stamp: {message}")
     }
   }
-
-  0
 }

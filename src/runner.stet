@@ -1,0 +1,59 @@
+// Carries out the scheduler's steps. One task owns the scheduler and the journal, and a pool of
+// others make the calls.
+import queue { Queue }
+import tasks
+import web
+import ./journal { Journal }
+import ./providers { Answer }
+import ./scheduler { Call, Scheduler }
+
+type News = answered(Call, Answer)
+
+shared port Calls = Queue<Call> { handle }
+shared port Inbox = Queue<News> { handle }
+
+fn calls(take request: queue.Request<Call>) -> queue.Response<Call> { Calls.handle(request) }
+fn inbox(take request: queue.Request<News>) -> queue.Response<News> { Inbox.handle(request) }
+
+// Runs until nothing more can be done. If the journal can't be written, it fails at once, and what
+// was in flight is left for the next run to resolve.
+pub fn work(edit scheduler: Scheduler, edit journal: Journal, clients: [web.Client]) {
+  // The scheduler never has more calls out than this, so no call waits for a worker.
+  slots = scheduler.lanes.sum(lane => lane.limits.concurrency)
+  with Calls = Queue<Call>.new(slots), Inbox = Queue<News>.new(slots) {
+    tasks.cancel_when(
+      () => direct(edit scheduler, edit journal),
+      () => tasks.each_index(slots, _ => make_calls(clients)),
+    )
+  }
+}
+
+fn direct(edit scheduler: Scheduler, edit journal: Journal) {
+  start = Clock.monotonic()
+  loop {
+    step = scheduler.step(Clock.monotonic() - start, Clock.now())
+    journal.save(step.events)  // This has to come first, or a crash could hide a submission.
+    for call in step.calls {
+      if not queue.put(calls, call) { panic("the workers outlive this task") }
+    }
+
+    wait = scheduler.time_to_wait(Clock.monotonic() - start) else return
+    :ok(all_news) = tasks.limit_waits(wait, () => queue.pop_many(inbox, 1 << 32)) else continue
+    for news in all_news {
+      match news {
+        :answered(call, answer) => scheduler.hear(call, answer, Clock.monotonic() - start)
+      }
+    }
+  }
+}
+
+fn make_calls(clients: [web.Client]) {
+  while queue.pop(calls) is :ok(call) {
+    answer = match call.request {
+      :submit(sealed) => providers.submit(clients[call.provider], sealed.content)
+      :look_up(inquiry) => providers.look_up(clients[call.provider], inquiry.id)
+    }
+
+    if not queue.put(inbox, :answered(call, answer)) { return }
+  }
+}
