@@ -41,6 +41,10 @@ fn stamp_all(folder: Path, documents: Path) -> List<Row> {
 
   given = batch.parse(io.read(documents), user_rules) catch e { fail Failure.cannot_start("{e}") }
   var (log, ledger) = journal.open("{folder}/journal") catch e {
+    if e.cause is :busy {
+      fail Failure.cannot_start("another run is using this folder")
+    }
+
     fail Failure.cannot_start("can't open the journal: {e}")
   }
 

@@ -1,10 +1,11 @@
 // These tests run the real main against two fake providers, on a simulated disk, network and clock.
 import csv
 import json { Json }
+import tasks
 import uuid { Uuid }
 import server/scenarios {
-  CommandResult, FakeResponse, PeerRequest, Peers, peer_address, run_command, set_peer_deadline,
-  write_file,
+  set_peer, set_disk_fault, start_command, wait, move_clock, CommandResult, FakeResponse,
+  PeerRequest, Peers, peer_address, run_command, set_peer_deadline, write_file,
 }
 import ./documents { Document }
 import ./samples { as_lines, credit_note, invoice, replacement, stamp }
@@ -163,5 +164,118 @@ test "a bad setup stops the run before anything is sent" {
     write_file("books/{file}", contents)
     result = run_command("books month")
     expect result.exit_code == 2 and result.stderr.contains(complaint) and Peers.bodies.is_empty()
+  })
+}
+
+test "credits are counted across runs, and buying more unblocks the rest" {
+  month = [invoice("A"), invoice("B", age: 3h), invoice("C", age: 2h)]
+  with_books(month, alfa: 1, beta: 1, () => {
+    for _ in 0..2 { expect run_month() == "A blocked, B stamped, C stamped" }
+    write_file("books/providers.json", provider_list([account("alfa", 1), account("beta", 2)]))
+    expect run_month() == "A stamped, B stamped, C stamped"
+  })
+}
+
+test "a later month's credit notes count the earlier ones" {
+  with_books([invoice("A"), credit_note("N1", "A", 70)], () => {
+    expect run_month() == "A stamped, N1 stamped"
+    write_file("month", as_lines([credit_note("N2", "A", 30.01), credit_note("N3", "A", 30)]))
+    expect run_month() == "N2 rejected, N3 stamped"
+  })
+}
+
+test "slow providers are called at the same time" {
+  with_books(List.filled_by(8, i => invoice("{i}")), () => {
+    for name in ["alfa", "beta"] { set_peer(name, :slow(3s)) }
+    start = Clock.monotonic()
+    expect run_command("books month").exit_code == 0
+    expect 6s <= Clock.monotonic() - start < 9s
+  })
+}
+
+test "a document goes elsewhere once its provider is known not to have stamped it" {
+  with_books([invoice("A")], () => {
+    set_peer("alfa", each(:down, :status(401), :status(402), :status(429)))
+    expect run_month() == "A stamped" and Peers.stamped["A"].provider == "beta"
+  })
+}
+
+test "a submission in doubt stays with its provider, and holds what cites it" {
+  with_books([invoice("A"), credit_note("N", "A", 5)], () => {
+    set_peer("alfa", each(:stall, :drop, :status(500), :status(404), :late(19s)))
+    expect run_month() == "A unresolved, N blocked"
+    set_peer("alfa", :ok)
+    expect run_month() == "A stamped, N stamped"
+  })
+}
+
+test "a stamp that's made late is found, even if the clock is set ahead" {
+  with_books([invoice("A")], () => {
+    set_peer("alfa", :late(19s))
+    process = start_command("books month")
+    wait(500ms)
+    set_peer("alfa", :ok)
+    move_clock(1h)
+    expect process.wait_for_exit(1m) == 0 and Peers.stamped["A"].provider == "alfa"
+  })
+}
+
+test "with every provider down, documents are blocked, and can't be edited before the retry" {
+  with_books([invoice("A"), invoice("B")], () => {
+    for name in ["alfa", "beta"] { set_peer(name, :down) }
+    expect run_month() == "A blocked, B blocked"
+
+    set_peer("beta", :ok)
+    write_file("month", as_lines([invoice("A", 99), invoice("B")]))
+    expect run_month() == "A rejected, B stamped"
+  })
+}
+
+test "nothing is sent once the journal can't be written" {
+  with_books([invoice("A"), credit_note("N", "A", 5)], () => {
+    set_peer("alfa", :slow(2s))
+    process = start_command("books month")
+    wait(1s)
+    set_disk_fault(:error)
+    expect process.wait_for_exit(1m) == 3 and not Peers.bodies.has("N")
+
+    set_disk_fault(:ok)
+    expect run_month() == "A stamped, N stamped"
+  })
+}
+
+fn contested_month() -> List<Document> {
+  [invoice("A"), invoice("B"), credit_note("N1", "A", 60), credit_note("N2", "A", 60)]
+}
+
+fn expect_contest_ends_well() {
+  expect run_month() == "A stamped, B stamped, N1 stamped, N2 rejected"
+  wait(1m)  // A call that's still on its way would now reach the fake.
+  expect Peers.stamped.size == 3
+}
+
+test "whatever fails, each document is stamped once" {
+  set_time_limit(120s)
+  with_books(contested_month(), alfa: 1, beta: 2, () => {
+    _ = simulate(() => run_command("books month"))
+    expect_contest_ends_well()
+  })
+}
+
+test "two people can start a run at once, against flaky providers" {
+  set_time_limit(120s)
+  with_books(contested_month(), alfa: 2, beta: 2, () => {
+    for name in ["alfa", "beta"] { set_peer(name, :flaky(40), optional: true) }
+    results = simulate(only: [], () => tasks.map_index(2, _ => run_command("books month")))
+    for result in results {
+      if result.exit_code == 2 {
+        expect result.stderr.contains("another run")
+      } else {
+        _ = statuses(result)
+      }
+    }
+
+    for name in ["alfa", "beta"] { set_peer(name, :ok) }
+    expect_contest_ends_well()
   })
 }
