@@ -279,3 +279,19 @@ test "two people can start a run at once, against flaky providers" {
     expect_contest_ends_well()
   })
 }
+
+test "a signal lets the calls under way finish, and a second doesn't" {
+  with_books([invoice("A"), credit_note("N", "A", 5)], () => {
+    (signals, expected) = each((1, "A stamped, N blocked"), (2, "A unresolved, N blocked"))
+    set_peer("alfa", :slow(4s))
+    process = start_command("books month")
+    for _ in 0..signals {
+      wait(1s)
+      process.signal(:int)
+    }
+
+    exit_code = process.wait_for_exit(1m) else panic("it didn't stop")
+    expect statuses(CommandResult { exit_code, stdout: process.stdout() }) == expected
+    expect run_month() == "A stamped, N stamped"
+  })
+}

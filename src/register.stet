@@ -100,6 +100,7 @@ fn sent_row(entry: Entry, run: Scheduler) -> Row {
 }
 
 fn why_not_taken(run: Scheduler) -> Text {
+  if run.is_stopping { return "the run was stopped" }
   reasons = run.lanes.map(lane => {
     has_credit = run.ledger.has_credit(lane.limits.name, lane.limits.credits)
     reason = lane.closed_because else if has_credit { "kept losing it" } else { "no credits left" }

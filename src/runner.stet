@@ -1,13 +1,14 @@
 // Carries out the scheduler's steps. One task owns the scheduler and the journal, and a pool of
 // others make the calls.
 import queue { Queue }
+import sockets
 import tasks
 import web
 import ./journal { Journal }
 import ./providers { Answer }
 import ./scheduler { Call, Scheduler }
 
-type News = answered(Call, Answer)
+type News = answered(Call, Answer) | signaled
 
 shared port Calls = Queue<Call> { handle }
 shared port Inbox = Queue<News> { handle }
@@ -16,20 +17,30 @@ fn calls(take request: queue.Request<Call>) -> queue.Response<Call> { Calls.hand
 fn inbox(take request: queue.Request<News>) -> queue.Response<News> { Inbox.handle(request) }
 
 // Runs until nothing more can be done. If the journal can't be written, it fails at once, and what
-// was in flight is left for the next run to resolve.
+// was in flight is left for the next run to resolve. After a signal it only waits for the calls
+// under way, and after a second it doesn't even do that.
 pub fn work(edit scheduler: Scheduler, edit journal: Journal, clients: [web.Client]) {
   // The scheduler never has more calls out than this, so no call waits for a worker.
   slots = scheduler.lanes.sum(lane => lane.limits.concurrency)
   with Calls = Queue<Call>.new(slots), Inbox = Queue<News>.new(slots) {
-    tasks.cancel_when(
-      () => direct(edit scheduler, edit journal),
-      () => tasks.each_index(slots, _ => make_calls(clients)),
+    sockets.receive_signals(
+      [:int, :term],
+      signals => tasks.cancel_when(
+        () => direct(edit scheduler, edit journal),
+        () => tasks.cancel_when(
+          () => tasks.each_index(slots, _ => make_calls(clients)),
+          () => {
+            while signals.next() is not none and queue.put(inbox, :signaled) {}
+          },
+        ),
+      ),
     )
   }
 }
 
 fn direct(edit scheduler: Scheduler, edit journal: Journal) {
   start = Clock.monotonic()
+  var is_in_a_hurry = false
   loop {
     step = scheduler.step(Clock.monotonic() - start, Clock.now())
     journal.save(step.events)  // This has to come first, or a crash could hide a submission.
@@ -37,11 +48,14 @@ fn direct(edit scheduler: Scheduler, edit journal: Journal) {
       if not queue.put(calls, call) { panic("the workers outlive this task") }
     }
 
+    if is_in_a_hurry { return }
     wait = scheduler.time_to_wait(Clock.monotonic() - start) else return
     :ok(all_news) = tasks.limit_waits(wait, () => queue.pop_many(inbox, 1 << 32)) else continue
     for news in all_news {
       match news {
         :answered(call, answer) => scheduler.hear(call, answer, Clock.monotonic() - start)
+        :signaled if scheduler.is_stopping => is_in_a_hurry = true
+        :signaled => scheduler.stop()
       }
     }
   }

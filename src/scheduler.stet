@@ -26,9 +26,10 @@ pub type Scheduler {
   pub readonly ledger: Ledger,
   pub readonly lanes: List<Lane>,
   pub readonly inherited: List<Id> = [],  // what earlier runs left in flight
-  queues: List<SortedSet<Int>>,           // what's on offer to each provider
-  held: Map<Id, List<Int>> = Map(),       // blocked items, by the document that they cite
-  losses: Map<(Id, Int), Int> = Map(),    // by document and provider
+  pub readonly is_stopping: Bool = false,
+  queues: List<SortedSet<Int>>,         // what's on offer to each provider
+  held: Map<Id, List<Int>> = Map(),     // blocked items, by the document that they cite
+  losses: Map<(Id, Int), Int> = Map(),  // by document and provider
   unsaved: List<Event> = [],
 }
 
@@ -56,6 +57,7 @@ pub fn Scheduler.new(items: [Item], take ledger: Ledger, providers: [Limits]) ->
 pub fn Scheduler.step(edit self, elapsed: Duration, now: Moment) -> Step {
   var calls = List<Call>()
   for provider in 0..@lanes.size {
+    if @is_stopping { break }
     while @lanes[provider].start_lookup(elapsed) is some(inquiry) {
       calls.push(Call { provider, request: :look_up(inquiry) })
     }
@@ -84,11 +86,15 @@ pub fn Scheduler.hear(edit self, call: Call, answer: Answer, elapsed: Duration) 
   }
 }
 
+// Starts no more calls. The run is over when those under way have been answered.
+pub fn Scheduler.stop(edit self) { @is_stopping = true }
+
 // After a step, how long to wait for an answer before the next. Returns none when the run is over.
 pub fn Scheduler.time_to_wait(self, elapsed: Duration) -> Duration? {
   var waits = List<Duration>()
   for provider, lane in @lanes {
     if lane.calls > 0 { waits.push(forever) }
+    if @is_stopping { continue }
     if lane.next_lookup_at() is some(time) { waits.push(max(time - elapsed, 0s)) }
     if @next_submission_at(provider) is some(time) { waits.push(max(time - elapsed, 0s)) }
   }
