@@ -295,3 +295,29 @@ test "a signal lets the calls under way finish, and a second doesn't" {
     expect run_month() == "A stamped, N stamped"
   })
 }
+
+type Few = Int where 0 <= it <= 3
+type Drafts = List<(documents.Kind, Few, Few, Few)> where it.size <= 12
+
+test "any month comes to rest after flaky providers recover" (drafts: Drafts) {
+  var month: List<Document> = [invoice("0", 3)]
+  for (kind, cited, pesos, hours) in drafts {
+    plain = invoice("{month.size}", documents.Amount.units(pesos * 100), 1h * hours)
+    month.push(if kind is :invoice { plain } else { Document { ..plain, kind, cites: "{cited}" } })
+  }
+
+  with_books(month, alfa: 3, () => {
+    for name in ["alfa", "beta"] { set_peer(name, :flaky(40), optional: true) }
+    _ = run_month()
+    for name in ["alfa", "beta"] { set_peer(name, :ok) }
+
+    for position, row in run_month().split_text(", ").list() {
+      match month[position].cites {
+        none => expect row.ends_with("stamped")
+        some(cited) if Peers.stamped.has(cited) =>
+          expect row.ends_with("stamped") or row.ends_with("rejected")
+        some(_) => expect row.ends_with("blocked")
+      }
+    }
+  })
+}
