@@ -49,7 +49,7 @@ pub fn rows(batch: Batch, run: Scheduler, now: Moment) -> List<Row> {
 fn item_row(item: Item, run: Scheduler, now: Moment) -> Row {
   (status, detail) = match standing_of(item, run.ledger, now) {
     :sent(entry) => return Row { ..sent_row(entry, run), line: item.line }
-    :ready(_) => (Status.blocked, why_not_taken(run))
+    :ready(_) => (Status.blocked, why_not_taken(item, run))
     :blocked(reason) => (Status.blocked, reason)
     :rejected(reason) => (Status.rejected, reason)
   }
@@ -99,8 +99,12 @@ fn sent_row(entry: Entry, run: Scheduler) -> Row {
   }
 }
 
-fn why_not_taken(run: Scheduler) -> Text {
+fn why_not_taken(item: Item, run: Scheduler) -> Text {
   if run.is_stopping { return "the run was stopped" }
+  if run.is_holding(item) {
+    return "it waits for an unsent document that cites the same invoice"
+  }
+
   reasons = run.lanes.map(lane => {
     has_credit = run.ledger.has_credit(lane.limits.name, lane.limits.credits)
     reason = lane.closed_because else if has_credit { "kept losing it" } else { "no credits left" }

@@ -28,7 +28,7 @@ pub type Scheduler {
   pub readonly inherited: List<Id> = [],  // what earlier runs left in flight
   pub readonly is_stopping: Bool = false,
   queues: List<SortedSet<Int>>,         // what's on offer to each provider
-  held: Map<Id, List<Int>> = Map(),     // blocked items, by the document that they cite
+  held: Map<Id, Set<Int>> = Map(),      // blocked items, by the document that they cite
   losses: Map<(Id, Int), Int> = Map(),  // by document and provider
   unsaved: List<Event> = [],
 }
@@ -102,6 +102,11 @@ pub fn Scheduler.time_to_wait(self, elapsed: Duration) -> Duration? {
   waits.min()
 }
 
+pub fn Scheduler.is_holding(self, item: Item) -> Bool {
+  cited = item.document.cited_id() else return false
+  @held.get(cited) is some(waiting) and waiting.has(@positions[item.document.id()])
+}
+
 fn Scheduler.next_submission_at(self, provider: Size) -> Duration? {
   lane = @lanes[provider]
   has_credit = @ledger.has_credit(lane.limits.name, lane.limits.credits)
@@ -118,9 +123,10 @@ fn Scheduler.take_nearest(edit self, provider: Size, now: Moment) -> Sealed? {
     :ready(sealed) => return sealed
     :blocked(_) => {
       cited = item.document.cited_id() else panic("only a citing document is blocked")
-      @held.get_or_insert(cited, []).push(position)
+      @held.get_or_insert(cited, Set()).add(position)
     }
-    :sent(_) | :rejected(_) => {}
+    :rejected(_) => if item.document.cited_id() is some(cited) { @release_held(cited) }
+    :sent(_) => {}
   }
 
   none
@@ -139,7 +145,9 @@ fn Scheduler.begin(edit self, sealed: Sealed, provider: Size) {
 fn Scheduler.settle(edit self, id: Id, outcome: Outcome) {
   @ledger.settle(id, outcome) catch _ { panic("a call is about a document in flight") }
   @unsaved.push(:settled(id, outcome))
-  if outcome is :unstamped and @positions.get(id) is some(position) { @offer(position) }
+
+  // One that's to be tried again keeps its turn, so what's held behind it stays held.
+  if outcome is :unstamped and @positions.get(id) is some(position) { return @offer(position) }
 
   // This may decide the documents that cite it, and those that cite the same invoice.
   @release_held(id)

@@ -14,7 +14,7 @@ fn rejected() -> Answer { :report(:rejected(Rejection { reason: "no" })) }
 
 // Takes a step, and checks its calls: "A>0" submits A to the first provider, and "A?0" looks it up.
 fn Scheduler.expect_calls(edit self, elapsed: Duration, expected: Str) -> List<Call> {
-  calls = @step(elapsed, morning()).calls
+  calls = @step(elapsed, morning() + elapsed).calls
   words = calls.map(call => match call.request {
     :submit(sealed) => "{sealed.terms.id.folio}>{call.provider}"
     :look_up(inquiry) => "{inquiry.id.folio}?{call.provider}"
@@ -70,4 +70,27 @@ test "what an earlier run left in flight is only ever asked of its own provider"
   }
 
   _ = second.expect_calls(10s, "A>0")
+}
+
+test "a credit note that keeps getting lost doesn't lose its cents to the next" {
+  given = batch_of([invoice("A"), credit_note("N", "A", 60), credit_note("M", "A", 60)])
+  var run = Scheduler(given.items, Ledger(), [limits("alfa")])
+  for call in run.expect_calls(0s, "A>0") { run.hear(call, stamped(), 0s) }
+  for start in [0s, 20s, 40s] {
+    for call in run.expect_calls(start, "N>0") { run.hear(call, :unclear("lost"), start) }
+    for call in run.expect_calls(start + 10s, "N?0") {
+      run.hear(call, :report(:absent), start + 10s)
+    }
+  }
+
+  _ = run.expect_calls(60s, "")
+  expect run.time_to_wait(60s) is none and run.is_holding(given.items[2])
+}
+
+test "a credit note whose deadline passes before its retry makes way for the next" {
+  given = batch_of([invoice("A"), credit_note("N", "A", 60, age: 71h), credit_note("M", "A", 60)])
+  var run = Scheduler(given.items, Ledger(), [limits("alfa")])
+  for call in run.expect_calls(0s, "A>0") { run.hear(call, stamped(), 0s) }
+  for call in run.expect_calls(0s, "N>0") { run.hear(call, :busy("down", 0s), 0s) }
+  _ = run.expect_calls(2h, "M>0")
 }
