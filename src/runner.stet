@@ -39,14 +39,20 @@ pub fn work(edit scheduler: Scheduler, edit journal: Journal, clients: [web.Clie
 }
 
 fn direct(edit scheduler: Scheduler, edit journal: Journal) {
+  // A call is made only once its step is on disk. Otherwise a crash could hide a submission.
+  claim before hand_out(call) {
+    last Scheduler.step returned latest
+      and latest.calls.has(call)
+      and last Journal.save(_, events) returned _
+      and events == latest.events
+  }
+
   start = Clock.monotonic()
   var is_in_a_hurry = false
   loop {
     step = scheduler.step(Clock.monotonic() - start, Clock.now())
-    journal.save(step.events)  // This has to come first, or a crash could hide a submission.
-    for call in step.calls {
-      if not queue.put(calls, call) { panic("the workers outlive this task") }
-    }
+    journal.save(step.events)
+    for call in step.calls { hand_out(call) }
 
     if is_in_a_hurry { return }
     wait = scheduler.time_to_wait(Clock.monotonic() - start) else return
@@ -59,6 +65,10 @@ fn direct(edit scheduler: Scheduler, edit journal: Journal) {
       }
     }
   }
+}
+
+fn hand_out(call: Call) {
+  if not queue.put(calls, call) { panic("the workers outlive this task") }
 }
 
 fn make_calls(clients: [web.Client]) {
