@@ -42,3 +42,12 @@ test "a citing document is blocked until it can carry its invoice's identifier" 
   expect standing_of(item(credit_note("N", "A", 100.01)), ledger, morning())
     == :rejected("only 100.00 remains on A")
 }
+
+test "a credit note for another receiver or currency is rejected" {
+  var ledger = with_in_flight(invoice("A"))
+  ledger.settle(id("A"), :stamped(stamp(7)))
+  note = credit_note("N", "A", 1)
+  other = each(Document { ..note, receiver: "XEXX010101000" }, Document { ..note, currency: "USD" })
+  expect standing_of(item(other), ledger, morning())
+    == :rejected("its receiver or currency isn't that of A")
+}
