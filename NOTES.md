@@ -24,3 +24,22 @@
 6. A document whose totals break the user's rules is never sent.
 7. The register leaves out no document, and never calls one rejected or blocked if it may have been
    stamped.
+
+## Other rules
+- A line that can't be read, or has an unknown field, is rejected by itself. So are all the lines
+  that share an issuer and a folio, unless that very content has been sent already.
+- A document that was never submitted can be corrected under its folio. From the first try its
+  content is fixed, even if that call never connected.
+- If a line is edited after it was sent, or removed while it's unresolved, what was sent gets a row
+  of its own with no line number, unless it's known not to have been acted on.
+- A submission in doubt is still resolved after its deadline. A date in the future is left for the
+  provider to judge.
+- A credit note needs its invoice's receiver and currency. So does the replacement of an invoice
+  that has been credited, and its total can't be less than those cents. A credit note can't be cited.
+- A credit note that doesn't fit is blocked while others on its invoice are in flight, and is
+  rejected only once they're settled. A later one that fits may pass it. A replacement waits for all
+  that's in flight on its invoice.
+- A failing provider gets one document at a time, and none while it doesn't answer lookups. After a
+  401, 402 or 403, or once patience runs out, it gets no more in that run.
+- A provider that loses a document three times isn't offered it again in that run.
+- A second run on a folder that's in use exits with 2.
