@@ -62,6 +62,7 @@ pub type Ledger {
     }
   }
   claim every _, entry in @entries { 0 <= entry.carried <= entry.terms.cents }
+  claim every id, entry in @entries { entry.terms.id == id }
   // No invoice is replaced twice.
   claim every id: Id { replacements_of(@entries, id) <= 1 }
   // The running totals agree with the entries.
@@ -70,6 +71,9 @@ pub type Ledger {
   }
   claim every id: Id {
     (@tallies.get(id)?.replacements else 0) == replacements_of(@entries, id)
+  }
+  claim every id: Id {
+    (@tallies.get(id)?.in_flight else 0) == in_flight_on(@entries, id)
   }
   claim every provider: Text {
     (@spent.get(provider) else 0) == stamps_at(@entries, provider)
@@ -107,9 +111,49 @@ spec fn replacements_of(entries: Map<Id, Entry>, id: Id) -> Int {
   entries.values().count(entry => entry.terms.role == :replacement(id) and could_count(entry))
 }
 
+spec fn in_flight_on(entries: Map<Id, Entry>, id: Id) -> Int {
+  entries.values().count(entry => {
+    (entry.terms.role == :credit_note(id) or entry.terms.role == :replacement(id))
+      and entry.outcome is none
+  })
+}
+
 spec fn could_count(entry: Entry) -> Bool { entry.outcome is not some(:unstamped | :rejected(_)) }
 
-pub fn Ledger.new() -> Ledger { Ledger {} }
+// It has never been sent, or else this very content was, and is known not to have been acted on.
+spec fn is_unsent(entries: Map<Id, Entry>, terms: Terms) -> Bool {
+  if entries.get(terms.id) is some(earlier) {
+    earlier.terms == terms and earlier.outcome is some(:unstamped)
+  }
+}
+
+// What a credit note or a replacement needs of the document that it cites.
+spec fn fits_cited(entries: Map<Id, Entry>, terms: Terms) -> Bool {
+  :credit_note(id) | :replacement(id) = terms.role else return true
+  cited = entries.get(id) else return false
+  if cited.outcome is not some(:stamped(_)) or cited.terms.role is :credit_note(_) { return false }
+  if replacements_of(entries, id) > 0 { return false }
+
+  credited = cited.carried + credited_on(entries, id)
+  is_same_account =
+    terms.receiver == cited.terms.receiver and terms.currency == cited.terms.currency
+  if terms.role is :credit_note(_) {
+    return is_same_account and credited + terms.cents <= cited.terms.cents
+  }
+
+  in_flight_on(entries, id) == 0
+    and (credited == 0 or (is_same_account and terms.cents >= credited))
+}
+
+pub spec fn may_send(entries: Map<Id, Entry>, terms: Terms) -> Bool {
+  is_unsent(entries, terms) and fits_cited(entries, terms)
+}
+
+pub fn Ledger.new() -> Ledger {
+  claim result.entries.is_empty()
+
+  Ledger {}
+}
 
 pub fn Ledger.has_credit(self, provider: Text, prepaid: Int) -> Bool {
   claim result == (stamps_at(@entries, provider) < prepaid)
@@ -125,6 +169,28 @@ fn Ledger.tally(self, id: Id) -> Tally { @tallies.get(id) else Tally {} }
 
 // Says why this document can't be sent to any provider now, or returns none if it can.
 pub fn Ledger.refusal(self, terms: Terms) -> Refusal? {
+  claim (result is none) == may_send(@entries, terms)
+  claim (result is some(:already_sent))
+    == (@entries.get(terms.id) is some(earlier)
+      and earlier.terms == terms
+      and earlier.outcome is not some(:unstamped))
+  claim (result is some(:content_changed))
+    == (@entries.get(terms.id) is some(earlier) and earlier.terms != terms)
+
+  // A document only waits for what's really missing or in flight, and isn't turned away for good
+  // over one that may yet fail.
+  claim if is_unsent(@entries, terms) and terms.role is :credit_note(id) | :replacement(id) {
+    if @entries.get(id) is some(cited) and cited.outcome is some(:stamped(_)) {
+      result is not some(:cited_not_stamped)
+        and (result is some(:awaits_others))
+          == (result is not none
+            and cited.terms.role is not :credit_note(_)
+            and in_flight_on(@entries, id) > 0)
+    } else {
+      result is some(:cited_not_stamped)
+    }
+  }
+
   if @entries.get(terms.id) is some(earlier) {
     if earlier.terms != terms { return :content_changed }
     if earlier.outcome is not some(:unstamped) { return :already_sent }
@@ -181,6 +247,7 @@ pub fn Ledger.begin(edit self, terms: Terms, provider: Text, prepaid: Int) {
     @entries[terms.id].carried == (old @entries)[cited].carried + credited_on(old @entries, cited)
   }
 
+  claim if succeeds and terms.role is not :replacement(_) { @entries[terms.id].carried == 0 }
   claim if succeeds { stamps_at(@entries, provider) <= prepaid }
   claim if succeeds {
     @entries.get(terms.id) is some(entry)
@@ -195,10 +262,8 @@ pub fn Ledger.begin(edit self, terms: Terms, provider: Text, prepaid: Int) {
 
   claim if fails { identical(self, old self) }
 
-  // A new invoice is only ever refused for lack of credits.
-  claim if terms.role is :invoice and not (old @entries).has(terms.id) {
-    succeeds == (stamps_at(old @entries, provider) < prepaid)
-  }
+  // Whatever the rules allow is only ever refused for lack of credits.
+  claim succeeds == (may_send(old @entries, terms) and stamps_at(old @entries, provider) < prepaid)
 
   if @refusal(terms) is some(refusal) { fail refusal }
   if not @has_credit(provider, prepaid) { fail Refusal.no_credits }
