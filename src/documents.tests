@@ -9,6 +9,21 @@ test "the content's spelling is fixed" {
       + `"cited_uuid":"00000000-0000-0000-0000-000000000001"}`
 }
 
+test "the content reads back as the document and the identifier" (
+  folio: Folio,
+  cites: Folio,
+  currency: Text,
+  lines: List<Line>,
+  figures: [Money; 4],
+  cited: u32,
+) {
+  [subtotal, tax, withheld, total] = figures
+  note = credit_note(folio, cites, 0)
+  document = Document { ..note, currency, lines, subtotal, tax, withheld, total }
+  expect json.decode_strict<Content>(document.content(stamp(cited)))
+    == Content { document, cited_uuid: stamp(cited) }
+}
+
 fn read_changed(part: Str, changed: Str) -> Document {
   json.decode_strict<Document>(json.encode(invoice("A")).replace(part, changed))
 }

@@ -1,11 +1,39 @@
 // Where a line of the batch stands, given the ledger. The scheduler and the register both ask here.
 import sha256
 import ./batch { Item }
-import ./documents { Amount, Document }
-import ./ledger { Entry, Ledger, Refusal, Role, Terms }
+import ./documents { Amount, Document, Id }
+import ./ledger { Entry, Ledger, Refusal, Role, Terms, may_send }
 
 // A document's content, and the terms that the ledger holds it to.
 pub type Sealed { pub readonly terms: Terms, pub readonly content: Text }
+  claim @terms.hash == sha256.sha256(@content)
+
+// Whether the ledger would be judging this very document.
+pub spec fn is_about(terms: Terms, document: Document) -> Bool {
+  terms.id == Id { issuer: document.issuer, folio: document.folio }
+    and terms.receiver == document.receiver
+    and terms.currency == document.currency
+    and terms.cents == document.total.units
+    and match terms.role {
+      :invoice => document.kind is :invoice
+      :credit_note(cited) => document.kind is :credit_note
+        and cited.issuer == document.issuer
+        and document.cites == cited.folio
+      :replacement(cited) => document.kind is :replacement
+        and cited.issuer == document.issuer
+        and document.cites == cited.folio
+    }
+}
+
+// Whether the content is this document, with the stamp of the one that it cites.
+pub spec fn is_sealed_from(sealed: Sealed, document: Document, entries: Map<Id, Entry>) -> Bool {
+  is_about(sealed.terms, document) and match sealed.terms.role {
+    :invoice => sealed.content == document.content(none)
+    :credit_note(id) | :replacement(id) => entries.get(id) is some(cited)
+      and cited.outcome is some(:stamped(stamp))
+      and sealed.content == document.content(stamp)
+  }
+}
 
 pub type Standing =
   | ready(Sealed)
@@ -17,8 +45,34 @@ pub fn standing_of(item: Item, ledger: Ledger, now: Moment) -> Standing {
   claim if result is :ready(sealed) {
     item.fault is none
       and now <= item.deadline
-      and ledger.refusal(sealed.terms) is none
-      and sealed.terms.hash == sha256.sha256(sealed.content)
+      and may_send(ledger.entries, sealed.terms)
+      and is_sealed_from(sealed, item.document, ledger.entries)
+  }
+
+  // A sound document that's new and in time is always ready, if what it cites allows that.
+  claim every terms: Terms {
+    if is_about(terms, item.document)
+        and not ledger.entries.has(terms.id)
+        and may_send(ledger.entries, terms)
+        and item.fault is none
+        and now <= item.deadline {
+      result is :ready(_)
+    }
+  }
+
+  // One that waits for another document is blocked, and isn't rejected.
+  spec own_terms = seal(item.document, ledger).terms
+  claim (result is :blocked(_))
+    == (item.fault is none
+      and ledger.refusal(own_terms) is some(:cited_not_stamped | :awaits_others))
+
+  // It counts as sent just if this very content is in flight, or was stamped or rejected.
+  claim (result is :sent(_))
+    == (ledger.entries.get(item.document.id()) is some(entry)
+      and entry.terms == own_terms
+      and entry.outcome is not some(:unstamped))
+  claim if result is :sent(entry) {
+    ledger.entries.get(item.document.id()) == entry and is_about(entry.terms, item.document)
   }
 
   sealed = seal(item.document, ledger)
