@@ -34,19 +34,100 @@ pub Fault is Shown {
   }
 }
 
+// Whether the stated figures agree with the lines and the rules, in exact arithmetic on cents.
+pub spec fn has_right_totals(rules: Rules, document: Document) -> Bool {
+  lines = document.lines
+  taxes = rules.taxes.entry_list()
+  slack = rules.tolerance.units
+  (every line in lines {
+    every name in line.taxes { rules.taxes.has(name) }
+  })
+    and -slack <= document.subtotal.units - lines.sum(line => line_cents(rules, line)) <= slack
+    and -slack <= document.tax.units - taxes_cents(rules, taxes, lines, withheld: false) <= slack
+    and -slack
+      <= document.withheld.units - taxes_cents(rules, taxes, lines, withheld: true)
+      <= slack
+    and document.total.units
+      == document.subtotal.units + document.tax.units - document.withheld.units
+}
+
+// A price and a quantity each have six places, so their product has ten more than a cent has.
+spec fn line_cents(rules: Rules, line: Line) -> Int {
+  rounded(line.unit_price.units * line.quantity.units, 10_000_000_000, rules.rounding)
+}
+
+spec fn taxes_cents(
+  rules: Rules,
+  taxes: [MapEntry<Text, Tax>],
+  lines: [Line],
+  withheld: Bool,
+) -> Int {
+  taxes.sum(tax => {
+    if tax.value.withheld == withheld {
+      tax_cents(rules, lines, tax.key, tax.value.rate)
+    } else {
+      0
+    }
+  })
+}
+
+spec fn tax_cents(rules: Rules, lines: [Line], name: Str, rate: Rate) -> Int {
+  match rules.round_taxes_by {
+    :line => lines.sum(line => if line.taxes.has(name) {
+      share(rules, line_cents(rules, line), rate)
+    } else {
+      0
+    })
+    :document => share(
+      rules,
+      lines.sum(line => if line.taxes.has(name) { line_cents(rules, line) } else { 0 }),
+      rate,
+    )
+  }
+}
+
+spec fn share(rules: Rules, cents: Int, rate: Rate) -> Int {
+  rounded(cents * rate.units, 1_000_000, rules.rounding)
+}
+
+// `amount / unit` as a whole number, for an amount that isn't negative.
+spec fn rounded(amount: Int, unit: Int, rounding: Round) -> Int {
+  require unit > 0
+
+  whole = amount / unit
+  rest = amount % unit
+  goes_up = match rounding {
+    :down | :floor => false
+    :up | :ceiling => rest > 0
+    :half_up => 2 * rest >= unit
+    :half_down => 2 * rest > unit
+    :half_even => 2 * rest > unit or (2 * rest == unit and whole % 2 == 1)
+  }
+
+  if goes_up { whole + 1 } else { whole }
+}
+
 pub fn Rules.deadline(self, document: Document) -> Moment {
   document.issued_at + 1h * @stamp_within_hours
 }
 
 // Fails with the first thing that's wrong with the document's totals.
 pub fn Rules.check_totals(self, document: Document) {
+  claim if succeeds { has_right_totals(self, document) }
+  claim if has_right_totals(self, document) { succeeds or fails :too_large }
+
   // However loose the tolerance is, the stated figures add up to the cent.
   claim if succeeds {
     document.total == document.subtotal + document.tax - document.withheld
   }
 
   var subtotal: Amount = 0, charged: Amount = 0, withheld: Amount = 0
-  for line in document.lines {
+  for at, line in document.lines {
+    invariant subtotal.units == document.lines[..at].sum(done => line_cents(self, done))
+    invariant every done in document.lines[..at] {
+      every name in done.taxes { @taxes.has(name) }
+    }
+
     if line.taxes.first_where(name => not @taxes.has(name)) is some(unknown) {
       fail Fault.unknown_tax(unknown)
     }
@@ -55,6 +136,11 @@ pub fn Rules.check_totals(self, document: Document) {
   }
 
   for name, tax in @taxes {
+    invariant charged.units + taxes_cents(self, _rest.entry_list(), document.lines, withheld: false)
+      == taxes_cents(self, @taxes.entry_list(), document.lines, withheld: false)
+    invariant withheld.units + taxes_cents(self, _rest.entry_list(), document.lines, withheld: true)
+      == taxes_cents(self, @taxes.entry_list(), document.lines, withheld: true)
+
     due = @tax_due(document.lines, name, tax.rate)
     if tax.withheld { withheld = add(withheld, due) } else { charged = add(charged, due) }
   }
@@ -72,11 +158,15 @@ fn Rules.check_figure(self, figure: Figure, stated: Amount, due: Amount) {
 }
 
 fn Rules.line_amount(self, line: Line) -> Amount {
-  rounded = line.unit_price.mul_to_places(line.quantity, 2, @rounding) else fail Fault.too_large
-  Amount.from_decimal(rounded, @rounding) else panic("a number fits with fewer places")
+  claim if succeeds { result.units == line_cents(self, line) and result >= 0 }
+
+  product = line.unit_price.mul_to_places(line.quantity, 2, @rounding) else fail Fault.too_large
+  Amount.from_decimal(product, @rounding) else panic("a number fits with fewer places")
 }
 
 fn Rules.tax_due(self, lines: [Line], name: Str, rate: Rate) -> Amount {
+  claim if succeeds { result.units == tax_cents(self, lines, name, rate) }
+
   var base: Amount = 0, by_line: Amount = 0
   for line in lines {
     if not line.taxes.has(name) { continue }
@@ -92,6 +182,8 @@ fn Rules.tax_due(self, lines: [Line], name: Str, rate: Rate) -> Amount {
 }
 
 fn Rules.tax_on(self, base: Amount, rate: Rate) -> Amount {
+  claim if succeeds and base >= 0 { result.units == share(self, base.units, rate) }
+
   base.mul(rate, @rounding) else fail Fault.too_large
 }
 
