@@ -1,7 +1,7 @@
 // Reads the run's documents, one on each line. A bad line doesn't hold up the others.
 import json
 import ./documents { Document, Id }
-import ./rules { Rules }
+import ./rules { Rules, has_right_totals }
 
 // `fault` says why the document must not be sent, if the file alone shows that.
 pub data Item { line: Int, document: Document, deadline: Moment, fault: Text? }
@@ -11,9 +11,37 @@ pub data Unreadable { line: Int, reason: Text }
 // The items are in order of deadline, and then of line.
 pub data Batch { items: List<Item>, unreadable: List<Unreadable> }
 
+// Whether the item carries what the rules say of its document.
+pub spec fn is_checked(item: Item, rules: Rules) -> Bool {
+  item.deadline == item.document.issued_at + 1h * rules.stamp_within_hours
+    and (item.fault is not none or has_right_totals(rules, item.document))
+}
+
 pub fn parse(input: [u8], rules: Rules) -> Batch {
+  claim every item in result.items { is_checked(item, rules) }
+  claim every later in 0..result.items.size {
+    every sooner in 0..later {
+      result.items[sooner].deadline <= result.items[later].deadline
+    }
+  }
+
+  // Each line that isn't blank is there once, whether or not it can be read.
+  spec lines = (input.strip_prefix("\u{feff}") else input).parts('\n')
+  claim every number: Int {
+    result.items.count(item => item.line == number)
+        + result.unreadable.count(bad => bad.line == number)
+      == if 1 <= number <= lines.size and not lines[number - 1].trim().is_empty() { 1 } else { 0 }
+  }
+
   var items = List<Item>(), unreadable = List<Unreadable>(), line = 0
   for text in (input.strip_prefix("\u{feff}") else input).split('\n') {
+    invariant 0 <= line <= lines.size and _rest.remaining() == lines[line..]
+    invariant every item in items { is_checked(item, rules) }
+    invariant every number: Int {
+      items.count(item => item.line == number) + unreadable.count(bad => bad.line == number)
+        == if 1 <= number <= line and not lines[number - 1].trim().is_empty() { 1 } else { 0 }
+    }
+
     line += 1
     if text.trim().is_empty() { continue }
     document = json.decode_strict<Document>(text) catch e {
@@ -37,9 +65,26 @@ fn fault_in(document: Document, rules: Rules) -> Text? {
 
 // Nothing says which of two documents with one folio is meant, so neither is sent.
 fn mark_repeats(edit items: [Item]) {
+  claim every i, item in items { is_marked(item, (old items)[i], old items) }
+
   var counts = Map<Id, Int>()
-  for item in items { counts.increment(item.document.id()) }
-  for edit item in items {
+  for at, item in items {
+    invariant every id: Id { (counts.get(id) else 0) == lines_with(items[..at], id) }
+
+    counts.increment(item.document.id())
+  }
+
+  for at, edit item in items {
+    invariant every i in 0..at { is_marked(items[i], (old items)[i], old items) }
+    invariant every i in at..items.size { identical(items[i], (old items)[i]) }
+
     if counts[item.document.id()] > 1 { item.fault = "its folio is on more than one line" }
   }
+}
+
+spec fn lines_with(items: [Item], id: Id) -> Int { items.count(item => item.document.id() == id) }
+
+spec fn is_marked(item: Item, was: Item, all: [Item]) -> Bool {
+  identical(item, Item { ..was, fault: item.fault })
+    and (item.fault is none) == (was.fault is none and lines_with(all, was.document.id()) <= 1)
 }
