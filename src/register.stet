@@ -38,7 +38,8 @@ pub fn rows(batch: Batch, run: Scheduler, now: Moment) -> List<Row> {
     if not row.provider.is_empty() { shown.add(Id { issuer: row.issuer, folio: row.folio }) }
   }
 
-  for id in batch.items.map(item => item.document.id()) + run.inherited {
+  named = batch.items.map(item => item.document.id()) + batch.unreadable.filter_map(bad => bad.id)
+  for id in named + run.inherited {
     entry = run.ledger.entries.get(id) else continue
     if entry.outcome is not some(:unstamped) and shown.add(id) { all.push(sent_row(entry, run)) }
   }

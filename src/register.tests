@@ -10,7 +10,7 @@ fn Ledger.record(edit self, document: Document, outcome: Outcome?, provider: Str
   if outcome is some(known) { @settle(document.id(), known) }
 }
 
-fn register_of(input: Str, ledger: Ledger) -> List<Row> {
+fn register_of(input: [u8], ledger: Ledger) -> List<Row> {
   given = batch.parse(input, plain_rules())
   alfa = Limits { name: "alfa", credits: 0, concurrency: 1, settle: 1s, patience: 1s }
   rows(given, Scheduler(given.items, ledger, [alfa]), morning())
@@ -52,6 +52,21 @@ test "editing or removing a line doesn't hide what was sent" {
   expect all.map(row => "{row.line else 0} {row.folio} {row.status.name}")
     == ["1 A rejected", "0 A stamped", "0 B unresolved"]
   expect all[2].detail.contains("no longer listed")
+}
+
+test "nor does an edit that makes the line unreadable" {
+  var ledger = Ledger()
+  ledger.record(invoice("A"), :stamped(stamp(1)))
+  line = as_lines([invoice("A")])
+  edited = [
+    line.bytes.replace(`"total"`, `"note":"paid","total"`),
+    line.bytes.replace("100.00}", "100.001}"),
+    line.bytes.replace("Work", concat(["A", [0xf1], "o"])),  // saved as Latin-1
+  ]
+
+  all = register_of(edited[each(0..3)], ledger)
+  expect all.map(row => "{row.line else 0} {row.folio} {row.status.name}")
+    == ["1  rejected", "0 A stamped"]
 }
 
 test "a folio comes out exactly" (folio: Text) {
