@@ -11,7 +11,12 @@ const max_pause = 30s  // between lookups of one document
 pub data Limits { name: Text, credits: Int, concurrency: Int, settle: Duration, patience: Duration }
 
 // A submission whose fate isn't known. The provider may act on it until `settles_at`.
-pub data Inquiry { id: Id, settles_at: Duration, ask_at: Duration, pause: Duration = first_pause }
+pub type Inquiry {
+  pub readonly id: Id,
+  pub readonly settles_at: Duration,
+  pub readonly ask_at: Duration,
+  pause: Duration = first_pause,
+}
 
 fn is_sooner(a: Inquiry, b: Inquiry) -> Bool { a.ask_at < b.ask_at }
 
@@ -27,8 +32,47 @@ pub type Lane {
   trouble: Trouble? = none,
   rests_until: Duration = 0s,
 }
+  claim every method { @limits == old @limits }
 
-pub fn Lane.new(take limits: Limits) -> Lane { Lane { limits } }
+// How many inquiries about this document, with this time to settle, are waiting to be made.
+pub spec fn Lane.waiting(self, id: Id, settles_at: Duration) -> Int {
+  @inquiries.items().count(inquiry => inquiry.id == id and inquiry.settles_at == settles_at)
+}
+
+pub spec fn Lane.has_same_inquiries(self, other: Lane) -> Bool {
+  every id: Id {
+    every time: Duration { @waiting(id, time) == other.waiting(id, time) }
+  }
+}
+
+// Whether this lane has the other's inquiries, and just that one more.
+pub spec fn Lane.has_one_more(self, other: Lane, added: Id, settles_at: Duration) -> Bool {
+  every id: Id {
+    every time: Duration {
+      more = if id == added and time == settles_at { 1 } else { 0 }
+      @waiting(id, time) == other.waiting(id, time) + more
+    }
+  }
+}
+
+// Whether a stamp or a rejection is recorded just when the provider reports it, and as it does.
+pub spec fn follows_verdict(outcome: Outcome?, answer: Answer) -> Bool {
+  match answer {
+    :report(:stamped(stamp)) => outcome is some(:stamped(uuid)) and uuid == stamp.uuid
+    :report(:rejected(rejection)) =>
+      outcome is some(:rejected(reason)) and reason == rejection.reason
+    else => outcome is none | some(:unstamped)
+  }
+}
+
+pub fn Lane.new(take limits: Limits) -> Lane {
+  claim result.limits == limits
+  claim every id: Id {
+    every time: Duration { result.waiting(id, time) == 0 }
+  }
+
+  Lane { limits }
+}
 
 // When the provider can take another document, or none if that depends on an answer.
 pub fn Lane.next_submission_at(self) -> Duration? {
@@ -49,6 +93,12 @@ pub fn Lane.next_lookup_at(self) -> Duration? {
 pub fn Lane.start_submission(edit self) { @calls += 1 }
 
 pub fn Lane.start_lookup(edit self, now: Duration) -> Inquiry? {
+  claim if result is some(inquiry) {
+    inquiry.ask_at == now and (old self).has_one_more(self, inquiry.id, inquiry.settles_at)
+  } else {
+    @has_same_inquiries(old self)
+  }
+
   if (try @next_lookup_at()) > now { return none }
   inquiry = @inquiries.pop(is_sooner) else panic("a lookup is due")
   @calls += 1
@@ -57,6 +107,8 @@ pub fn Lane.start_lookup(edit self, now: Duration) -> Inquiry? {
 
 // Starts asking after a document that was sent at some time before `now`.
 pub fn Lane.inquire(edit self, take id: Id, now: Duration) {
+  claim @has_one_more(old self, id, now + @limits.settle)
+
   inquiry = Inquiry { id, settles_at: now + @limits.settle, ask_at: now + first_pause }
   @inquiries.push(inquiry, is_sooner)
 }
@@ -64,6 +116,14 @@ pub fn Lane.inquire(edit self, take id: Id, now: Duration) {
 // Returns the submission's outcome, or starts an inquiry if the answer doesn't show it.
 pub fn Lane.end_submission(edit self, id: Id, answer: Answer, now: Duration) -> Outcome? {
   claim (result is some(:unstamped)) == (answer is :busy(_, _) | :closed(_))
+  claim follows_verdict(result, answer)
+
+  // The provider's whole time to settle is counted from the end of the call.
+  claim if result is none {
+    @has_one_more(old self, id, now + @limits.settle)
+  } else {
+    @has_same_inquiries(old self)
+  }
 
   @calls -= 1
   match answer {
@@ -88,6 +148,14 @@ pub fn Lane.end_lookup(edit self, inquiry: Inquiry, answer: Answer, now: Duratio
   // "Absent" is believed only if it was asked after the provider's last chance to act.
   claim (result is some(:unstamped))
     == (answer is :report(:absent) and inquiry.ask_at >= inquiry.settles_at)
+  claim follows_verdict(result, answer)
+
+  // Asking again never moves the time to settle.
+  claim if result is none and inquiry.ask_at < inquiry.settles_at + @limits.patience {
+    @has_one_more(old self, inquiry.id, inquiry.settles_at)
+  } else {
+    @has_same_inquiries(old self)
+  }
 
   @calls -= 1
   @unanswered.swap_remove(inquiry.id)

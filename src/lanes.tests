@@ -1,4 +1,4 @@
-import ./providers { Stamp }
+import ./providers { Rejection, Stamp }
 import ./samples { id, stamp }
 
 fn idle() -> Lane {
@@ -32,6 +32,12 @@ test "absent is believed only if it's asked late enough" {
   expect lane.look_up(:report(:absent), 14s, takes: 5s) is none
   expect lane.look_up(:report(:pending), 19s) is none
   expect lane.look_up(:report(:absent), 30s) == :unstamped
+}
+
+test "a lookup can show a rejection" {
+  var lane = idle()
+  expect lane.submit(:unclear("lost"), 0s) is none
+  expect lane.look_up(:report(:rejected(Rejection { reason: "no" })), 1s) == :rejected("no")
 }
 
 test "a provider that doesn't answer for one document gets no more" {

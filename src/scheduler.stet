@@ -3,8 +3,8 @@ import sorted { SortedSet }
 import ./batch { Item }
 import ./documents { Id }
 import ./journal { Event }
-import ./lanes { Inquiry, Lane, Limits }
-import ./ledger { Ledger, Outcome }
+import ./lanes { Inquiry, Lane, Limits, follows_verdict }
+import ./ledger { Entry, Ledger, Outcome }
 import ./providers { Answer }
 import ./standing { Sealed, standing_of }
 
@@ -12,6 +12,13 @@ import ./standing { Sealed, standing_of }
 const max_losses = 3
 
 pub type Request = submit(Sealed) | look_up(Inquiry)
+
+fn Request.id(self) -> Id {
+  match self {
+    :submit(sealed) => sealed.terms.id
+    :look_up(inquiry) => inquiry.id
+  }
+}
 
 // `provider` is a position in the list of providers.
 pub data Call { provider: Size, request: Request }
@@ -32,8 +39,50 @@ pub type Scheduler {
   losses: Map<(Id, Int), Int> = Map(),  // by document and provider
   unsaved: List<Event> = [],
 }
+  claim every method {
+    @lanes.size == old @lanes.size
+      and every i, lane in @lanes { lane.limits == (old @lanes)[i].limits }
+  }
+
+spec fn is_in_flight_at(entries: Map<Id, Entry>, id: Id, provider: Text) -> Bool {
+  entries.get(id) is some(entry) and entry.outcome is none and entry.provider == provider
+}
+
+spec fn lookups(calls: [Call], provider: Int, id: Id, settles_at: Duration) -> Int {
+  calls.count(call => {
+    call.provider == provider
+      and call.request is :look_up(inquiry)
+      and inquiry.id == id
+      and inquiry.settles_at == settles_at
+  })
+}
+
+// Whether the inquiries that have left the lanes are just the lookups among the calls.
+spec fn took_lookups(calls: [Call], before: [Lane], after: [Lane]) -> Bool {
+  before.size == after.size and every i, lane in after {
+    every id: Id {
+      every time: Duration {
+        lane.waiting(id, time) + lookups(calls, i, id, time) == before[i].waiting(id, time)
+      }
+    }
+  }
+}
 
 pub fn Scheduler.new(items: [Item], take ledger: Ledger, providers: [Limits]) -> Scheduler {
+  claim identical(result.ledger, old ledger)
+  claim result.lanes.size == providers.size
+
+  // Each document left in flight is asked after at its own provider, with its whole time to settle.
+  claim every i, lane in result.lanes {
+    lane.limits == providers[i] and every id: Id {
+      every time: Duration {
+        is_owed = is_in_flight_at(result.ledger.entries, id, lane.limits.name)
+          and time == lane.limits.settle
+        lane.waiting(id, time) == if is_owed { 1 } else { 0 }
+      }
+    }
+  }
+
   var positions = Map<Id, Int>()
   for position, item in items {
     if item.fault is none { positions[item.document.id()] = position }
@@ -42,6 +91,17 @@ pub fn Scheduler.new(items: [Item], take ledger: Ledger, providers: [Limits]) ->
   // An earlier run may have sent these an instant ago, so the whole time to settle starts again.
   var lanes = providers.map(limits => Lane(limits)), inherited = List<Id>()
   for id, entry in ledger.entries {
+    invariant lanes.size == providers.size
+    invariant every i, lane in lanes {
+      lane.limits == providers[i] and every other: Id {
+        every time: Duration {
+          is_owed =
+            is_in_flight_at(ledger.entries, other, lane.limits.name) and time == lane.limits.settle
+          lane.waiting(other, time) == if is_owed and not _rest.has(other) { 1 } else { 0 }
+        }
+      }
+    }
+
     if not entry.is_in_flight() { continue }
     inherited.push(id)
     for edit lane in lanes {
@@ -55,6 +115,11 @@ pub fn Scheduler.new(items: [Item], take ledger: Ledger, providers: [Limits]) ->
 
 // Starts every call that can start. `elapsed` is the time since the run began.
 pub fn Scheduler.step(edit self, elapsed: Duration, now: Moment) -> Step {
+  claim took_lookups(result.calls, old @lanes, @lanes)
+  claim every call in result.calls {
+    if call.request is :look_up(inquiry) { inquiry.ask_at == elapsed }
+  }
+
   var calls = List<Call>()
   for provider in 0..@lanes.size {
     if @is_stopping { break }
@@ -73,6 +138,37 @@ pub fn Scheduler.step(edit self, elapsed: Duration, now: Moment) -> Step {
 }
 
 pub fn Scheduler.hear(edit self, call: Call, answer: Answer, elapsed: Duration) {
+  // Only the provider that has a document can answer for it.
+  require @ledger.entries.get(call.request.id()) is some(entry)
+    and entry.is_in_flight()
+    and entry.provider == @lanes[call.provider].limits.name
+
+  spec id = call.request.id()
+  spec was = (old @lanes)[call.provider]
+  claim @ledger.entries.get(id) is some(entry) and follows_verdict(entry.outcome, answer)
+  claim every other: Id {
+    other == id or @ledger.entries.get(other) == (old @ledger).entries.get(other)
+  }
+
+  // A document is set free only if it was turned away, or was absent after its time to settle.
+  claim (@ledger.entries[id].outcome is some(:unstamped)) == match call.request {
+    :submit(_) => answer is :busy(_, _) | :closed(_)
+    :look_up(inquiry) => answer is :report(:absent) and inquiry.ask_at >= inquiry.settles_at
+  }
+
+  // That time is counted from the end of the submission, and no later answer moves it.
+  claim {
+    lane = @lanes[call.provider]
+    match call.request {
+      _ if @ledger.entries[id].outcome is not none => lane.has_same_inquiries(was)
+      :submit(_) => lane.has_one_more(was, id, elapsed + was.limits.settle)
+      :look_up(inquiry) =>
+        lane.has_one_more(was, id, inquiry.settles_at) or lane.has_same_inquiries(was)
+    }
+  }
+
+  claim every i, other in @lanes { i == call.provider or identical(other, (old @lanes)[i]) }
+
   match call.request {
     :submit(sealed) => {
       outcome = @lanes[call.provider].end_submission(sealed.terms.id, answer, elapsed) else return
