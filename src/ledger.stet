@@ -121,7 +121,7 @@ spec fn in_flight_on(entries: Map<Id, Entry>, id: Id) -> Int {
 spec fn could_count(entry: Entry) -> Bool { entry.outcome is not some(:unstamped | :rejected(_)) }
 
 // It has never been sent, or else this very content was, and is known not to have been acted on.
-spec fn is_unsent(entries: Map<Id, Entry>, terms: Terms) -> Bool {
+pub spec fn is_unsent(entries: Map<Id, Entry>, terms: Terms) -> Bool {
   if entries.get(terms.id) is some(earlier) {
     earlier.terms == terms and earlier.outcome is some(:unstamped)
   }

@@ -4,9 +4,9 @@ import ./batch { Item }
 import ./documents { Id }
 import ./journal { Event }
 import ./lanes { Inquiry, Lane, Limits, follows_verdict }
-import ./ledger { Entry, Ledger, Outcome }
+import ./ledger { Entry, Ledger, Outcome, is_unsent }
 import ./providers { Answer }
-import ./standing { Sealed, standing_of }
+import ./standing { Sealed, is_sealed_from, standing_of }
 
 // A provider that has lost a document this often in one run isn't offered it again.
 const max_losses = 3
@@ -28,7 +28,7 @@ pub data Step { events: List<Event>, calls: List<Call> }
 
 // An item is known by its position in `items`, so the lowest in a queue has the nearest deadline.
 pub type Scheduler {
-  items: [Item],
+  pub readonly items: [Item],
   positions: Map<Id, Int>,
   pub readonly ledger: Ledger,
   pub readonly lanes: List<Lane>,
@@ -43,6 +43,59 @@ pub type Scheduler {
     @lanes.size == old @lanes.size
       and every i, lane in @lanes { lane.limits == (old @lanes)[i].limits }
   }
+  claim every method { identical(@items, old @items) }
+  // These say how they keep the events in step with the ledger. Nothing else touches either.
+  claim every method except [step, begin, hear, settle] {
+    identical(@ledger, old @ledger) and @unsaved == old @unsaved
+  }
+
+// Whether this is the content of an item that has no fault and is still in time.
+pub spec fn is_sound(sealed: Sealed, items: [Item], entries: Map<Id, Entry>, now: Moment) -> Bool {
+  any item in items {
+    item.fault is none and now <= item.deadline and is_sealed_from(sealed, item.document, entries)
+  }
+}
+
+// An event for each submission, with its terms and its provider's name.
+spec fn beginnings(calls: [Call], lanes: [Limits]) -> [Event] {
+  calls.flat_map(call => {
+    if call.request is :submit(sealed) and lanes.get(call.provider) is some(limits) {
+      [Event.began(sealed.terms, limits.name)]
+    } else {
+      []
+    }
+  })
+}
+
+spec fn submissions(calls: [Call], id: Id) -> Int {
+  calls.count(call => call.request is :submit(sealed) and sealed.terms.id == id)
+}
+
+// Whether the ledger has put just these submissions in flight, each once, at its call's provider.
+spec fn are_begun(
+  calls: [Call],
+  lanes: [Limits],
+  before: Map<Id, Entry>,
+  after: Map<Id, Entry>,
+) -> Bool {
+  (every call in calls {
+    if call.request is :submit(sealed) {
+      lanes.get(call.provider) is some(limits)
+        and is_unsent(before, sealed.terms)
+        and is_in_flight_at(after, sealed.terms.id, limits.name)
+        and after[sealed.terms.id].terms == sealed.terms
+    }
+  })
+    and every id: Id {
+      submissions(calls, id) == if after.get(id) == before.get(id) { 0 } else { 1 }
+    }
+}
+
+spec fn are_sound(calls: [Call], items: [Item], entries: Map<Id, Entry>, now: Moment) -> Bool {
+  every call in calls {
+    if call.request is :submit(sealed) { is_sound(sealed, items, entries, now) }
+  }
+}
 
 spec fn is_in_flight_at(entries: Map<Id, Entry>, id: Id, provider: Text) -> Bool {
   entries.get(id) is some(entry) and entry.outcome is none and entry.provider == provider
@@ -115,6 +168,17 @@ pub fn Scheduler.new(items: [Item], take ledger: Ledger, providers: [Limits]) ->
 
 // Starts every call that can start. `elapsed` is the time since the run began.
 pub fn Scheduler.step(edit self, elapsed: Duration, now: Moment) -> Step {
+  spec limits = (old @lanes).map(lane => lane.limits)
+  spec earlier = (old @ledger).entries
+  claim are_begun(result.calls, limits, earlier, @ledger.entries)
+  claim are_sound(result.calls, @items, @ledger.entries, now)
+  claim before Ledger.begin(_, _, name, prepaid) {
+    any lane in old @lanes { lane.limits.name == name and lane.limits.credits == prepaid }
+  }
+
+  // The events are what's been heard since the last step, and then one for each submission.
+  claim result.events == old @unsaved + beginnings(result.calls, limits) and @unsaved.is_empty()
+
   claim took_lookups(result.calls, old @lanes, @lanes)
   claim every call in result.calls {
     if call.request is :look_up(inquiry) { inquiry.ask_at == elapsed }
@@ -122,12 +186,33 @@ pub fn Scheduler.step(edit self, elapsed: Duration, now: Moment) -> Step {
 
   var calls = List<Call>()
   for provider in 0..@lanes.size {
+    invariant are_begun(calls, limits, earlier, @ledger.entries)
+    invariant are_sound(calls, @items, @ledger.entries, now)
+    invariant @unsaved == old @unsaved + beginnings(calls, limits)
+    invariant took_lookups(calls, old @lanes, @lanes)
+    invariant @lanes.size == limits.size and every i, lane in @lanes { lane.limits == limits[i] }
+    invariant identical(@items, old @items)
+
     if @is_stopping { break }
     while @lanes[provider].start_lookup(elapsed) is some(inquiry) {
+      invariant are_begun(calls, limits, earlier, @ledger.entries)
+      invariant are_sound(calls, @items, @ledger.entries, now)
+      invariant @unsaved == old @unsaved + beginnings(calls, limits)
+      invariant took_lookups(calls, old @lanes, @lanes)
+      invariant @lanes.size == limits.size and every i, lane in @lanes { lane.limits == limits[i] }
+      invariant identical(@items, old @items)
+
       calls.push(Call { provider, request: :look_up(inquiry) })
     }
 
     while @next_submission_at(provider) is some(time) and time <= elapsed {
+      invariant are_begun(calls, limits, earlier, @ledger.entries)
+      invariant are_sound(calls, @items, @ledger.entries, now)
+      invariant @unsaved == old @unsaved + beginnings(calls, limits)
+      invariant took_lookups(calls, old @lanes, @lanes)
+      invariant @lanes.size == limits.size and every i, lane in @lanes { lane.limits == limits[i] }
+      invariant identical(@items, old @items)
+
       sealed = @take_nearest(provider, now) else continue
       @begin(sealed, provider)
       calls.push(Call { provider, request: :submit(sealed) })
@@ -149,6 +234,12 @@ pub fn Scheduler.hear(edit self, call: Call, answer: Answer, elapsed: Duration) 
   claim every other: Id {
     other == id or @ledger.entries.get(other) == (old @ledger).entries.get(other)
   }
+
+  claim @unsaved
+    == old @unsaved + match @ledger.entries[id].outcome {
+      some(outcome) => [Event.settled(id, outcome)]
+      none => []
+    }
 
   // A document is set free only if it was turned away, or was absent after its time to settle.
   claim (@ledger.entries[id].outcome is some(:unstamped)) == match call.request {
@@ -211,6 +302,9 @@ fn Scheduler.next_submission_at(self, provider: Size) -> Duration? {
 
 // Takes the provider's most urgent item off all the queues, and returns it if it can be sent.
 fn Scheduler.take_nearest(edit self, provider: Size, now: Moment) -> Sealed? {
+  claim if result is some(sealed) { is_sound(sealed, @items, @ledger.entries, now) }
+  claim identical(@lanes, old @lanes)
+
   position = @queues[provider].pop_first() else panic("the queue has an item")
   for edit queue in @queues { _ = queue.remove(position) }
 
@@ -229,6 +323,17 @@ fn Scheduler.take_nearest(edit self, provider: Size, now: Moment) -> Sealed? {
 }
 
 fn Scheduler.begin(edit self, sealed: Sealed, provider: Size) {
+  spec name = (old @lanes)[provider].limits.name
+  claim is_unsent((old @ledger).entries, sealed.terms)
+  claim is_in_flight_at(@ledger.entries, sealed.terms.id, name)
+    and @ledger.entries[sealed.terms.id].terms == sealed.terms
+  claim every other: Id {
+    other == sealed.terms.id or @ledger.entries.get(other) == (old @ledger).entries.get(other)
+  }
+
+  claim @unsaved == old @unsaved + [Event.began(sealed.terms, name)]
+  claim every i, lane in @lanes { lane.has_same_inquiries((old @lanes)[i]) }
+
   limits = @lanes[provider].limits
   @ledger.begin(sealed.terms, limits.name, limits.credits) catch _ {
     panic("the document is ready, and the provider has a credit")
