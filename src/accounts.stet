@@ -47,6 +47,9 @@ pub fn Account.limits(self) -> Limits {
 }
 
 pub fn Account.client(self, folder: Path) -> web.Client {
+  // A retry would be a submission that the ledger knows nothing of.
+  claim if succeeds { result.retry is none }
+
   url = settings.parse_url(@url) else fail error.other("its url isn't an http or https URL")
   var api = web.Client { site: web.site(url), timeout: @timeout_seconds }
   if @token_file is some(name) {

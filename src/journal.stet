@@ -28,6 +28,16 @@ pub fn open(folder: Path) -> (Journal, Ledger) {
 }
 
 fn replay(edit ledger: Ledger, event: Event) {
+  claim if succeeds {
+    match event {
+      :began(terms, provider) => ledger.entries.get(terms.id) is some(entry)
+        and entry.terms == terms
+        and entry.provider == provider
+        and entry.outcome is none
+      :settled(id, outcome) => ledger.entries.get(id) is some(entry) and entry.outcome == outcome
+    }
+  }
+
   match event {
     // It was within the provider's credits then, whatever they are now.
     :began(terms, provider) => ledger.begin(terms, provider, prepaid: Int.max_value())
@@ -37,5 +47,10 @@ fn replay(edit ledger: Ledger, event: Event) {
 
 // Returns once the events would survive a power cut.
 pub fn Journal.save(edit self, take events: List<Event>) {
+  claim if succeeds and not (old events).is_empty() {
+    last wal.BlockingLog.append(_, saved) returned _
+      and bytes.spells(saved, Record { events: old events })
+  }
+
   if not events.is_empty() { @log.append(bytes.encode(Record { events })) }
 }

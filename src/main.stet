@@ -12,6 +12,14 @@ import ./register { Row }
 import ./rules { Rules }
 import ./runner
 import ./scheduler { Scheduler }
+import ./providers
+
+// There's no way to a provider but the calls that the runner has saved and handed out.
+claim never uses network except [runner.make_call]
+claim never uses providers.submit except [runner.make_call]
+claim never uses runner.make_call except [runner.make_calls]
+claim never uses runner.calls except [runner.hand_out, runner.make_calls]
+claim never uses runner.hand_out except [runner.direct]
 
 // Gets invoices, credit notes and replacements stamped, and prints the register as CSV.
 data Options {
@@ -30,6 +38,20 @@ fn read_accounts() -> List<Account> {
 }
 
 fn stamp_all(folder: Path, documents: Path) -> List<Row> {
+  // The run gets the whole batch, the journal's ledger, and each provider's own promises.
+  claim before Scheduler.new(items, ledger, all_limits) {
+    last batch.parse returned given
+      and identical(items, given.items)
+      and (any journal.open returned opened { identical(ledger, opened.1) })
+      and last read_accounts returned listed
+      and all_limits.size == listed.size
+      and every i, limits in all_limits {
+        limits.name == listed[i].name
+          and limits.credits == listed[i].credits
+          and limits.settle == listed[i].settle_seconds
+      }
+  }
+
   listed = read_accounts() catch e { fail Failure.cannot_start("{e}") }
   clients = listed.map(account => account.client(folder) catch e {
     fail Failure.cannot_start("provider {account.name}: {e}")

@@ -19,22 +19,36 @@ pub type Answer =
 
 // Sends the content once. Whether to try again isn't for the HTTP client to decide.
 pub fn submit(api: web.Client, content: Str) -> Answer {
+  claim if api.retry is none { web.Http.send.calls.size <= 1 }
+  claim before web.Client.send(client, _, request) {
+    identical(client, api) and request.body.data() == content.bytes and request.max_redirects == 0
+  }
+
+  claim if result is :busy(_, _) | :closed(_) {
+    last web.Client.send returned sent and is_turned_away(sent)
+  }
+
   sent = api.send("/stamps", web.Request { method: "POST", body: :json(content) })
   read_submission(sent, Clock.now())
 }
 
 pub fn look_up(api: web.Client, id: Id) -> Answer {
+  claim result is :unclear(_)
+    or (result is :report(_) and last web.Client.send returned :response(ok) and ok.status == 200)
+
   // An "absent" from a cache could be older than the stamp.
   request = web.Request { headers: [("cache-control", "no-cache")] }
   read_lookup(api.send("/stamps?issuer={id.issuer}&folio={id.folio}", request))
 }
 
+// A timeout, a lost connection or a server's error never counts as "not stamped".
+spec fn is_turned_away(sent: web.SendResult) -> Bool {
+  sent is :not_sent(_) | :invalid(_)
+    or (sent is :response(refusal) and refusal.status is 401 | 402 | 403 | 429)
+}
+
 fn read_submission(sent: web.SendResult, now: Moment) -> Answer {
-  // A timeout, a lost connection or a server's error never counts as "not stamped".
-  claim if result is :busy(_, _) | :closed(_) {
-    sent is :not_sent(_) | :invalid(_)
-      or (sent is :response(refusal) and refusal.status is 401 | 402 | 403 | 429)
-  }
+  claim (result is :busy(_, _) | :closed(_)) == is_turned_away(sent)
 
   match sent {
     :not_sent(_) => :busy(sent.describe(), 0s)

@@ -26,7 +26,7 @@ pub fn work(edit scheduler: Scheduler, edit journal: Journal, clients: [web.Clie
     sockets.receive_signals(
       [:int, :term],
       signals => tasks.cancel_when(
-        () => direct(edit scheduler, edit journal),
+        () => direct(edit scheduler, edit journal, Clock.monotonic()),
         () => tasks.cancel_when(
           () => tasks.each_index(slots, _ => make_calls(clients)),
           () => {
@@ -38,7 +38,7 @@ pub fn work(edit scheduler: Scheduler, edit journal: Journal, clients: [web.Clie
   }
 }
 
-fn direct(edit scheduler: Scheduler, edit journal: Journal) {
+fn direct(edit scheduler: Scheduler, edit journal: Journal, start: MonotonicTime) {
   // A call is made only once its step is on disk. Otherwise a crash could hide a submission.
   claim before hand_out(call) {
     last Scheduler.step returned latest
@@ -47,7 +47,30 @@ fn direct(edit scheduler: Scheduler, edit journal: Journal) {
       and events == latest.events
   }
 
-  start = Clock.monotonic()
+  // Nothing that's been heard is left unsaved, even if no call follows it.
+  claim if succeeds {
+    after Scheduler.hear returned _ { Scheduler.step called }
+  }
+
+  claim if succeeds {
+    after Scheduler.step returned step { Journal.save(_, step.events) returned _ }
+  }
+
+  // The times that decide when a provider has settled come from the clock that can't be set, and
+  // an answer's time is read after it has arrived.
+  claim before Scheduler.step(_, elapsed, now) {
+    last Clock.monotonic returned time
+      and elapsed == time - start
+      and last Clock.now returned wall
+      and now == wall
+  }
+
+  claim before Scheduler.hear(_, _, _, elapsed) {
+    last Clock.monotonic returned time
+      and elapsed == time - start
+      and after inbox returned _ { Clock.monotonic called }
+  }
+
   var is_in_a_hurry = false
   loop {
     step = scheduler.step(Clock.monotonic() - start, Clock.now())
@@ -73,11 +96,29 @@ fn hand_out(call: Call) {
 
 fn make_calls(clients: [web.Client]) {
   while queue.pop(calls) is :ok(call) {
-    answer = match call.request {
-      :submit(sealed) => providers.submit(clients[call.provider], sealed.content)
-      :look_up(inquiry) => providers.look_up(clients[call.provider], inquiry.id)
-    }
+    if not queue.put(inbox, :answered(call, make_call(clients, call))) { return }
+  }
+}
 
-    if not queue.put(inbox, :answered(call, answer)) { return }
+// A call goes to its own provider, once, and a submission has the content that was hashed.
+fn make_call(clients: [web.Client], call: Call) -> Answer {
+  claim before providers.submit(api, content) {
+    identical(api, clients[call.provider])
+      and call.request is :submit(sealed)
+      and content == sealed.content
+  }
+
+  claim before providers.look_up(api, id) {
+    identical(api, clients[call.provider])
+      and call.request is :look_up(inquiry)
+      and id == inquiry.id
+  }
+
+  claim providers.submit.calls.size + providers.look_up.calls.size <= 1
+  claim providers.submit returned result or providers.look_up returned result
+
+  match call.request {
+    :submit(sealed) => providers.submit(clients[call.provider], sealed.content)
+    :look_up(inquiry) => providers.look_up(clients[call.provider], inquiry.id)
   }
 }
