@@ -3,9 +3,9 @@ import csv
 import uuid { Uuid }
 import ./batch { Batch, Item }
 import ./documents { Amount, Id, Kind }
-import ./ledger { Entry }
+import ./ledger { Entry, Ledger }
 import ./scheduler { Scheduler }
-import ./standing { standing_of }
+import ./standing { is_sent, standing_of }
 
 pub type Status = stamped | rejected | blocked | unresolved
 
@@ -23,9 +23,91 @@ pub data Row {
 
 pub Row is csv.Csv
 
+spec fn id_of(row: Row) -> Id { Id { issuer: row.issuer, folio: row.folio } }
+
+// Whether the row says what's known of this submission.
+spec fn shows(row: Row, entry: Entry) -> Bool {
+  id_of(row) == entry.terms.id
+    and row.provider == entry.provider
+    and row.total is some(total)
+    and total.units == entry.terms.cents
+    and match entry.outcome {
+      some(:stamped(stamp)) => row.status is :stamped and row.uuid == stamp
+      some(:rejected(_)) => row.status is :rejected and row.uuid is none
+      some(:unstamped) => false
+      none => row.status is :unresolved and row.uuid is none
+    }
+}
+
+spec fn shows_unsent(row: Row) -> Bool {
+  row.status is :rejected | :blocked and row.provider.is_empty() and row.uuid is none
+}
+
+spec fn is_borne_out(row: Row, ledger: Ledger) -> Bool {
+  shows_unsent(row) or (ledger.entries.get(id_of(row)) is some(entry) and shows(row, entry))
+}
+
+spec fn is_row_of(row: Row, item: Item, ledger: Ledger) -> Bool {
+  row.line == item.line
+    and id_of(row) == item.document.id()
+    and row.total == item.document.total
+    and row.kind == item.document.kind
+    and if is_sent(item.document, ledger) {
+      ledger.entries.get(id_of(row)) is some(entry) and shows(row, entry)
+    } else {
+      shows_unsent(row)
+    }
+}
+
+spec fn rows_on(all: [Row], line: Int) -> Int { all.count(row => row.line == line) }
+
+spec fn has_row(all: [Row], id: Id, ledger: Ledger) -> Bool {
+  ledger.entries.get(id) is some(entry) and any row in all { shows(row, entry) }
+}
+
+spec fn is_named(id: Id, batch: Batch) -> Bool {
+  batch.items.any(item => item.document.id() == id) or batch.unreadable.any(bad => bad.id == id)
+}
+
 pub fn rows(batch: Batch, run: Scheduler, now: Moment) -> List<Row> {
+  proved require identical(run.items, batch.items)
+
+  // Each line has one row, which only says rejected or blocked if its content can't be stamped.
+  claim every item in batch.items {
+    any row in result { is_row_of(row, item, run.ledger) }
+  }
+
+  claim every bad in batch.unreadable {
+    any row in result { row.line == bad.line and row.status is :rejected }
+  }
+
+  claim every number: Int {
+    rows_on(result, number)
+      == batch.items.count(item => item.line == number)
+        + batch.unreadable.count(bad => bad.line == number)
+  }
+
+  // No stamp is made up.
+  claim every row in result { is_borne_out(row, run.ledger) }
+
+  // Nothing in doubt is hidden, and nor is a verdict on a folio that the batch names, however its
+  // line has been edited.
+  claim every id, entry in run.ledger.entries {
+    if entry.outcome is none or (entry.outcome is not some(:unstamped) and is_named(id, batch)) {
+      any row in result { shows(row, entry) }
+    }
+  }
+
   var all = batch.items.map(item => item_row(item, run, now))
-  for bad in batch.unreadable {
+  for at, bad in batch.unreadable {
+    invariant every number: Int {
+      rows_on(all, number)
+        == batch.items.count(item => item.line == number)
+          + batch.unreadable[..at].count(done => done.line == number)
+    }
+
+    invariant every row in all { is_borne_out(row, run.ledger) }
+
     all.push(Row { line: bad.line, status: :rejected, detail: bad.reason })
   }
 
@@ -33,13 +115,35 @@ pub fn rows(batch: Batch, run: Scheduler, now: Moment) -> List<Row> {
 
   // What was sent gets a row of its own if its line has since been edited, or if the line was
   // removed while it was unresolved.
+  spec by_line = all
   var shown = Set<Id>()
   for row in all {
+    invariant every id: Id {
+      if shown.has(id) { has_row(all, id, run.ledger) }
+    }
+
     if not row.provider.is_empty() { shown.add(Id { issuer: row.issuer, folio: row.folio }) }
   }
 
   named = batch.items.map(item => item.document.id()) + batch.unreadable.filter_map(bad => bad.id)
-  for id in named + run.inherited {
+  ids = named + run.inherited
+  prove every id: Id {
+    if is_named(id, batch) { ids.has(id) }
+  }
+
+  for at, id in ids {
+    invariant every number: Int { rows_on(all, number) == rows_on(by_line, number) }
+    invariant every row in all { is_borne_out(row, run.ledger) }
+    invariant every other: Id {
+      if shown.has(other) { has_row(all, other, run.ledger) }
+    }
+
+    invariant every done in ids[..at] {
+      if run.ledger.entries.get(done) is some(sent) {
+        sent.outcome is some(:unstamped) or shown.has(done)
+      }
+    }
+
     entry = run.ledger.entries.get(id) else continue
     if entry.outcome is not some(:unstamped) and shown.add(id) { all.push(sent_row(entry, run)) }
   }
@@ -48,6 +152,8 @@ pub fn rows(batch: Batch, run: Scheduler, now: Moment) -> List<Row> {
 }
 
 fn item_row(item: Item, run: Scheduler, now: Moment) -> Row {
+  claim is_row_of(result, item, run.ledger)
+
   (status, detail) = match standing_of(item, run.ledger, now) {
     :sent(entry) => return Row { ..sent_row(entry, run), line: item.line }
     :ready(_) => (Status.blocked, why_not_taken(item, run))
@@ -68,6 +174,8 @@ fn item_row(item: Item, run: Scheduler, now: Moment) -> Row {
 }
 
 fn sent_row(entry: Entry, run: Scheduler) -> Row {
+  claim shows(result, entry) and result.line is none
+
   terms = entry.terms
   kind: Kind = match terms.role {
     :invoice => :invoice

@@ -69,6 +69,21 @@ test "nor does an edit that makes the line unreadable" {
     == ["1  rejected", "0 A stamped"]
 }
 
+test "a credit note that's held behind an unsent one is blocked, and says so" {
+  var ledger = Ledger()
+  ledger.record(invoice("A"), :stamped(stamp(1)))
+  given =
+    batch.parse(as_lines([credit_note("N", "A", 60), credit_note("M", "A", 60)]), plain_rules())
+  alfa = Limits { name: "alfa", credits: 9, concurrency: 2, settle: 1s, patience: 1s }
+  var run = Scheduler(given.items, ledger, [alfa])
+  for call in run.step(0s, morning()).calls { run.hear(call, :closed("refused the token"), 0s) }
+
+  expect rows(given, run, morning()).map(row => "{row.status.name}: {row.detail}") == [
+    "blocked: alfa: refused the token",
+    "blocked: it waits for an unsent document that cites the same invoice",
+  ]
+}
+
 test "a folio comes out exactly" (folio: Text) {
   expect csv.rows(to_csv([Row { folio, status: :blocked }]), ',')[1][2] == folio
 }

@@ -20,6 +20,8 @@ fn inbox(take request: queue.Request<News>) -> queue.Response<News> { Inbox.hand
 // was in flight is left for the next run to resolve. After a signal it only waits for the calls
 // under way, and after a second it doesn't even do that.
 pub fn work(edit scheduler: Scheduler, edit journal: Journal, clients: [web.Client]) {
+  claim identical(scheduler.items, old scheduler.items)
+
   // The scheduler never has more calls out than this, so no call waits for a worker.
   slots = scheduler.lanes.sum(lane => lane.limits.concurrency)
   with Calls = Queue<Call>.new(slots), Inbox = Queue<News>.new(slots) {

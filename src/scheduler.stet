@@ -43,6 +43,10 @@ pub type Scheduler {
     @lanes.size == old @lanes.size
       and every i, lane in @lanes { lane.limits == (old @lanes)[i].limits }
   }
+  // The register finds all that's in flight by these two lists.
+  claim every id, entry in @ledger.entries {
+    entry.outcome is not none or @inherited.has(id) or @items.any(item => item.document.id() == id)
+  }
   claim every method { identical(@items, old @items) }
   // These say how they keep the events in step with the ledger. Nothing else touches either.
   claim every method except [step, begin, hear, settle] {
@@ -122,7 +126,7 @@ spec fn took_lookups(calls: [Call], before: [Lane], after: [Lane]) -> Bool {
 }
 
 pub fn Scheduler.new(items: [Item], take ledger: Ledger, providers: [Limits]) -> Scheduler {
-  claim identical(result.ledger, old ledger)
+  claim identical(result.items, items) and identical(result.ledger, old ledger)
   claim result.lanes.size == providers.size
 
   // Each document left in flight is asked after at its own provider, with its whole time to settle.
@@ -144,6 +148,10 @@ pub fn Scheduler.new(items: [Item], take ledger: Ledger, providers: [Limits]) ->
   // An earlier run may have sent these an instant ago, so the whole time to settle starts again.
   var lanes = providers.map(limits => Lane(limits)), inherited = List<Id>()
   for id, entry in ledger.entries {
+    invariant every other, sent in ledger.entries {
+      sent.outcome is not none or inherited.has(other) or _rest.has(other)
+    }
+
     invariant lanes.size == providers.size
     invariant every i, lane in lanes {
       lane.limits == providers[i] and every other: Id {
@@ -323,6 +331,8 @@ fn Scheduler.take_nearest(edit self, provider: Size, now: Moment) -> Sealed? {
 }
 
 fn Scheduler.begin(edit self, sealed: Sealed, provider: Size) {
+  proved require @items.any(item => item.document.id() == sealed.terms.id)
+
   spec name = (old @lanes)[provider].limits.name
   claim is_unsent((old @ledger).entries, sealed.terms)
   claim is_in_flight_at(@ledger.entries, sealed.terms.id, name)

@@ -35,6 +35,13 @@ pub spec fn is_sealed_from(sealed: Sealed, document: Document, entries: Map<Id, 
   }
 }
 
+// Whether this very content is in flight, or was stamped or rejected.
+pub spec fn is_sent(document: Document, ledger: Ledger) -> Bool {
+  ledger.entries.get(document.id()) is some(entry)
+    and entry.terms == seal(document, ledger).terms
+    and entry.outcome is not some(:unstamped)
+}
+
 pub type Standing =
   | ready(Sealed)
   | sent(Entry)  // It's in flight, or a provider has stamped or rejected it.
@@ -66,11 +73,7 @@ pub fn standing_of(item: Item, ledger: Ledger, now: Moment) -> Standing {
     == (item.fault is none
       and ledger.refusal(own_terms) is some(:cited_not_stamped | :awaits_others))
 
-  // It counts as sent just if this very content is in flight, or was stamped or rejected.
-  claim (result is :sent(_))
-    == (ledger.entries.get(item.document.id()) is some(entry)
-      and entry.terms == own_terms
-      and entry.outcome is not some(:unstamped))
+  claim (result is :sent(_)) == is_sent(item.document, ledger)
   claim if result is :sent(entry) {
     ledger.entries.get(item.document.id()) == entry and is_about(entry.terms, item.document)
   }
