@@ -1,0 +1,238 @@
+// Whole runs of the scheduler and the journal, against providers that do the worst that they may.
+// The rules are judged by what the providers could still do, and never by the ledger.
+import json { Json }
+import sim
+import system { FakeDisk }
+import uuid { Uuid }
+import ./batch { Item }
+import ./documents { Amount, Document, Kind }
+import ./journal { Journal }
+import ./lanes { Limits }
+import ./providers { Answer, Rejection, Report, Stamp }
+import ./samples { as_lines, invoice, morning, plain_rules, stamp }
+import ./scheduler { Call, Scheduler }
+
+with Fs, Disk, FileInfo, FileControl = FakeDisk.new()
+
+fn accounts(credits: Int) -> List<Limits> {
+  [
+    Limits { name: "alfa", credits: 3, concurrency: 2, settle: 4s, patience: 1m },
+    Limits { name: "beta", credits, concurrency: 2, settle: 7s, patience: 1m },
+  ]
+}
+
+// ## The providers
+
+data Content is Json { document: Document, cited_uuid: Uuid? }
+
+// Until it has a verdict, the provider may act on it at any time before `expires_at`.
+data Submission {
+  document: Document,
+  content: Text,
+  provider: Size,
+  expires_at: Duration = forever,
+  verdict: Report? = none,
+}
+
+// A lookup's report is as old as it can be, which is from the moment that it was asked.
+type Exchange = submitting(Call, position: Size) | looking_up(Call, Report)
+
+data World {
+  accounts: List<Limits>,
+  now: Duration = 0s,
+  submissions: List<Submission> = [],
+  under_way: List<Exchange> = [],
+}
+
+fn World.is_open(self, submission: Submission) -> Bool {
+  submission.verdict is none and @now < submission.expires_at
+}
+
+// All that has been stamped, or may yet be.
+fn World.standing(self) -> List<Submission> {
+  @submissions.filter(sent => sent.verdict is some(:stamped(_)) or @is_open(sent))
+}
+
+fn World.report(self, folio: Str) -> Report {
+  for sent in @submissions {
+    if sent.document.folio == folio and sent.verdict is some(verdict) { return verdict }
+  }
+
+  :absent
+}
+
+fn World.document(self, folio: Str) -> Document {
+  @submissions.first_where(sent => sent.document.folio == folio)?.document
+    else panic("only what was sent is cited")
+}
+
+// The cents that may be credited on this invoice, or on those that it replaces.
+fn World.credited(self, document: Document) -> Int {
+  notes = @standing()
+    .map(sent => sent.document)
+    .filter(other => other.kind is :credit_note and other.cites == document.folio)
+  inherited = if document.cites is some(replaced) { @credited(@document(replaced)) } else { 0 }
+  inherited + notes.sum(note => note.total.units)
+}
+
+fn World.receive(edit self, call: Call) {
+  match call.request {
+    :submit(sealed) => {
+      @under_way.push(:submitting(call, @submissions.size))
+      @take_submission(sealed.content, call.provider)
+    }
+    :look_up(inquiry) => {
+      latest = @submissions.last_where(sent => sent.document.folio == inquiry.id.folio)
+      expect latest?.provider == call.provider
+      @under_way.push(:looking_up(call, @report(inquiry.id.folio)))
+    }
+  }
+}
+
+fn World.take_submission(edit self, content: Text, provider: Size) {
+  Content { document, cited_uuid } = json.try_decode<Content>(content) else panic("bad content")
+  for earlier in @submissions.filter(sent => sent.document.folio == document.folio) {
+    expect earlier.content == content and earlier.verdict is none and not @is_open(earlier)
+  }
+
+  if document.cites is some(cited) {
+    expect @report(cited) is :stamped(made) and made.uuid == cited_uuid
+    expect not @standing()
+      .any(sent => sent.document.kind is :replacement and sent.document.cites == cited)
+  }
+
+  @submissions.push(Submission { document, content, provider })
+  expect @standing().count(sent => sent.provider == provider) <= @accounts[provider].credits
+  for sent in @standing().filter(sent => sent.document.kind is not :credit_note) {
+    expect @credited(sent.document) <= sent.document.total.units
+  }
+}
+
+// The provider gives its verdict, if it still may.
+fn World.act(edit self, position: Size, accepts: Bool) {
+  if not @is_open(@submissions[position]) { return }
+  @submissions[position].verdict = if accepts {
+    Report.stamped(Stamp { uuid: stamp(position) })
+  } else {
+    Report.rejected(Rejection { reason: "no" })
+  }
+}
+
+type Ending = answered | lost | turned_away
+
+fn World.end(edit self, exchange: Exchange, ending: Ending) -> (Call, Answer) {
+  match exchange {
+    :looking_up(call, report) =>
+      (call, if ending is :answered { :report(report) } else { :unclear("lost") })
+    :submitting(call, position) => {
+      if ending is :answered { @act(position, accepts: true) }
+      edit sent = @submissions[position]
+      if ending is :turned_away and sent.verdict is none {
+        sent.expires_at = @now
+        return (call, :busy("down", 0s))
+      }
+
+      sent.expires_at = @now + @accounts[sent.provider].settle
+      (
+        call,
+        if ending is :answered and sent.verdict is some(verdict) {
+          :report(verdict)
+        } else {
+          :unclear("lost")
+        },
+      )
+    }
+  }
+}
+
+// ## Runs
+
+// Starts from the journal, and after each step lets `meanwhile` change the world and pick a call to
+// end. It's killed if it takes more than `steps`. Returns whether it came to an end by itself.
+fn run_once(
+  edit world: World,
+  items: [Item],
+  steps: Int,
+  meanwhile: fn(edit World, Duration) -> (Size, Ending)?,
+) -> Bool {
+  var (log, ledger) = journal.open("journal")
+  listed = copy world.accounts
+  var run = Scheduler(items, ledger, listed), has_ended = false
+  start = world.now
+  for _ in 0..steps {
+    step = run.step(world.now - start, morning() + world.now)
+    log.save(step.events)
+    for call in step.calls { world.receive(call) }
+    expect_nearest_first(world, items)
+
+    wait = run.time_to_wait(world.now - start) else {
+      has_ended = true
+      break
+    }
+
+    (which, ending) = meanwhile(edit world, wait) else continue
+    (call, answer) = world.end(world.under_way.remove(which), ending)
+    run.hear(call, answer, world.now - start)
+  }
+
+  _ = take log
+  Disk.restart(0)
+  if has_ended {
+    expect world.under_way.is_empty() and journal.open("journal").1.entries == run.ledger.entries
+  }
+
+  while world.under_way.pop() is some(exchange) { _ = world.end(exchange, :lost) }
+  has_ended
+}
+
+// An invoice waits for nothing, so none is passed over for a document with a later deadline.
+fn expect_nearest_first(world: World, items: [Item]) {
+  for item in items.filter(item => item.document.kind is :invoice) {
+    if not world.submissions.any(sent => sent.document.folio == item.document.folio) {
+      expect world.submissions.all(sent => sent.document.issued_at <= item.document.issued_at)
+    }
+  }
+}
+
+fn misbehave(edit world: World) -> (Size, Ending)? {
+  world.now += 1s * Sim.below(3)
+  if not world.submissions.is_empty() and Sim.below(3) == 0 {
+    world.act(Sim.below(world.submissions.size), accepts: Sim.below(4) > 0)
+  }
+
+  if world.under_way.is_empty() { return none }
+  (Sim.below(world.under_way.size), sim.one_of(Ending.all))
+}
+
+fn behave(edit world: World, wait: Duration) -> (Size, Ending)? {
+  if not world.under_way.is_empty() { return (0, :answered) }
+  world.now += wait
+  none
+}
+
+type Few = Int where 0 <= it <= 3
+type Drafts = List<(Kind, Few, Few, Few)> where it.size <= 8
+
+test "no rule is broken, however late the providers act and wherever a run is killed" (
+  drafts: Drafts,
+  credits: Few,
+) {
+  var month: List<Document> = [invoice("0", 3)]
+  for (kind, cited, pesos, hours) in drafts {
+    plain = invoice("{month.size}", Amount.units(pesos * 100), 1h * hours)
+    month.push(if kind is :invoice { plain } else { Document { ..plain, kind, cites: "{cited}" } })
+  }
+
+  items = batch.parse(as_lines(month), plain_rules()).items
+  var world = World { accounts: accounts(credits) }
+  for _ in 0..3 {
+    _ = run_once(edit world, items, Sim.below(20), (edit now, _) => misbehave(edit now))
+  }
+
+  // With credits to spare and providers that work, a run ends, and each invoice has its verdict.
+  world.accounts = accounts(month.size)
+  expect run_once(edit world, items, 200, (edit now, wait) => behave(edit now, wait))
+  expect month.all(
+    document => document.kind is not :invoice or world.report(document.folio) is not :absent
+  )
+}
