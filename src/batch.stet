@@ -84,7 +84,6 @@ fn mark_repeats(edit items: [Item]) {
 
   for at, edit item in items {
     invariant every i in 0..at { is_marked(items[i], (old items)[i], old items) }
-    invariant every i in at..items.size { identical(items[i], (old items)[i]) }
 
     if counts[item.document.id()] > 1 { item.fault = "its folio is on more than one line" }
   }

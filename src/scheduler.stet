@@ -148,11 +148,6 @@ pub fn Scheduler.new(items: [Item], take ledger: Ledger, providers: [Limits]) ->
   // An earlier run may have sent these an instant ago, so the whole time to settle starts again.
   var lanes = providers.map(limits => Lane(limits)), inherited = List<Id>()
   for id, entry in ledger.entries {
-    invariant every other, sent in ledger.entries {
-      sent.outcome is not none or inherited.has(other) or _rest.has(other)
-    }
-
-    invariant lanes.size == providers.size
     invariant every i, lane in lanes {
       lane.limits == providers[i] and every other: Id {
         every time: Duration {
@@ -203,6 +198,7 @@ pub fn Scheduler.step(edit self, elapsed: Duration, now: Moment) -> Step {
 
     if @is_stopping { break }
     while @lanes[provider].start_lookup(elapsed) is some(inquiry) {
+      // Both inner loops repeat the invariants, or the proof takes over a minute.
       invariant are_begun(calls, limits, earlier, @ledger.entries)
       invariant are_sound(calls, @items, @ledger.entries, now)
       invariant @unsaved == old @unsaved + beginnings(calls, limits)
@@ -214,6 +210,7 @@ pub fn Scheduler.step(edit self, elapsed: Duration, now: Moment) -> Step {
     }
 
     while @next_submission_at(provider) is some(time) and time <= elapsed {
+      // What's begun is in flight, so it can't be begun again in this step.
       invariant are_begun(calls, limits, earlier, @ledger.entries)
       invariant are_sound(calls, @items, @ledger.entries, now)
       invariant @unsaved == old @unsaved + beginnings(calls, limits)
