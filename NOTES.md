@@ -28,6 +28,7 @@
 ## Other rules
 - A line that can't be read, or has an unknown field, is rejected by itself. So are all the lines
   that share an issuer and a folio, unless that very content has been sent already.
+- A tax that's named twice on one line of a document is counted once.
 - A document that was never submitted can be corrected under its folio. From the first try its
   content is fixed, even if that call never connected.
 - If a line is edited after it was sent, or removed while it's unresolved, what was sent gets a row

@@ -74,33 +74,69 @@ way, and prints the register. A second one skips the wait.
 ## What a provider has to offer
 - `POST URL/stamps` takes `{"document": {…}, "cited_uuid": "…"}`, with no `cited_uuid` for an
   invoice. It responds 200 or 201 with `{"status": "stamped", "uuid": "…"}`, or 422 with
-  `{"status": "rejected", "reason": "…"}`. A 401, 402 (no credits), 403 or 429 has to mean that
-  nothing was done. Anything else leaves the submission in doubt.
+  `{"status": "rejected", "reason": "…"}`. Either body is believed with any of those codes, or 202.
+  A 401, 402 (no credits), 403 or 429 has to mean that nothing was done. Anything else leaves the
+  submission in doubt.
 - `GET URL/stamps?issuer=…&folio=…` resolves a doubt. It responds 200 with one of those two bodies,
   `{"status": "pending"}` or `{"status": "absent"}`.
 
 ## What's proved
-Of the ledger, which is the program's record of submissions:
+**The ledger,** which is the program's record of submissions:
 - A document stays with its provider until it's recorded as not stamped there. A stamp or a
-  rejection is final.
+  rejection is final, and the hash of its content never changes.
 - Credit notes that are stamped or in flight never exceed their invoice, less what was credited on
   those that it replaces. No invoice is replaced twice, and only a stamped one is cited.
-- The hash of a document's content never changes after its first submission.
 - No submission takes a provider past its credits, counting those in flight.
+- It accepts every document that the rules in NOTES.md allow. It only has one wait for an invoice
+  that isn't stamped, or for others in flight on that invoice, and never turns one away for good
+  over cents that are still in flight.
 
-And around it:
-- An answer counts as "not stamped" only if the call never left, or got a 401, 402, 403 or 429, or if
-  it's an "absent" that was asked for after the submission's time to settle.
-- Totals that pass the check add up: total = subtotal + tax − withheld.
-- A document is found ready to send only if no fault was found in it, its deadline hasn't passed,
-  and the ledger allows its content's hash.
-- Each step of the schedule is saved before its calls go to the workers.
+**What's sent:**
+- Each submission is a document of the batch that has no fault, and whose deadline hadn't passed
+  when it was scheduled. The ledger judged that document's own kind, cents, receiver and currency,
+  and the hash of the very text that goes out.
+- A credit note's or a replacement's text is made with the stamp of the document that it cites.
+- Each submission has an event of its own, with its provider and its hash, and the journal has
+  accepted that event before the call goes to a worker. The worker sends it at most once, and nothing
+  else uses the network.
+
+**Totals:**
+- A document is free of faults only if its subtotal, tax and withholding agree with its lines and your
+  rules, within your tolerance, and add up to its total exactly. This covers every way of rounding.
+- Totals that are right pass that check, unless the program finds them too large to work out.
+
+**Doubts:**
+- A submission counts as "not stamped" only if the call never left, or got a 401, 402, 403 or 429, or
+  after an "absent" that was asked for once its time to settle had come.
+- That time is `settle_seconds` after the call ended, or after the run began if an earlier run made
+  the call, by a clock that can't be set. No later answer moves it.
+- A stamp or a rejection is recorded just as the provider reported it. A run that ends without an
+  error has saved every outcome that it recorded.
+
+**The register's rows:**
+- Each line that isn't blank has exactly one. If its content is in flight, or has a provider's
+  verdict, the row says so. Otherwise it's rejected or blocked.
+- Every submission in doubt has a row, and so does every verdict on an issuer and folio that were read
+  from a line, even an edited one. No row has a stamp that the ledger lacks.
+
+## What's checked on every call
+An answer is only taken for a document that's in flight at the provider that gave it. Otherwise the
+program stops.
 
 ## What's only tested
-That the scheduler puts each submission in the ledger and the journal, and times its settling
-rightly; the order of deadlines; that a cited identifier is the right one; the arithmetic of lines
-and taxes; the register; and that a run finishes. The whole program is run against fake providers
-that check the rules at every call, with lost replies, late work, kills, power cuts and two runs at
-once. A script runs it over real sockets. It has never been tried against a real provider.
+The proofs are about one run, and believe the providers' promises, the clock, and Stet's libraries
+for the log and for HTTP. These are left to tests:
+- That the journal brings back the same ledger after a crash, and keeps a second run out.
+- That each call and answer passes between the scheduler and the workers just once, and that each
+  provider's calls go to its own address, with its own token.
+- Reading the files and the providers' JSON, and writing a document's JSON, a lookup's URL, the CSV,
+  its `detail` and the exit code.
+- That a run finishes, and sends all that it can, nearest deadline first. Only the batch is proved to
+  be in that order.
+
+Generated months are run through the scheduler and the journal, with kills between steps, against
+providers that act as late as they may. The whole program is run against fake providers that check
+the rules at every call, with lost replies, late work, kills, power cuts and two runs at once. A
+script runs it over real sockets. It has never been tried against a real provider.
 
 A month of 300,000 documents took 30 s against the stand-ins. Running it again took 1.2 s and 370 MB.
