@@ -87,9 +87,9 @@ way, and prints the register. A second one skips the wait.
 - Credit notes that are stamped or in flight never exceed their invoice, less what was credited on
   those that it replaces. No invoice is replaced twice, and only a stamped one is cited.
 - No submission takes a provider past its credits, counting those in flight.
-- It accepts every document that the rules in NOTES.md allow. It only has one wait for an invoice
-  that isn't stamped, or for others in flight on that invoice, and never turns one away for good
-  over cents that are still in flight.
+- It accepts every document that the rules in NOTES.md allow. A document is only made to wait for
+  an invoice that isn't stamped, or for others in flight on that invoice. None is turned away for
+  good over cents that are still in flight.
 
 **What's sent:**
 - Each submission is a document of the batch that has no fault, and whose deadline hadn't passed
