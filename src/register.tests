@@ -69,6 +69,22 @@ test "nor does an edit that makes the line unreadable" {
     == ["1  rejected", "0 A stamped"]
 }
 
+test "nor does damage that leaves the line no longer JSON" {
+  var ledger = Ledger()
+  ledger.record(invoice("A"), :stamped(stamp(1)))
+  line = as_lines([invoice("A")])
+  damaged: List<Text> = [
+    line.replace("Work", `A 32" screen`),
+    line.replace(`"total"`, `"folio":"A","total"`),
+    "{line},",
+    as_lines([invoice("B")]) + line,  // two files, joined with no line break
+  ]
+
+  all = register_of(damaged[each(0..4)], ledger)
+  expect all.map(row => "{row.line else 0} {row.folio} {row.status.name}")
+    == ["1  rejected", "0 A stamped"]
+}
+
 test "a credit note that's held behind an unsent one is blocked, and says so" {
   var ledger = Ledger()
   ledger.record(invoice("A"), :stamped(stamp(1)))
