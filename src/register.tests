@@ -1,4 +1,5 @@
-import ./documents { Document }
+import json
+import ./documents { Document, Folio }
 import ./lanes { Limits }
 import ./ledger { Ledger, Outcome }
 import ./samples { as_lines, credit_note, invoice, morning, plain_rules, stamp }
@@ -83,6 +84,42 @@ test "nor does damage that leaves the line no longer JSON" {
   all = register_of(damaged[each(0..4)], ledger)
   expect all.map(row => "{row.line else 0} {row.folio} {row.status.name}")
     == ["1  rejected", "0 A stamped"]
+}
+
+type Typo = quote | backslash | opening | closing | byte(u8) | omission
+
+fn Typo.applied(self, text: [u8], position: Int) -> List<u8> {
+  at = position % text.size
+  inserted: u8 = match self {
+    :quote => '"'
+    :backslash => '\\'
+    :opening => '{'
+    :closing => '}'
+    :byte(byte) => byte
+    :omission => return concat([text[..at], text[at + 1..]])
+  }
+
+  concat([text[..at], [inserted], text[at..]])
+}
+
+test "a stamp is shown whatever happens around its issuer and folio" (
+  folio: Folio,
+  typos: List<(Typo, u8, Bool)>,
+) {
+  var ledger = Ledger()
+  ledger.record(invoice(folio), :stamped(stamp(1)))
+  name = `"issuer":` + json.encode(invoice(folio).issuer) + `,"folio":` + json.encode(folio)
+  line = as_lines([invoice(folio)])
+  (start, some(end)) = line.cut_text(name) else panic("the line has its name")
+
+  var head = copy start.bytes, tail = copy end.bytes
+  for (typo, position, is_in_head) in typos {
+    edit side = if is_in_head { head } else { tail }
+    if not side.is_empty() { side = typo.applied(side, position) }
+  }
+
+  all = register_of(concat([head, name, tail]), ledger)
+  expect all.count(row => row.folio == folio and row.uuid == stamp(1)) == 1
 }
 
 test "a credit note that's held behind an unsent one is blocked, and says so" {
