@@ -32,8 +32,8 @@
 - A document that was never submitted can be corrected under its folio. From the first try its
   content is fixed, even if that call never connected.
 - If a line is edited after it was sent, or removed while it's unresolved, what was sent gets a row
-  of its own with no line number, unless it's known not to have been acted on. A line whose issuer
-  and folio can no longer be read, or are now others, counts as removed.
+  of its own with no line number, unless it's known not to have been acted on. That includes a line
+  that's no longer JSON. One whose issuer or folio is itself damaged or changed counts as removed.
 - A submission in doubt is still resolved after its deadline. A date in the future is left for the
   provider to judge.
 - A credit note needs its invoice's receiver and currency. So does the replacement of an invoice

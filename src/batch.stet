@@ -1,13 +1,14 @@
 // Reads the run's documents, one on each line. A bad line doesn't hold up the others.
-import json { Json }
+import json
 import ./documents { Document, Id }
 import ./rules { Rules, has_right_totals }
+import ./salvage
 
 // `fault` says why the document must not be sent, if the file alone shows that.
 pub data Item { line: Int, document: Document, deadline: Moment, fault: Text? }
 
-// `id` is the document that the line names, if that much can be read. It may have been sent before.
-pub data Unreadable { line: Int, reason: Text, id: Id? }
+// `ids` are the documents that the line can still be seen to name. They may have been sent before.
+pub data Unreadable { line: Int, reason: Text, ids: List<Id> }
 
 // The items are in order of deadline, and then of line.
 pub data Batch { items: List<Item>, unreadable: List<Unreadable> }
@@ -46,7 +47,7 @@ pub fn parse(input: [u8], rules: Rules) -> Batch {
     line += 1
     if text.trim().is_empty() { continue }
     document = json.decode_strict<Document>(text) catch e {
-      unreadable.push(Unreadable { line, reason: "{e}", id: id_in(text) })
+      unreadable.push(Unreadable { line, reason: "{e}", ids: salvage.ids_in(text) })
       continue
     }
 
@@ -57,13 +58,6 @@ pub fn parse(input: [u8], rules: Rules) -> Batch {
   mark_repeats(edit items)
   items.sort_by(item => item.deadline)
   Batch { items, unreadable }
-}
-
-data Heading is Json { issuer: Text, folio: Text }
-
-fn id_in(line: [u8]) -> Id? {
-  Heading { issuer, folio } = try json.try_decode<Heading>(line.utf8_lossy())
-  Id { issuer, folio }
 }
 
 fn fault_in(document: Document, rules: Rules) -> Text? {

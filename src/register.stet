@@ -66,7 +66,7 @@ spec fn has_row(all: [Row], id: Id, ledger: Ledger) -> Bool {
 }
 
 spec fn is_named(id: Id, batch: Batch) -> Bool {
-  batch.items.any(item => item.document.id() == id) or batch.unreadable.any(bad => bad.id == id)
+  batch.items.any(item => item.document.id() == id) or batch.unreadable.any(bad => bad.ids.has(id))
 }
 
 pub fn rows(batch: Batch, run: Scheduler, now: Moment) -> List<Row> {
@@ -125,7 +125,7 @@ pub fn rows(batch: Batch, run: Scheduler, now: Moment) -> List<Row> {
     if not row.provider.is_empty() { shown.add(Id { issuer: row.issuer, folio: row.folio }) }
   }
 
-  named = batch.items.map(item => item.document.id()) + batch.unreadable.filter_map(bad => bad.id)
+  named = batch.items.map(item => item.document.id()) + batch.unreadable.flat_map(bad => bad.ids)
   ids = named + run.inherited
   prove every id: Id {
     if is_named(id, batch) { ids.has(id) }
