@@ -23,6 +23,12 @@ test "a folio can't be repeated, except by another issuer" {
   expect batch.items.map(item => item.fault is none) == [false, false, true]
 }
 
+test "a folio is repeated even if its other line can't be read" {
+  corrected = json.encode(invoice("A", 200)).replace(`"total"`, `"note":"corrected","total"`)
+  batch = parse("{json.encode(invoice("A"))}\n{corrected}", plain_rules())
+  expect batch.items[0].fault == "its folio is on more than one line"
+}
+
 test "a damaged line is still accounted for" (position: u16, new_byte: u8) {
   var input = json.encode(invoice("A")).into_bytes()
   input[Int(position) % input.size] = new_byte
