@@ -19,12 +19,23 @@ pub spec fn is_checked(item: Item, rules: Rules) -> Bool {
     and (item.fault is not none or has_right_totals(rules, item.document))
 }
 
+spec fn lines_naming(id: Id, items: [Item], unreadable: [Unreadable]) -> Int {
+  lines_with(items, id) + unreadable.count(bad => bad.ids.has(id))
+}
+
 pub fn parse(input: [u8], rules: Rules) -> Batch {
   claim every item in result.items { is_checked(item, rules) }
   claim every later in 0..result.items.size {
     every sooner in 0..later {
       result.items[sooner].deadline <= result.items[later].deadline
     }
+  }
+
+  // A document has a fault just if its totals do, or another line names it, even an unreadable one.
+  claim every item in result.items {
+    (item.fault is none)
+      == (fault_in(item.document, rules) is none
+        and lines_naming(item.document.id(), result.items, result.unreadable) == 1)
   }
 
   // Each line that isn't blank is there once, whether or not it can be read.
