@@ -27,7 +27,8 @@
 
 ## Other rules
 - A line that can't be read, or has an unknown field, is rejected by itself. So are all the lines
-  that share an issuer and a folio, unless that very content has been sent already.
+  that share an issuer and a folio, even with one that can't be read, unless that very content has
+  been sent already.
 - A tax that's named twice on one line of a document is counted once.
 - A document that was never submitted can be corrected under its folio. From the first try its
   content is fixed, even if that call never connected.

@@ -50,6 +50,7 @@ pub fn parse(input: [u8], rules: Rules) -> Batch {
   for text in (input.strip_prefix("\u{feff}") else input).split('\n') {
     invariant 0 <= line <= lines.size and _rest.remaining() == lines[line..]
     invariant every item in items { is_checked(item, rules) }
+    invariant every item in items { item.fault == fault_in(item.document, rules) }
     invariant every number: Int {
       items.count(item => item.line == number) + unreadable.count(bad => bad.line == number)
         == if 1 <= number <= line and not lines[number - 1].trim().is_empty() { 1 } else { 0 }
@@ -66,7 +67,7 @@ pub fn parse(input: [u8], rules: Rules) -> Batch {
     items.push(Item { line, deadline, fault: fault_in(document, rules), document })
   }
 
-  mark_repeats(edit items)
+  mark_repeats(edit items, unreadable)
   items.sort_by(item => item.deadline)
   Batch { items, unreadable }
 }
@@ -77,8 +78,8 @@ fn fault_in(document: Document, rules: Rules) -> Text? {
 }
 
 // Nothing says which of two documents with one folio is meant, so neither is sent.
-fn mark_repeats(edit items: [Item]) {
-  claim every i, item in items { is_marked(item, (old items)[i], old items) }
+fn mark_repeats(edit items: [Item], unreadable: [Unreadable]) {
+  claim every i, item in items { is_marked(item, (old items)[i], old items, unreadable) }
 
   var counts = Map<Id, Int>()
   for at, item in items {
@@ -87,16 +88,19 @@ fn mark_repeats(edit items: [Item]) {
     counts.increment(item.document.id())
   }
 
+  damaged = Set.of(unreadable.flat_map(bad => bad.ids))
   for at, edit item in items {
-    invariant every i in 0..at { is_marked(items[i], (old items)[i], old items) }
+    invariant every i in 0..at { is_marked(items[i], (old items)[i], old items, unreadable) }
 
-    if counts[item.document.id()] > 1 { item.fault = "its folio is on more than one line" }
+    id = item.document.id()
+    if counts[id] > 1 or damaged.has(id) { item.fault = "its folio is on more than one line" }
   }
 }
 
 spec fn lines_with(items: [Item], id: Id) -> Int { items.count(item => item.document.id() == id) }
 
-spec fn is_marked(item: Item, was: Item, all: [Item]) -> Bool {
+spec fn is_marked(item: Item, was: Item, all: [Item], unreadable: [Unreadable]) -> Bool {
   identical(item, Item { ..was, fault: item.fault })
-    and (item.fault is none) == (was.fault is none and lines_with(all, was.document.id()) <= 1)
+    and (item.fault is none)
+      == (was.fault is none and lines_naming(was.document.id(), all, unreadable) == 1)
 }
