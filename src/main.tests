@@ -209,6 +209,13 @@ test "a submission in doubt stays with its provider, and holds what cites it" {
   })
 }
 
+test "a provider that never answers isn't given another document when patience runs out" {
+  with_books([invoice("A"), invoice("B"), invoice("C")], beta: 0, () => {
+    set_peer("alfa", each(:stall, :status(500)))
+    expect run_month() == "A unresolved, B unresolved, C blocked"
+  })
+}
+
 test "a stamp that's made late is found, even if the clock is set ahead" {
   with_books([invoice("A")], () => {
     set_peer("alfa", :late(19s))
