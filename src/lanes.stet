@@ -33,6 +33,15 @@ pub type Lane {
   rests_until: Duration = 0s,
 }
   claim every method { @limits == old @limits }
+  // Only an answer can bring a provider back.
+  claim every method except [end_submission, end_lookup, recover] {
+    if (old self).is_shunned() { @is_shunned() }
+  }
+
+// Whether it's closed, or is failing both its submissions and its lookups.
+pub spec fn Lane.is_shunned(self) -> Bool {
+  @closed_because is not none or (@trouble is not none and not @unanswered.is_empty())
+}
 
 // How many inquiries about this document, with this time to settle, are waiting to be made.
 pub spec fn Lane.waiting(self, id: Id, settles_at: Duration) -> Int {
@@ -76,6 +85,8 @@ pub fn Lane.new(take limits: Limits) -> Lane {
 
 // When the provider can take another document, or none if that depends on an answer.
 pub fn Lane.next_submission_at(self) -> Duration? {
+  claim if @is_shunned() { result is none }
+
   // Each document that a failing provider takes may be stuck there. So it gets one at a time, and
   // none while it doesn't answer for the ones that it has.
   max_calls = if @trouble is none { @limits.concurrency } else { 1 }
@@ -117,6 +128,7 @@ pub fn Lane.inquire(edit self, take id: Id, now: Duration) {
 pub fn Lane.end_submission(edit self, id: Id, answer: Answer, now: Duration) -> Outcome? {
   claim (result is some(:unstamped)) == (answer is :busy(_, _) | :closed(_))
   claim follows_verdict(result, answer)
+  claim if (old self).is_shunned() and answer is not :report(_) { @is_shunned() }
 
   // The provider's whole time to settle is counted from the end of the call.
   claim if result is none {
@@ -149,6 +161,12 @@ pub fn Lane.end_lookup(edit self, inquiry: Inquiry, answer: Answer, now: Duratio
   claim (result is some(:unstamped))
     == (answer is :report(:absent) and inquiry.ask_at >= inquiry.settles_at)
   claim follows_verdict(result, answer)
+
+  // A failing provider gets no document after a lookup that it didn't answer, even the last one.
+  claim if old @closed_because is not none
+      or (old @trouble is not none and answer is not :report(_)) {
+    @is_shunned()
+  }
 
   // Asking again never moves the time to settle.
   claim if result is none and inquiry.ask_at < inquiry.settles_at + @limits.patience {
