@@ -43,6 +43,7 @@
   rejected only once they're settled. A later one that fits may pass it. A replacement waits for all
   that's in flight on its invoice.
 - A failing provider gets one document at a time, and none while it doesn't answer lookups. After a
-  401, 402 or 403, or once patience runs out, it gets no more in that run.
+  401, 402 or 403, or once patience runs out, it gets no more in that run. If only its lookups fail,
+  it gets documents again once those are given up.
 - A provider that loses a document three times isn't offered it again in that run.
 - A second run on a folder that's in use exits with 2.

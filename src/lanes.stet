@@ -188,7 +188,15 @@ pub fn Lane.end_lookup(edit self, inquiry: Inquiry, answer: Answer, now: Duratio
     else => {}
   }
 
-  if inquiry.ask_at >= inquiry.settles_at + @limits.patience { return none }
+  if inquiry.ask_at >= inquiry.settles_at + @limits.patience {
+    // One that still stamps stays open, or a single bad lookup would close it in every run.
+    if answer is not :report(_) and @trouble is not none and @closed_because is none {
+      @closed_because = "doesn't answer"
+    }
+
+    return none
+  }
+
   if answer is not :report(_) { @unanswered.add(inquiry.id) }
   ask_at = if is_settled {
     now + inquiry.pause
