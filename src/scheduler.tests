@@ -94,3 +94,15 @@ test "a credit note whose deadline passes before its retry makes way for the nex
   for call in run.expect_calls(0s, "N>0") { run.hear(call, :busy("down", 0s), 0s) }
   _ = run.expect_calls(2h, "M>0")
 }
+
+test "a lost credit note that has been edited to cite another invoice makes way for the next" {
+  given = batch_of([invoice("A"), credit_note("N", "A", 60)])
+  var first = Scheduler(given.items, Ledger(), [limits("alfa")])
+  for call in first.expect_calls(0s, "A>0") { first.hear(call, stamped(), 0s) }
+  _ = first.expect_calls(0s, "N>0")
+
+  edited = batch_of([credit_note("N", "B", 60), credit_note("M", "A", 60)])
+  var second = Scheduler(edited.items, first.ledger, [limits("alfa")])
+  for call in second.expect_calls(10s, "N?0") { second.hear(call, :report(:absent), 10s) }
+  _ = second.expect_calls(11s, "M>0")
+}
