@@ -9,8 +9,9 @@ import ./documents { Amount, Document, Kind }
 import ./journal { Journal }
 import ./lanes { Limits }
 import ./providers { Answer, Rejection, Report, Stamp }
-import ./samples { as_lines, invoice, morning, plain_rules, stamp }
+import ./samples { as_lines, credit_note, invoice, morning, plain_rules, replacement, stamp }
 import ./scheduler { Call, Scheduler }
+import ./standing { standing_of }
 
 with Fs, Disk, FileInfo, FileControl = FakeDisk.new()
 
@@ -235,4 +236,56 @@ test "no rule is broken, however late the providers act and wherever a run is ki
   expect month.all(
     document => document.kind is not :invoice or world.report(document.folio) is not :absent
   )
+}
+
+// ## Documents that compete for an invoice
+
+type Rival = credit_note(pesos: Few) | replacement(pesos: Few)
+
+// The later its position, the later its deadline.
+fn Rival.document(self, position: Size, cites: Str = "A") -> Document {
+  age = 1h - 1m * position
+  match self {
+    :credit_note(pesos) => credit_note("{position}", cites, Amount.units(pesos * 100), age)
+    :replacement(pesos) => replacement("{position}", cites, Amount.units(pesos * 100), age)
+  }
+}
+
+fn with_invoices(rivals: [Document]) -> List<Item> {
+  var month: List<Document> = [invoice("A", 3, age: 2h), invoice("B", 3, age: 2h)]
+  month.extend(rivals)
+  batch.parse(as_lines(month), plain_rules()).items
+}
+
+type Edit = kept | added | removed | cites_another | rewritten(Rival)
+type EditedRivals = List<(Rival, Edit)> where it.size <= 6
+
+test "a run sends all that it can, however the file was edited after a kill" (
+  rivals: EditedRivals,
+) {
+  var before = List<Document>(), after = List<Document>()
+  for position, (rival, change) in rivals {
+    if change is not :added { before.push(rival.document(position)) }
+    match change {
+      :kept | :added => after.push(rival.document(position))
+      :removed => {}
+      :cites_another => after.push(rival.document(position, "B"))
+      :rewritten(other) => after.push(other.document(position))
+    }
+  }
+
+  var world = World { accounts: accounts(99) }
+  _ = run_once(
+    edit world,
+    with_invoices(before),
+    2 + Sim.below(3),
+    (edit now, wait) => behave(edit now, wait),
+  )
+  items = with_invoices(after)
+  expect run_once(edit world, items, 200, (edit now, wait) => behave(edit now, wait))
+
+  (_, ledger) = journal.open("journal")
+  for item in items {
+    expect standing_of(item, ledger, morning() + world.now) is not :ready(_)
+  }
 }
