@@ -354,12 +354,17 @@ fn Scheduler.settle(edit self, id: Id, outcome: Outcome) {
   @ledger.settle(id, outcome) catch _ { panic("a call is about a document in flight") }
   @unsaved.push(:settled(id, outcome))
 
-  // One that's to be tried again keeps its turn, so what's held behind it stays held.
-  if outcome is :unstamped and @positions.get(id) is some(position) { return @offer(position) }
+  // One that's to be tried again keeps its turn, so what's held behind it stays held, unless its
+  // line no longer cites that invoice.
+  sent_citing = @ledger.entries[id].terms.role.cited()
+  if outcome is :unstamped and @positions.get(id) is some(position) {
+    @offer(position)
+    if @items[position].document.cited_id() == sent_citing { return }
+  }
 
   // This may decide the documents that cite it, and those that cite the same invoice.
   @release_held(id)
-  if @ledger.entries[id].terms.role.cited() is some(cited) { @release_held(cited) }
+  if sent_citing is some(cited) { @release_held(cited) }
 }
 
 fn Scheduler.release_held(edit self, cited: Id) {
