@@ -1,7 +1,7 @@
 import ./batch { Batch }
 import ./documents { Document }
 import ./providers { Rejection, Stamp }
-import ./samples { as_lines, credit_note, invoice, morning, plain_rules, stamp }
+import ./samples { as_lines, credit_note, invoice, morning, plain_rules, replacement, stamp }
 
 fn batch_of(all: [Document]) -> Batch { batch.parse(as_lines(all), plain_rules()) }
 
@@ -105,4 +105,44 @@ test "a lost credit note that has been edited to cite another invoice makes way 
   var second = Scheduler(edited.items, first.ledger, [limits("alfa")])
   for call in second.expect_calls(10s, "N?0") { second.hear(call, :report(:absent), 10s) }
   _ = second.expect_calls(11s, "M>0")
+}
+
+test "a later credit note doesn't pass a replacement that's waiting" {
+  given = batch_of([
+    invoice("A", age: 4h),
+    credit_note("N", "A", 10, age: 3h),
+    replacement("R", "A", 50, age: 2h),
+    credit_note("M", "A", 60),
+  ])
+  var run = Scheduler(given.items, Ledger(), [limits("alfa")])
+  for expected in ["A>0", "N>0", "R>0", ""] {
+    for call in run.expect_calls(0s, expected) { run.hear(call, stamped(), 0s) }
+  }
+}
+
+test "nor does it take the cents of one that a provider keeps losing, when a third is settled" {
+  given = batch_of([
+    invoice("A"),
+    credit_note("N", "A", 60),
+    credit_note("M", "A", 60),
+    credit_note("Slow", "A", 10),
+  ])
+  var run = Scheduler(given.items, Ledger(), [limits("alfa")])
+  for call in run.expect_calls(0s, "A>0") { run.hear(call, stamped(), 0s) }
+  for call in run.expect_calls(0s, "N>0 Slow>0") { run.hear(call, :unclear("lost"), 0s) }
+
+  for second in 1..=300 {
+    now = 1s * second
+    for call in run.step(now, morning()).calls {
+      expect call.request.id().folio != "M"
+      answer: Answer = match call.request.id().folio {
+        "Slow" => if now > 3m { stamped() } else { :report(:pending) }
+        else => :report(:absent)
+      }
+
+      run.hear(call, answer, now)
+    }
+  }
+
+  expect run.time_to_wait(5m) is none and run.is_holding(given.items[2])
 }
