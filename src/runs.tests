@@ -289,3 +289,45 @@ test "a run sends all that it can, however the file was edited after a kill" (
     expect standing_of(item, ledger, morning() + world.now) is not :ready(_)
   }
 }
+
+// Which would be stamped if they went one at a time, nearest deadline first.
+fn stamped_in_turn(rivals: [Rival]) -> List<Bool> {
+  var verdicts = List<Bool>(), credited = 0, is_replaced = false
+  for rival in rivals {
+    fits = not is_replaced and match rival {
+      :credit_note(pesos) => credited + pesos <= 3
+      :replacement(pesos) => pesos >= credited
+    }
+
+    verdicts.push(fits)
+    if not fits { continue }
+    match rival {
+      :credit_note(pesos) => credited += pesos
+      :replacement(_) => is_replaced = true
+    }
+  }
+
+  verdicts
+}
+
+// Calls end in any order, and may be lost or turned away, but nothing is rejected.
+fn falter(edit world: World) -> (Size, Ending)? {
+  world.now += 1s * Sim.below(5)
+  if world.under_way.is_empty() { return none }
+  (Sim.below(world.under_way.size), sim.one_of(Ending.all))
+}
+
+type Rivals = List<Rival> where it.size <= 6
+
+test "deadlines decide who gets an invoice, and timing doesn't" (rivals: Rivals) {
+  items = with_invoices(List.filled_by(rivals.size, at => rivals[at].document(at)))
+  var world = World { accounts: accounts(99) }
+  for _ in 0..2 {
+    _ = run_once(edit world, items, Sim.below(60), (edit now, _) => falter(edit now))
+  }
+
+  expect run_once(edit world, items, 200, (edit now, wait) => behave(edit now, wait))
+
+  expect List.filled_by(rivals.size, at => world.report("{at}") is :stamped(_))
+    == stamped_in_turn(rivals)
+}
