@@ -41,9 +41,10 @@
   that has been credited, and its total can't be less than those cents. A credit note can't be cited.
 - A credit note that doesn't fit is blocked while others on its invoice are in flight, and is
   rejected only once they're settled. A later one that fits may pass it. A replacement waits for all
-  that's in flight on its invoice.
+  that's in flight on its invoice, and nothing with a later deadline on that invoice passes it.
 - A failing provider gets one document at a time, and none while it doesn't answer lookups. After a
   401, 402 or 403, or once patience runs out, it gets no more in that run. If only its lookups fail,
   it gets documents again once those are given up.
-- A provider that loses a document three times isn't offered it again in that run.
+- A provider that loses a document three times isn't offered it again in that run. Later documents
+  that cite the same invoice wait until another provider has taken it.
 - A second run on a folder that's in use exits with 2.

@@ -34,9 +34,10 @@ pub type Scheduler {
   pub readonly lanes: List<Lane>,
   pub readonly inherited: List<Id> = [],  // what earlier runs left in flight
   pub readonly is_stopping: Bool = false,
-  queues: List<SortedSet<Int>>,         // what's on offer to each provider
-  held: Map<Id, Set<Int>> = Map(),      // blocked items, by the document that they cite
-  losses: Map<(Id, Int), Int> = Map(),  // by document and provider
+  queues: List<SortedSet<Int>>,            // what's on offer to each provider
+  held: Map<Id, Set<Int>> = Map(),         // blocked items, by the document that they cite
+  turns: Map<Id, SortedSet<Int>> = Map(),  // unsent items that no later one may pass, likewise
+  losses: Map<(Id, Int), Int> = Map(),     // by document and provider
   unsaved: List<Event> = [],
 }
   claim every method {
@@ -315,12 +316,16 @@ fn Scheduler.take_nearest(edit self, provider: Size, now: Moment) -> Sealed? {
 
   item = @items[position]
   match standing_of(item, @ledger, now) {
-    :ready(sealed) => return sealed
-    :blocked(_) => {
-      cited = item.document.cited_id() else panic("only a citing document is blocked")
-      @held.get_or_insert(cited, Set()).add(position)
+    :ready(sealed) if not @is_behind_another(position) => {
+      if @first_turn(position) == position { @make_way(position) }
+      return sealed
     }
-    :rejected(_) => if item.document.cited_id() is some(cited) { @release_held(cited) }
+    :ready(_) | :blocked(_) => {
+      cited = item.document.cited_id() else panic("only a citing document waits")
+      @held.get_or_insert(cited, Set()).add(position)
+      if item.document.kind is :replacement { @keep_turn(position) }
+    }
+    :rejected(_) => @make_way(position)
     :sent(_) => {}
   }
 
@@ -355,11 +360,13 @@ fn Scheduler.settle(edit self, id: Id, outcome: Outcome) {
   @unsaved.push(:settled(id, outcome))
 
   // One that's to be tried again keeps its turn, so what's held behind it stays held, unless its
-  // line no longer cites that invoice.
+  // line no longer cites that invoice, or the turn is another's.
   sent_citing = @ledger.entries[id].terms.role.cited()
   if outcome is :unstamped and @positions.get(id) is some(position) {
     @offer(position)
-    if @items[position].document.cited_id() == sent_citing { return }
+    if @items[position].document.cited_id() == sent_citing and not @is_behind_another(position) {
+      return
+    }
   }
 
   // This may decide the documents that cite it, and those that cite the same invoice.
@@ -374,6 +381,32 @@ fn Scheduler.release_held(edit self, cited: Id) {
 fn Scheduler.offer(edit self, position: Int) {
   id = @items[position].document.id()
   for provider in 0..@queues.size {
-    if (@losses.get((id, provider)) else 0) < max_losses { _ = @queues[provider].add(position) }
+    if (@losses.get((id, provider)) else 0) < max_losses {
+      _ = @queues[provider].add(position)
+    } else {
+      @keep_turn(position)  // This provider's queue no longer keeps its place.
+    }
   }
+}
+
+// Holds up the later items that cite the same invoice, until this one is sent or rejected.
+fn Scheduler.keep_turn(edit self, position: Int) {
+  cited = @items[position].document.cited_id() else return
+  _ = @turns.get_or_insert(cited, SortedSet()).add(position)
+}
+
+fn Scheduler.make_way(edit self, position: Int) {
+  cited = @items[position].document.cited_id() else return
+  if edit @turns.get(cited) is some(kept) { _ = kept.remove(position) }
+  @release_held(cited)
+}
+
+// The most urgent item that keeps a turn on the invoice that this one cites.
+fn Scheduler.first_turn(self, position: Int) -> Int? {
+  cited = try @items[position].document.cited_id()
+  (try @turns.get(cited)).first()
+}
+
+fn Scheduler.is_behind_another(self, position: Int) -> Bool {
+  @first_turn(position) is some(first) and first < position
 }
