@@ -19,7 +19,9 @@ pub type Answer =
 
 // Sends the content once. Whether to try again isn't for the HTTP client to decide.
 pub fn submit(api: web.Client, content: Str) -> Answer {
-  claim if api.retry is none { web.Http.send.calls.size <= 1 }
+  proved require api.retry is none
+
+  claim web.Http.send.calls.size <= 1
   claim before web.Client.send(client, _, request) {
     identical(client, api) and request.body.data() == content.bytes and request.max_redirects == 0
   }

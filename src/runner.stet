@@ -20,6 +20,8 @@ fn inbox(take request: queue.Request<News>) -> queue.Response<News> { Inbox.hand
 // was in flight is left for the next run to resolve. After a signal it only waits for the calls
 // under way, and after a second it doesn't even do that.
 pub fn work(edit scheduler: Scheduler, edit journal: Journal, clients: [web.Client]) {
+  proved require every api in clients { api.retry is none }
+
   claim identical(scheduler.items, old scheduler.items)
 
   // The scheduler never has more calls out than this, so no call waits for a worker.
@@ -97,6 +99,8 @@ fn hand_out(call: Call) {
 }
 
 fn make_calls(clients: [web.Client]) {
+  proved require every api in clients { api.retry is none }
+
   while queue.pop(calls) is :ok(call) {
     if not queue.put(inbox, :answered(call, make_call(clients, call))) { return }
   }
@@ -104,6 +108,8 @@ fn make_calls(clients: [web.Client]) {
 
 // A call goes to its own provider, once, and a submission has the content that was hashed.
 fn make_call(clients: [web.Client], call: Call) -> Answer {
+  proved require every api in clients { api.retry is none }
+
   claim before providers.submit(api, content) {
     identical(api, clients[call.provider])
       and call.request is :submit(sealed)
