@@ -52,6 +52,12 @@ test "the tolerance covers the parts, but not their sum" {
 expect usual().check_totals(bill([line(1, 1, ["vat"])], 1, 0)) fails :unknown_tax("vat")
 expect usual().check_totals(bill([line(9_000_000_000, 9_000_000_000, [])], 1, 0)) fails :too_large
 
+test "only a line of over nine trillion is too large" {
+  largest = line(3_000_000, 3_000_000, ["iva"])
+  usual().check_totals(bill([largest, largest], 18_000_000_000_000, 2_880_000_000_000))
+  expect usual().check_totals(bill([line(3_000_000, 3_100_000, [])], 1, 0)) fails :too_large
+}
+
 test "agrees with a sum in whole cents" (items: List<(u8, u16, Bool)>) {
   var lines = List<Line>(), subtotal = 0, tax = 0
   for (more, cents, is_taxed) in items {
