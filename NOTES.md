@@ -13,6 +13,33 @@
 - **What does a replacement do to credit notes?** Here the cents already credited carry over to the
   replacement, and the replaced invoice takes no more. Canceling the replaced invoice with the tax
   authority is left to the user.
+- **Does a provider need the local time of issue?** Here `issued_at` goes out in UTC, so 20:00 on
+  January 31 at -06:00 reads as February 1. Keeping the offset would change every content's hash, so
+  decide this before the first real run.
+- **Are `F-1`, `f-1` and `F-1 ` one folio?** Here they're three, and each is stamped. They could be
+  refused as repeats.
+- **Should credits be kept for a document that waits for its invoice?** Here they aren't, so a later
+  deadline can take the last one. Kept credits would sit idle while that invoice is unresolved.
+- **May a credit note that fits pass one that waits for cents in flight?** Here it may. If the one
+  in flight is then rejected, the one that waited may no longer fit. Strict order would hold them all.
+- **Should a month's register list earlier months' unfinished documents?** Here one that's not in the
+  file gets no row once it's found to be unstamped, and the run can exit with 0. If it's found to be
+  stamped, only that run's register says so, even if that one is lost. Listing them until they're
+  dealt with needs a way to dismiss them.
+- **Should a provider have to answer for old doubts before it gets new documents?** Here each run
+  trusts it afresh, so each run can leave `concurrency` more unresolved at a broken one. But waiting
+  would let one bad lookup shut a provider out for good.
+- **What should a line say if its issuer or folio can't be found,** as in a UTF-16 file? Here it's
+  rejected, with no folio, though it may once have been a stamped document. The whole file could be
+  refused instead.
+- **Should a tax that's named twice on a line, or a document with no lines, be refused?** Here both
+  are sent as written, and the tax counts once in the totals.
+- **Should a verdict that disagrees with its status code be believed,** such as "stamped" with a 422
+  or "rejected" with a 202? Here it is, for good. It could be looked up instead.
+- **Does any provider normally answer "pending"?** Here that counts as failing, so it gets about one
+  document every two seconds. It could be given its full concurrency instead.
+- **Can an invoice that was stamped without this folder be cited?** Here what cites it stays blocked.
+  That would need an import of old stamps and their credit notes.
 
 ## Rules that must always hold
 1. No document is stamped twice. It goes to a second provider only after the first is known not to
@@ -29,14 +56,13 @@
 - A line that can't be read, or has an unknown field, is rejected by itself. So are all the lines
   that share an issuer and a folio, even with one that can't be read, unless that very content has
   been sent already.
-- A tax that's named twice on one line of a document is counted once.
 - A document that was never submitted can be corrected under its folio. From the first try its
   content is fixed, even if that call never connected.
 - If a line is edited after it was sent, or removed while it's unresolved, what was sent gets a row
   of its own with no line number, unless it's known not to have been acted on. That includes a line
   that's no longer JSON. One whose issuer or folio is itself damaged or changed counts as removed.
 - A submission in doubt is still resolved after its deadline. A date in the future is left for the
-  provider to judge.
+  provider to judge. A document that waits for another stays blocked even after its own deadline.
 - A credit note needs its invoice's receiver and currency. So does the replacement of an invoice
   that has been credited, and its total can't be less than those cents. A credit note can't be cited.
 - A credit note that doesn't fit is blocked while others on its invoice are in flight, and is

@@ -8,8 +8,12 @@ each provider's prepaid credits, and prints a register.
 
 FOLDER has your `rules.json` and `providers.json`, and the program keeps `journal/` there. It's safe
 to run again, even after a crash: that resolves what was in doubt and sends what's left. **Use the
-same folder every month.** Without the journal, or with an older copy of it, the program can't know
-what's been stamped, and would send it again.
+same folder every month.** Without the journal, or with a copy that's older or cut short, the program
+can't know what's been stamped, and would send it again.
+
+Run a month's own file until nothing in it is unresolved or blocked, since a run only sends what's in
+its file. To keep new documents from a broken provider, set its `credits` to 0. It's still asked about
+those that it has.
 
 ## Try it
 `stet build` writes the program to tmp/main. This runs it against two stand-in providers:
@@ -44,7 +48,7 @@ way, and prints the register. A second one skips the wait.
 | `kind` | `invoice`, `credit_note` or `replacement` |
 | `issuer`, `folio` | An RFC and that issuer's number, which together name the document |
 | `cites` | Except on an invoice: the same issuer's folio, from this run or an earlier one |
-| `receiver`, `issued_at`, [`currency`] | An RFC, an RFC 3339 time, and by default `MXN` |
+| `receiver`, `issued_at`, [`currency`] | An RFC, an RFC 3339 time that's sent in UTC, and by default `MXN` |
 | `lines` | Each has `description`, `quantity`, `unit_price` and [`taxes`], a list of names |
 | `subtotal`, [`tax`], [`withheld`], `total` | Amounts, with at most two places |
 | [`extra`] | Any other JSON that the providers need |
@@ -87,9 +91,9 @@ way, and prints the register. A second one skips the wait.
 - Credit notes that are stamped or in flight never exceed their invoice, less what was credited on
   those that it replaces. No invoice is replaced twice, and only a stamped one is cited.
 - No submission takes a provider past its credits, counting those in flight.
-- It accepts every document that the rules in NOTES.md allow. A document is only made to wait for
-  an invoice that isn't stamped, or for others in flight on that invoice. None is turned away for
-  good over cents that are still in flight.
+- It accepts every document that the rules in NOTES.md allow. It only makes a document wait for an
+  invoice that isn't stamped, or for others in flight on that invoice. None is turned away for good
+  over cents that are still in flight. Whose turn it is on an invoice is only tested.
 
 **What's sent:**
 - Each submission is a document of the batch that has no fault, and whose deadline hadn't passed
@@ -99,11 +103,13 @@ way, and prints the register. A second one skips the wait.
 - Each submission has an event of its own, with its provider and its hash, and the journal has
   accepted that event before the call goes to a worker. The worker sends it at most once, and nothing
   else uses the network.
+- A document has a fault if its issuer and folio were also read from another line, even a damaged one.
 
 **Totals:**
 - A document is free of faults only if its subtotal, tax and withholding agree with its lines and your
   rules, within your tolerance, and add up to its total exactly. This covers every way of rounding.
-- Totals that are right pass that check, unless the program finds them too large to work out.
+- Totals that are right pass that check, unless the program finds them too large to work out. That
+  this takes trillions is only tested.
 
 **Doubts:**
 - A submission counts as "not stamped" only if the call never left, or got a 401, 402, 403 or 429, or
@@ -130,13 +136,16 @@ for the log and for HTTP. These are left to tests:
 - That each call and answer passes between the scheduler and the workers just once, and that each
   provider's calls go to its own address, with its own token.
 - Reading the files and the providers' JSON, and writing a document's JSON, a lookup's URL, the CSV,
-  its `detail` and the exit code.
+  its `detail` and the exit code. So is finding the issuer and folio on a damaged line.
 - That a run finishes, and sends all that it can, nearest deadline first. Only the batch is proved to
   be in that order.
+- That a provider that fails both submissions and lookups gets no more documents. It's proved to stay
+  unavailable until it answers, but not that the scheduler heeds that.
 
 Generated months are run through the scheduler and the journal, with kills between steps, against
-providers that act as late as they may. The whole program is run against fake providers that check
-the rules at every call, with lost replies, late work, kills, power cuts and two runs at once. A
-script runs it over real sockets. It has never been tried against a real provider.
+providers that act as late as they may. Some are edited between runs, and some are compared with
+sending one document at a time. The whole program is run against fake providers that check the rules
+at every call, with lost replies, late work, kills, power cuts and two runs at once. A script runs it
+over real sockets. It has never been tried against a real provider.
 
 A month of 300,000 documents took 30 s against the stand-ins. Running it again took 1.2 s and 370 MB.
