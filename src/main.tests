@@ -328,3 +328,78 @@ test "any month comes to rest after flaky providers recover" (drafts: Drafts) {
     }
   })
 }
+
+// ## Exact registers, for lines as a user writes them
+
+const new_years_eve = "2026-12-31T20:00:00-06:00"
+const same_moment_in_utc = "2027-01-01T02:00:00Z"
+const refused = `blocked,,,"a: not sent, because the connection failed: connection refused"`
+const unpaid = "blocked,,,a: no credits left"
+const edited = "rejected,,,other content has already been sent under this folio"
+
+fn chair(folio: Str, issued_at: Str = new_years_eve) -> Text {
+  json.object()
+    .put("kind", "invoice")
+    .put("issuer", "AAA010101AAA")
+    .put("folio", folio)
+    .put("receiver", "XAXX010101000")
+    .put("issued_at", issued_at)
+    .raw_list("lines", [`{"description":"Chair","quantity":1,"unit_price":100,"taxes":["iva"]}`])
+    .put("subtotal", 100)
+    .put("tax", 16)
+    .put("total", 116)
+    .finish()
+}
+
+// Runs these lines against one provider that can't be reached, and returns the register's rows.
+fn rows_offline(lines: [Text], credits: Int = 0) -> List<Text> {
+  write_file(
+    "books/rules.json",
+    `{"stamp_within_hours":876000,"taxes":{"iva":{"rate":0.16},"isr":{"rate":0.1,"withheld":true}}}`,
+  )
+  offline = json.object()
+    .put("name", "a")
+    .put("url", peer_address("alfa"))
+    .put("credits", credits)
+    .put("settle_seconds", 1)
+    .put("timeout_seconds", 1)
+    .put("patience_seconds", 1)
+    .finish()
+  write_file("books/providers.json", provider_list([offline]))
+  write_file("month", lines.join("\n"))
+  if credits > 0 { set_peer("alfa", :down) }
+
+  result = run_command("books month")
+  expect result.exit_code == 1
+  result.stdout.lines()[1..].map(row => "{row}")
+}
+
+fn chair_row(folio: Str, ending: Str, line: Int = 1) -> Text {
+  "{line},AAA010101AAA,{folio},invoice,116.00,{ending}"
+}
+
+test "an evening invoice reaches the provider with its own date" {
+  with_books([], () => {
+    line = as_lines([invoice("A")])
+    write_file("month", line.replace("2027-03-01T08:00:00.000Z", "2027-02-28T20:00:00-06:00"))
+    expect run_month() == "A stamped"
+    expect Peers.bodies["A"].contains(`"issued_at":"2027-02-28T20:00:00.000-06:00"`)
+  })
+}
+
+test "the offset is part of the content" {
+  with_books([], () => {
+    expect rows_offline([chair("F-1")], credits: 5) == [chair_row("F-1", refused)]
+    expect rows_offline([chair("F-1", same_moment_in_utc)]) == [chair_row("F-1", edited)]
+    expect rows_offline([chair("F-1", "2026-12-31T20:00:00.000-06:00")])
+      == [chair_row("F-1", unpaid)]
+  })
+}
+
+test "a document first tried in UTC matches a line with another offset" {
+  with_books([], () => {
+    expect rows_offline([chair("U-1", same_moment_in_utc)], credits: 5)
+      == [chair_row("U-1", refused)]
+    expect rows_offline([chair("U-1")]) == [chair_row("U-1", unpaid)]
+  })
+}
