@@ -1,4 +1,5 @@
-import ./samples { credit_note, id, invoice, morning, replacement, stamp }
+import time { Date, Offset, TimeOfDay }
+import ./samples { as_lines, credit_note, id, invoice, morning, plain_rules, replacement, stamp }
 
 fn item(document: Document, fault: Text? = none) -> Item {
   Item { line: 1, document, deadline: morning(), fault }
@@ -50,4 +51,67 @@ test "a credit note for another receiver or currency is rejected" {
   other = each(Document { ..note, receiver: "XEXX010101000" }, Document { ..note, currency: "USD" })
   expect standing_of(item(other), ledger, morning())
     == :rejected("its receiver or currency isn't that of A")
+}
+
+// ## Times of issue
+
+fn offset_text(offset: Offset) -> Text {
+  if offset == 0 { return "Z" }
+  sign = if offset < 0 { "-" } else { "+" }
+  "{sign}{(offset.abs() / 60).zero_pad(2)}:{(offset.abs() % 60).zero_pad(2)}"
+}
+
+// What a clock at this offset showed at that moment.
+fn time_text(moment: Moment, offset: Offset) -> Text {
+  time.format(moment + 1m * offset).trim_suffix("Z") + offset_text(offset)
+}
+
+fn read_with_time(document: Document, issued_at: Str) -> Item {
+  line = as_lines([document]).replace("2027-03-01T08:00:00.000Z", issued_at)
+  batch.parse(line, plain_rules()).items[0]
+}
+
+test "a provider gets a line's own date, time and offset, and its deadline goes by the moment" (
+  day: u16,
+  clock: TimeOfDay,
+  micros: u8,
+  offset: Offset,
+) {
+  moment = Date.from_day_number(day).at(clock) + 1us * micros
+  written = time_text(moment, offset)
+  given = read_with_time(invoice("A"), written)
+  expect given.deadline == moment + 72h
+  expect standing_of(given, Ledger(), moment) is :ready(sealed)
+    and sealed.content.contains("\"issued_at\":\"{written}\"")
+}
+
+test "a retry is just what was first tried, and only UTC matches another offset" (
+  offsets: [Offset; 2],
+  shift: i8,
+) {
+  first = each(0, offsets[0])
+  second = each(0, first, offsets[1])
+  moved = each(0s, 1m * shift)
+  document = each(invoice("B"), credit_note("N", "A", 5))
+
+  var ledger = with_in_flight(invoice("A"))
+  ledger.settle(id("A"), :stamped(stamp(7)))
+  :ready(tried) = standing_of(
+    read_with_time(document, time_text(morning(), first)),
+    ledger,
+    morning(),
+  ) else panic("it's ready")
+  ledger.begin(tried.terms, "alfa", 9)
+
+  line = read_with_time(document, time_text(morning() + moved, second))
+  is_same = moved == 0s and (first == second or first == 0)
+  expect (standing_of(line, ledger, morning()) is :sent(_)) == is_same
+
+  ledger.settle(tried.terms.id, :unstamped)
+  expect standing_of(line, ledger, morning())
+    == if is_same {
+      :ready(tried)
+    } else {
+      :rejected("other content has already been sent under this folio")
+    }
 }
