@@ -13,9 +13,6 @@
 - **What does a replacement do to credit notes?** Here the cents already credited carry over to the
   replacement, and the replaced invoice takes no more. Canceling the replaced invoice with the tax
   authority is left to the user.
-- **Does a provider need the local time of issue?** Here `issued_at` goes out in UTC, so 20:00 on
-  January 31 at -06:00 reads as February 1. Keeping the offset would change every content's hash, so
-  decide this before the first real run.
 - **Are `F-1`, `f-1` and `F-1 ` one folio?** Here they're three, and each is stamped. They could be
   refused as repeats.
 - **Should credits be kept for a document that waits for its invoice?** Here they aren't, so a later
@@ -45,7 +42,7 @@
 1. No document is stamped twice. It goes to a second provider only after the first is known not to
    have stamped it, even if the program is killed in between.
 2. Credit notes never exceed the cents remaining on their invoice, counting those in flight.
-3. A document's content never changes between retries.
+3. A document's content never changes between retries, even in a folder from an earlier release.
 4. No provider is asked for more stamps than were prepaid, counting those in flight.
 5. A credit note or a replacement is only sent with the identifier of the invoice that it cites.
 6. A document whose totals break the user's rules is never sent.
@@ -58,6 +55,9 @@
   been sent already.
 - A document that was never submitted can be corrected under its folio. From the first try its
   content is fixed, even if that call never connected.
+- The offset of `issued_at` is part of the content. But a document that was first tried in UTC matches
+  a line with any offset for that moment, and is retried in UTC. A time that's outside the years 0 to
+  9999, locally or in UTC, is sent in UTC.
 - If a line is edited after it was sent, or removed while it's unresolved, what was sent gets a row
   of its own with no line number, unless it's known not to have been acted on. That includes a line
   that's no longer JSON. One whose issuer or folio is itself damaged or changed counts as removed.

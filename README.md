@@ -48,7 +48,7 @@ way, and prints the register. A second one skips the wait.
 | `kind` | `invoice`, `credit_note` or `replacement` |
 | `issuer`, `folio` | An RFC and that issuer's number, which together name the document |
 | `cites` | Except on an invoice: the same issuer's folio, from this run or an earlier one |
-| `receiver`, `issued_at`, [`currency`] | An RFC, an RFC 3339 time that's sent in UTC, and by default `MXN` |
+| `receiver`, `issued_at`, [`currency`] | An RFC, an RFC 3339 time that's sent with its own offset (`Z` for zero), and by default `MXN` |
 | `lines` | Each has `description`, `quantity`, `unit_price` and [`taxes`], a list of names |
 | `subtotal`, [`tax`], [`withheld`], `total` | Amounts, with at most two places |
 | [`extra`] | Any other JSON that the providers need |
@@ -57,7 +57,7 @@ way, and prints the register. A second one skips the wait.
 
 | Field | Meaning |
 |-|-|
-| `stamp_within_hours` | A document's deadline is this long after `issued_at`. It isn't sent after that |
+| `stamp_within_hours` | A document's deadline is this long after the moment of `issued_at`. It isn't sent after that |
 | `taxes` | For each name, its `rate` and whether it's [`withheld`] |
 | [`rounding`] | `half_up` (the default), `half_even`, `half_down`, `up` or `down` |
 | [`round_taxes_by`] | `line` (the default) or `document` |

@@ -15,7 +15,7 @@ pub data Batch { items: List<Item>, unreadable: List<Unreadable> }
 
 // Whether the item carries what the rules say of its document.
 pub spec fn is_checked(item: Item, rules: Rules) -> Bool {
-  item.deadline == item.document.issued_at + 1h * rules.stamp_within_hours
+  item.deadline == item.document.issued_at.moment + 1h * rules.stamp_within_hours
     and (item.fault is not none or has_right_totals(rules, item.document))
 }
 

@@ -1,5 +1,6 @@
 // Invoices, credit notes and replacements, as the user gives them and as providers get them.
 import json { Json }
+import time { Offset, Timestamp }
 import uuid { Uuid }
 
 pub type Amount = Decimal(2)
@@ -20,6 +21,32 @@ fn is_rfc(text: Str) -> Bool {
 // Each of the vendor's customers numbers its own documents, so a folio alone doesn't name one.
 pub data Id { issuer: Text, folio: Text }
 
+// A moment, with the offset of the clock that it was read from, which decides its date.
+pub data LocalTime { moment: Moment, offset: Offset = 0 }
+
+pub LocalTime is Shown {
+  fn text(self) -> Text {
+    if @offset == 0 { return "{@moment}" }
+    on_the_clock = "{@moment + 1m * @offset}"
+    sign = if @offset < 0 { "-" } else { "+" }
+    minutes = @offset.abs()
+    "{on_the_clock.trim_suffix("Z")}{sign}{(minutes / 60).zero_pad(2)}:{(minutes % 60).zero_pad(2)}"
+  }
+}
+
+pub LocalTime is FromText {
+  misfit = "must be a date and time, such as 2026-01-02T03:04:05Z"
+  is_number = true  // so that a Unix time gets that message too
+
+  fn read(text: Str) -> LocalTime? {
+    (timestamp, offset) = Timestamp.parse_zoned(text) catch _ {
+      return LocalTime { moment: try time.parse_moment(text) }  // outside the years 0 to 9999
+    }
+
+    LocalTime { moment: timestamp.moment(), offset }
+  }
+}
+
 pub type Kind = invoice | credit_note | replacement
 
 pub data Line { description: Text, quantity: Quantity, unit_price: Price, taxes: List<Text> = [] }
@@ -30,7 +57,7 @@ pub data Document {
   folio: Folio,
   cites: Folio? = none,  // another of this issuer's documents
   receiver: Rfc,
-  issued_at: Moment,
+  issued_at: LocalTime,
   currency: Text = "MXN",
   lines: List<Line>,
   subtotal: Money,
@@ -47,6 +74,10 @@ pub Document is Json
 pub fn Document.id(self) -> Id { Id { issuer: @issuer, folio: @folio } }
 
 pub fn Document.cited_id(self) -> Id? { Id { issuer: @issuer, folio: try @cites } }
+
+pub fn Document.in_utc(self) -> Document {
+  Document { ..self, issued_at: LocalTime { moment: @issued_at.moment } }
+}
 
 data Content is Json { document: Document, cited_uuid: Uuid? }
 

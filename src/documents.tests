@@ -33,6 +33,20 @@ test "extra fields are passed on, less the spaces between them" {
   expect document.content(none).contains(`"extra":{"uso":"G03","n":1.50}`)
 }
 
+test "each way to write a time is sent in one spelling" {
+  (written, sent) = each(
+    ("2026-12-31T20:00:00-06:00", "2026-12-31T20:00:00.000-06:00"),
+    ("2026-12-31 20:00:00-06", "2026-12-31T20:00:00.000-06:00"),
+    ("2026-12-31t20:00:00.1234567+0530", "2026-12-31T20:00:00.123456+05:30"),
+    ("2026-12-31T20:00:00+00:00", "2026-12-31T20:00:00.000Z"),
+    ("2026-12-31T20:00:00.5-00:00", "2026-12-31T20:00:00.500Z"),
+    ("9999-12-31T23:00:00-06:00", "+010000-01-01T05:00:00.000Z"),
+  )
+  expect read_changed("2027-03-01T08:00:00.000Z", written)
+    .content(none)
+    .contains("\"issued_at\":\"{sent}\"")
+}
+
 expect read_changed("AAA010101AAA", "Ñ&A010101AAA").issuer == "Ñ&A010101AAA"
 
 test "a malformed document isn't read" {
@@ -45,6 +59,7 @@ test "a malformed document isn't read" {
     (`"folio":"A"`, `"folio":"A","cites":"B"`),
     (`"folio":"A"`, `"folio":" "`),
     (`"tax"`, `"taxx"`),
+    (".000Z", ""),
     ("AAA010101AAA", "aaa010101aaa"),
   )
   expect read_changed(part, changed) fails json.Error { .. }

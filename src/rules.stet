@@ -108,7 +108,7 @@ spec fn rounded(amount: Int, unit: Int, rounding: Round) -> Int {
 }
 
 pub fn Rules.deadline(self, document: Document) -> Moment {
-  document.issued_at + 1h * @stamp_within_hours
+  document.issued_at.moment + 1h * @stamp_within_hours
 }
 
 // Fails with the first thing that's wrong with the document's totals.

@@ -80,5 +80,5 @@ test "no amounts cause a panic" (rules: Rules, lines: List<Line>, figures: [Mone
   taxed = lines.map(each_line => Line { ..each_line, taxes: rules.taxes.keys() })
   document = Document { ..invoice("A"), lines: taxed, subtotal, tax, withheld, total }
   rules.check_totals(document) catch _ {}
-  expect rules.deadline(document) > document.issued_at
+  expect rules.deadline(document) > document.issued_at.moment
 }

@@ -190,7 +190,9 @@ fn run_once(
 fn expect_nearest_first(world: World, items: [Item]) {
   for item in items.filter(item => item.document.kind is :invoice) {
     if not world.submissions.any(sent => sent.document.folio == item.document.folio) {
-      expect world.submissions.all(sent => sent.document.issued_at <= item.document.issued_at)
+      expect world.submissions.all(
+        sent => sent.document.issued_at.moment <= item.document.issued_at.moment
+      )
     }
   }
 }

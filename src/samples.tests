@@ -2,7 +2,7 @@
 import json
 import time
 import uuid { Uuid }
-import ./documents { Document, Id, Line, Money, Precise }
+import ./documents { Document, Id, Line, LocalTime, Money, Precise }
 import ./rules { Rules }
 
 pub const issuer = "AAA010101AAA"
@@ -24,7 +24,7 @@ pub fn invoice(folio: Str, total: Money = 100, age: Duration = 1h) -> Document {
     issuer,
     folio,
     receiver: "XAXX010101000",
-    issued_at: morning() - age,
+    issued_at: LocalTime { moment: morning() - age },
     lines: [Line { description: "Work", quantity: 1, unit_price }],
     subtotal: total,
     total,

@@ -1,5 +1,6 @@
 // Where a line of the batch stands, given the ledger. The scheduler and the register both ask here.
 import sha256
+import uuid { Uuid }
 import ./batch { Item }
 import ./documents { Amount, Document, Id }
 import ./ledger { Entry, Ledger, Refusal, Role, Terms, may_send }
@@ -25,13 +26,25 @@ pub spec fn is_about(terms: Terms, document: Document) -> Bool {
     }
 }
 
+// Whether the content is this document as written, or in UTC if that's how it was first tried.
+spec fn is_content_of(
+  sealed: Sealed,
+  document: Document,
+  cited_uuid: Uuid?,
+  entries: Map<Id, Entry>,
+) -> Bool {
+  sealed.content == document.content(cited_uuid)
+    or (sealed.content == document.in_utc().content(cited_uuid)
+      and entries.get(document.id())?.terms == sealed.terms)
+}
+
 // Whether the content is this document, with the stamp of the one that it cites.
 pub spec fn is_sealed_from(sealed: Sealed, document: Document, entries: Map<Id, Entry>) -> Bool {
   is_about(sealed.terms, document) and match sealed.terms.role {
-    :invoice => sealed.content == document.content(none)
+    :invoice => is_content_of(sealed, document, none, entries)
     :credit_note(id) | :replacement(id) => entries.get(id) is some(cited)
       and cited.outcome is some(:stamped(stamp))
-      and sealed.content == document.content(stamp)
+      and is_content_of(sealed, document, stamp, entries)
   }
 }
 
@@ -89,7 +102,17 @@ pub fn standing_of(item: Item, ledger: Ledger, now: Moment) -> Standing {
   :ready(sealed)
 }
 
+// Earlier releases sent every time in UTC, so what was first tried in UTC stays that way.
 fn seal(document: Document, ledger: Ledger) -> Sealed {
+  sealed = seal_as_written(document, ledger)
+  first = ledger.entries.get(sealed.terms.id) else return sealed
+  if first.terms == sealed.terms { return sealed }
+
+  in_utc = seal_as_written(document.in_utc(), ledger)
+  if first.terms == in_utc.terms { in_utc } else { sealed }
+}
+
+fn seal_as_written(document: Document, ledger: Ledger) -> Sealed {
   role = role_of(document)
   cited_uuid = if role.cited() is some(cited) { ledger.stamp_of(cited) } else { none }
   content = document.content(cited_uuid)
