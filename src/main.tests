@@ -335,6 +335,7 @@ const new_years_eve = "2026-12-31T20:00:00-06:00"
 const same_moment_in_utc = "2027-01-01T02:00:00Z"
 const refused = `blocked,,,"a: not sent, because the connection failed: connection refused"`
 const unpaid = "blocked,,,a: no credits left"
+const repeated = "rejected,,,its folio is on more than one line"
 const edited = "rejected,,,other content has already been sent under this folio"
 
 fn chair(folio: Str, issued_at: Str = new_years_eve) -> Text {
@@ -402,4 +403,41 @@ test "a document first tried in UTC matches a line with another offset" {
       == [chair_row("U-1", refused)]
     expect rows_offline([chair("U-1")]) == [chair_row("U-1", unpaid)]
   })
+}
+
+test "a stamped invoice isn't stamped again under another spelling" {
+  with_books([invoice("F-1")], () => {
+    expect run_month() == "F-1 stamped"
+    respelled = each("F-1 ", "f-1", "\u{a0}F-1")
+    write_file("month", as_lines([invoice(respelled)]))
+    expect run_month() == "{respelled} rejected, F-1 stamped"
+  })
+}
+
+test "another spelling of a folio that's been tried is an edit" {
+  with_books([], () => {
+    expect rows_offline([chair("F-1")], credits: 5) == [chair_row("F-1", refused)]
+    expect rows_offline([chair("f-1 ")]) == [chair_row("f-1 ", edited)]
+    expect rows_offline([chair("F-1")]) == [chair_row("F-1", unpaid)]
+  })
+}
+
+test "spellings of one folio in a file are repeats" {
+  with_books([], () => {
+    lines = ["F-1", "f-1", "F-1 ", "F-01", "F -1"].map(folio => chair(folio))
+    expect rows_offline(lines + [chair("f-1").replace("AAA", "BBB")]) == [
+      chair_row("F-1", repeated),
+      chair_row("f-1", repeated, line: 2),
+      chair_row("F-1 ", repeated, line: 3),
+      chair_row("F-01", unpaid, line: 4),
+      chair_row("F -1", unpaid, line: 5),
+      chair_row("f-1", unpaid, line: 6).replace("AAA", "BBB"),
+    ]
+    expect rows_offline([chair("F-1"), chair(" f-1") + ","])[0] == chair_row("F-1", repeated)
+  })
+}
+
+test "a citation needs the exact spelling" {
+  month = [invoice("F 1 "), credit_note("N", "f 1", 5), credit_note("M", "F 1 ", 5)]
+  with_books(month, () => { expect run_month() == "F 1  stamped, N blocked, M stamped" })
 }
