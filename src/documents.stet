@@ -1,6 +1,7 @@
 // Invoices, credit notes and replacements, as the user gives them and as providers get them.
 import json { Json }
 import time { Offset, Timestamp }
+import unicode
 import uuid { Uuid }
 
 pub type Amount = Decimal(2)
@@ -20,6 +21,13 @@ fn is_rfc(text: Str) -> Bool {
 
 // Each of the vendor's customers numbers its own documents, so a folio alone doesn't name one.
 pub data Id { issuer: Text, folio: Text }
+
+// What all the spellings of one folio have in common. It's never sent or printed.
+pub type FolioKey { issuer: Text, folio: Text }
+
+pub fn Id.key(self) -> FolioKey {
+  FolioKey { issuer: @issuer, folio: unicode.trim(@folio).lower_ascii() }
+}
 
 // A moment, with the offset of the clock that it was read from, which decides its date.
 pub data LocalTime { moment: Moment, offset: Offset = 0 }

@@ -237,6 +237,13 @@ pub fn Ledger.begin(edit self, terms: Terms, provider: Text, prepaid: Int) {
     earlier.outcome is some(:unstamped) and earlier.terms == terms
   }
 
+  // Nothing is sent while any spelling of its folio is in flight, or has a verdict.
+  claim if succeeds {
+    every id, entry in old @entries {
+      if id.key() == terms.id.key() { entry.outcome is some(:unstamped) }
+    }
+  }
+
   claim if succeeds and terms.role is :credit_note(cited) | :replacement(cited) {
     (old @entries).get(cited) is some(entry)
       and entry.outcome is some(:stamped(_))

@@ -4,7 +4,7 @@ import json { Json }
 import sim
 import system { FakeDisk }
 import uuid { Uuid }
-import ./batch { Item }
+import ./batch { Batch, Item }
 import ./documents { Amount, Document, Kind }
 import ./journal { Journal }
 import ./lanes { Limits }
@@ -23,6 +23,11 @@ fn accounts(credits: Int) -> List<Limits> {
 }
 
 // ## The providers
+
+// No folio here has white space inside it.
+fn bare(folio: Str) -> Text {
+  folio.char_list().filter(char => not char.is_space()).map(char => "{char}").join("").upper_ascii()
+}
 
 data Content is Json { document: Document, cited_uuid: Uuid? }
 
@@ -92,7 +97,7 @@ fn World.receive(edit self, call: Call) {
 
 fn World.take_submission(edit self, content: Text, provider: Size) {
   Content { document, cited_uuid } = json.try_decode<Content>(content) else panic("bad content")
-  for earlier in @submissions.filter(sent => sent.document.folio == document.folio) {
+  for earlier in @submissions.filter(sent => bare(sent.document.folio) == bare(document.folio)) {
     expect earlier.content == content and earlier.verdict is none and not @is_open(earlier)
   }
 
@@ -332,4 +337,39 @@ test "deadlines decide who gets an invoice, and timing doesn't" (rivals: Rivals)
 
   expect List.filled_by(rivals.size, at => world.report("{at}") is :stamped(_))
     == stamped_in_turn(rivals)
+}
+
+// ## One folio in several spellings
+
+table Padding | chars: Str {
+  nothing     | ""
+  space       | " "
+  tabs        | "\t\u{b}"
+  no_break    | "\u{a0}"
+}
+
+data Spelling { number: Few, is_capital: Bool, before: Padding, after: Padding }
+
+fn Spelling.folio(self) -> Text {
+  "{@before.chars}{if @is_capital { "F" } else { "f" }}-{@number}{@after.chars}"
+}
+
+type Spellings = List<Spelling> where it.size <= 4
+type Months = List<Spellings> where it.size <= 4
+
+fn invoices_spelled(spellings: [Spelling]) -> Batch {
+  batch.parse(as_lines(spellings.map(spelling => invoice(spelling.folio()))), plain_rules())
+}
+
+test "each folio is sent in one spelling, however each month's file writes it" (months: Months) {
+  var world = World { accounts: accounts(99) }
+  for spellings in months {
+    items = invoices_spelled(spellings).items
+    for item in items {
+      lines = items.count(other => bare(other.document.folio) == bare(item.document.folio))
+      expect (item.fault is none) == (lines == 1)
+    }
+
+    _ = run_once(edit world, items, Sim.below(20), (edit now, _) => misbehave(edit now))
+  }
 }
