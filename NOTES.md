@@ -13,8 +13,6 @@
 - **What does a replacement do to credit notes?** Here the cents already credited carry over to the
   replacement, and the replaced invoice takes no more. Canceling the replaced invoice with the tax
   authority is left to the user.
-- **Are `F-1`, `f-1` and `F-1 ` one folio?** Here they're three, and each is stamped. They could be
-  refused as repeats.
 - **Should credits be kept for a document that waits for its invoice?** Here they aren't, so a later
   deadline can take the last one. Kept credits would sit idle while that invoice is unresolved.
 - **May a credit note that fits pass one that waits for cents in flight?** Here it may. If the one
@@ -39,8 +37,9 @@
   That would need an import of old stamps and their credit notes.
 
 ## Rules that must always hold
-1. No document is stamped twice. It goes to a second provider only after the first is known not to
-   have stamped it, even if the program is killed in between.
+1. No document is stamped twice, however its folio is capitalized or padded. It goes to a second
+   provider only after the first is known not to have stamped it, even if the program is killed in
+   between.
 2. Credit notes never exceed the cents remaining on their invoice, counting those in flight.
 3. A document's content never changes between retries, even in a folder from an earlier release.
 4. No provider is asked for more stamps than were prepaid, counting those in flight.
@@ -53,6 +52,12 @@
 - A line that can't be read, or has an unknown field, is rejected by itself. So are all the lines
   that share an issuer and a folio, even with one that can't be read, unless that very content has
   been sent already.
+- One issuer's folios that differ only in the case of A to Z, or in white space at either end, are one
+  folio. White space is Unicode's, which has the no-break space but no zero-width character. Once one
+  spelling has been tried, a line with another is an edit of that document.
+- A folder from an earlier release may have tried several spellings. Each keeps its row, and shows
+  whenever the file names that folio. One is only tried again while all the others are known not to
+  have been acted on, and is otherwise rejected as an edit.
 - A document that was never submitted can be corrected under its folio. From the first try its
   content is fixed, even if that call never connected.
 - The offset of `issued_at` is part of the content. But a document that was first tried in UTC matches

@@ -46,8 +46,8 @@ way, and prints the register. A second one skips the wait.
 | Field | Meaning |
 |-|-|
 | `kind` | `invoice`, `credit_note` or `replacement` |
-| `issuer`, `folio` | An RFC and that issuer's number, which together name the document |
-| `cites` | Except on an invoice: the same issuer's folio, from this run or an earlier one |
+| `issuer`, `folio` | An RFC and that issuer's number, which together name the document. `F-1`, `f-1` and `F-1 ` are one folio, which is sent and printed as written |
+| `cites` | Except on an invoice: the same issuer's folio, in its exact spelling, from this run or an earlier one |
 | `receiver`, `issued_at`, [`currency`] | An RFC, an RFC 3339 time that's sent with its own offset (`Z` for zero), and by default `MXN` |
 | `lines` | Each has `description`, `quantity`, `unit_price` and [`taxes`], a list of names |
 | `subtotal`, [`tax`], [`withheld`], `total` | Amounts, with at most two places |
@@ -88,6 +88,8 @@ way, and prints the register. A second one skips the wait.
 **The ledger,** which is the program's record of submissions:
 - A document stays with its provider until it's recorded as not stamped there. A stamp or a
   rejection is final, and the hash of its content never changes.
+- Nothing is sent while any spelling of its folio is in flight or has a verdict, and no new spelling
+  is sent once one has been tried. Which spellings are one folio is only tested.
 - Credit notes that are stamped or in flight never exceed their invoice, less what was credited on
   those that it replaces. No invoice is replaced twice, and only a stamped one is cited.
 - No submission takes a provider past its credits, counting those in flight.
@@ -103,7 +105,8 @@ way, and prints the register. A second one skips the wait.
 - Each submission has an event of its own, with its provider and its hash, and the journal has
   accepted that event before the call goes to a worker. The worker sends it at most once, and nothing
   else uses the network.
-- A document has a fault if its issuer and folio were also read from another line, even a damaged one.
+- A document has a fault if its issuer and folio, in any spelling, were also read from another line,
+  even a damaged one.
 
 **Totals:**
 - A document is free of faults only if its subtotal, tax and withholding agree with its lines and your
@@ -123,7 +126,7 @@ way, and prints the register. A second one skips the wait.
 - Each line that isn't blank has exactly one. If its content is in flight, or has a provider's
   verdict, the row says so. Otherwise it's rejected or blocked.
 - Every submission in doubt has a row, and so does every verdict on an issuer and folio that were read
-  from a line, even an edited one. No row has a stamp that the ledger lacks.
+  from a line, even an edited or respelled one. No row has a stamp that the ledger lacks.
 
 ## What's checked on every call
 An answer is only taken for a document that's in flight at the provider that gave it. Otherwise the

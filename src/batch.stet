@@ -1,6 +1,6 @@
 // Reads the run's documents, one on each line. A bad line doesn't hold up the others.
 import json
-import ./documents { Document, Id }
+import ./documents { Document, FolioKey, Id }
 import ./rules { Rules, has_right_totals }
 import ./salvage
 
@@ -19,8 +19,8 @@ pub spec fn is_checked(item: Item, rules: Rules) -> Bool {
     and (item.fault is not none or has_right_totals(rules, item.document))
 }
 
-spec fn lines_naming(id: Id, items: [Item], unreadable: [Unreadable]) -> Int {
-  lines_with(items, id) + unreadable.count(bad => bad.ids.has(id))
+spec fn lines_naming(key: FolioKey, items: [Item], unreadable: [Unreadable]) -> Int {
+  lines_with(items, key) + unreadable.count(bad => bad.ids.any(id => id.key() == key))
 }
 
 pub fn parse(input: [u8], rules: Rules) -> Batch {
@@ -35,7 +35,7 @@ pub fn parse(input: [u8], rules: Rules) -> Batch {
   claim every item in result.items {
     (item.fault is none)
       == (fault_in(item.document, rules) is none
-        and lines_naming(item.document.id(), result.items, result.unreadable) == 1)
+        and lines_naming(item.document.id().key(), result.items, result.unreadable) == 1)
   }
 
   // Each line that isn't blank is there once, whether or not it can be read.
@@ -81,26 +81,28 @@ fn fault_in(document: Document, rules: Rules) -> Text? {
 fn mark_repeats(edit items: [Item], unreadable: [Unreadable]) {
   claim every i, item in items { is_marked(item, (old items)[i], old items, unreadable) }
 
-  var counts = Map<Id, Int>()
+  var counts = Map<FolioKey, Int>()
   for at, item in items {
-    invariant every id: Id { (counts.get(id) else 0) == lines_with(items[..at], id) }
+    invariant every key: FolioKey { (counts.get(key) else 0) == lines_with(items[..at], key) }
 
-    counts.increment(item.document.id())
+    counts.increment(item.document.id().key())
   }
 
-  damaged = Set.of(unreadable.flat_map(bad => bad.ids))
+  damaged = Set.of(unreadable.flat_map(bad => bad.ids).map(id => id.key()))
   for at, edit item in items {
     invariant every i in 0..at { is_marked(items[i], (old items)[i], old items, unreadable) }
 
-    id = item.document.id()
-    if counts[id] > 1 or damaged.has(id) { item.fault = "its folio is on more than one line" }
+    key = item.document.id().key()
+    if counts[key] > 1 or damaged.has(key) { item.fault = "its folio is on more than one line" }
   }
 }
 
-spec fn lines_with(items: [Item], id: Id) -> Int { items.count(item => item.document.id() == id) }
+spec fn lines_with(items: [Item], key: FolioKey) -> Int {
+  items.count(item => item.document.id().key() == key)
+}
 
 spec fn is_marked(item: Item, was: Item, all: [Item], unreadable: [Unreadable]) -> Bool {
   identical(item, Item { ..was, fault: item.fault })
     and (item.fault is none)
-      == (was.fault is none and lines_naming(was.document.id(), all, unreadable) == 1)
+      == (was.fault is none and lines_naming(was.document.id().key(), all, unreadable) == 1)
 }

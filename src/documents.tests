@@ -1,4 +1,4 @@
-import ./samples { credit_note, invoice, stamp }
+import ./samples { credit_note, id, invoice, stamp }
 
 test "the content's spelling is fixed" {
   expect credit_note("N", "A", 5).content(stamp(1))
@@ -64,3 +64,7 @@ test "a malformed document isn't read" {
   )
   expect read_changed(part, changed) fails json.Error { .. }
 }
+
+expect id(each("f-1", " F-1", "F-1\t\r\n", "\u{a0}f-1\u{3000}")).key() == id("F-1").key()
+expect id(each("F-01", "F -1", "F_1")).key() != id("F-1").key()
+expect id("Ñ-1").key() != id("ñ-1").key()

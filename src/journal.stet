@@ -39,8 +39,7 @@ fn replay(edit ledger: Ledger, event: Event) {
   }
 
   match event {
-    // It was within the provider's credits then, whatever they are now.
-    :began(terms, provider) => ledger.begin(terms, provider, prepaid: Int.max_value())
+    :began(terms, provider) => ledger.restore(terms, provider)
     :settled(id, outcome) => ledger.settle(id, outcome)
   }
 }

@@ -38,6 +38,16 @@ test "the ledger comes back after a power cut" {
   expect ledger.has_credit("alfa", 2) and not ledger.has_credit("alfa", 1)
 }
 
+test "one from an earlier release may have two spellings of a folio" {
+  ledger = reopened_after([
+    began("F-1", "alfa"),
+    :settled(id("F-1"), :stamped(stamp(1))),
+    began("f-1 ", "alfa"),
+    :settled(id("f-1 "), :stamped(stamp(2))),
+  ])
+  expect ledger.stamp_of(id("F-1")) == stamp(1) and ledger.stamp_of(id("f-1 ")) == stamp(2)
+}
+
 test "a journal that breaks the ledger's rules isn't opened" {
   expect reopened_after([began("A", "alfa"), began("A", "beta")]) fails error.Error {
     cause: :damaged,

@@ -1,6 +1,6 @@
 // What has been sent to whom, and what came of it. Nothing is sent until `begin` has allowed it.
 import uuid { Uuid }
-import ./documents { Id }
+import ./documents { FolioKey, Id }
 
 pub type Cents = Int where it >= 0
 
@@ -52,6 +52,7 @@ pub type Ledger {
   pub readonly entries: Map<Id, Entry> = Map(),
   spent: Map<Text, Int> = Map(),
   tallies: Map<Id, Tally> = Map(),
+  spellings: Map<FolioKey, List<Id>> = Map(),
 }
   // Credit notes never exceed their invoice, counting those in flight.
   claim every id: Id {
@@ -77,6 +78,12 @@ pub type Ledger {
   }
   claim every provider: Text {
     (@spent.get(provider) else 0) == stamps_at(@entries, provider)
+  }
+  claim every key: FolioKey {
+    every id: Id {
+      (@spellings.get(key) is some(tried) and tried.has(id))
+        == (@entries.has(id) and id.key() == key)
+    }
   }
   // Nothing that's been sent is forgotten, or has its content changed.
   claim every method {
@@ -127,6 +134,16 @@ pub spec fn is_unsent(entries: Map<Id, Entry>, terms: Terms) -> Bool {
   }
 }
 
+// Whether another spelling has taken this one's folio. Earlier releases could try several, and any
+// of those may be tried again while the others are known not to have been acted on.
+spec fn is_respelled(entries: Map<Id, Entry>, id: Id) -> Bool {
+  any other, entry in entries {
+    other != id
+      and other.key() == id.key()
+      and (not entries.has(id) or entry.outcome is not some(:unstamped))
+  }
+}
+
 // What a credit note or a replacement needs of the document that it cites.
 spec fn fits_cited(entries: Map<Id, Entry>, terms: Terms) -> Bool {
   :credit_note(id) | :replacement(id) = terms.role else return true
@@ -146,7 +163,7 @@ spec fn fits_cited(entries: Map<Id, Entry>, terms: Terms) -> Bool {
 }
 
 pub spec fn may_send(entries: Map<Id, Entry>, terms: Terms) -> Bool {
-  is_unsent(entries, terms) and fits_cited(entries, terms)
+  is_unsent(entries, terms) and not is_respelled(entries, terms.id) and fits_cited(entries, terms)
 }
 
 pub fn Ledger.new() -> Ledger {
@@ -165,6 +182,15 @@ pub fn Ledger.stamp_of(self, id: Id) -> Uuid? {
   if (try @entries.get(id)).outcome is some(:stamped(stamp)) { stamp } else { none }
 }
 
+// Each spelling of this folio that has been tried.
+pub fn Ledger.spellings_of(self, id: Id) -> [Id] {
+  claim every other: Id {
+    result.has(other) == (@entries.has(other) and other.key() == id.key())
+  }
+
+  @spellings.get(id.key()) else return []
+}
+
 fn Ledger.tally(self, id: Id) -> Tally { @tallies.get(id) else Tally {} }
 
 // Says why this document can't be sent to any provider now, or returns none if it can.
@@ -175,11 +201,14 @@ pub fn Ledger.refusal(self, terms: Terms) -> Refusal? {
       and earlier.terms == terms
       and earlier.outcome is not some(:unstamped))
   claim (result is some(:content_changed))
-    == (@entries.get(terms.id) is some(earlier) and earlier.terms != terms)
+    == ((@entries.get(terms.id) is some(earlier) and earlier.terms != terms)
+      or (is_unsent(@entries, terms) and is_respelled(@entries, terms.id)))
 
   // A document only waits for what's really missing or in flight, and isn't turned away for good
   // over one that may yet fail.
-  claim if is_unsent(@entries, terms) and terms.role is :credit_note(id) | :replacement(id) {
+  claim if is_unsent(@entries, terms)
+      and not is_respelled(@entries, terms.id)
+      and terms.role is :credit_note(id) | :replacement(id) {
     if @entries.get(id) is some(cited) and cited.outcome is some(:stamped(_)) {
       result is not some(:cited_not_stamped)
         and (result is some(:awaits_others))
@@ -191,6 +220,21 @@ pub fn Ledger.refusal(self, terms: Terms) -> Refusal? {
     }
   }
 
+  found = @refusal_as_spelled(terms)
+  if found is some(:already_sent) { return found }
+
+  is_new = not @entries.has(terms.id)
+  for other in @spellings_of(terms.id) {
+    if other != terms.id and (is_new or @entries[other].outcome is not some(:unstamped)) {
+      return :content_changed
+    }
+  }
+
+  found
+}
+
+// The same, without looking at the other spellings of its folio.
+fn Ledger.refusal_as_spelled(self, terms: Terms) -> Refusal? {
   if @entries.get(terms.id) is some(earlier) {
     if earlier.terms != terms { return :content_changed }
     if earlier.outcome is not some(:unstamped) { return :already_sent }
@@ -274,6 +318,13 @@ pub fn Ledger.begin(edit self, terms: Terms, provider: Text, prepaid: Int) {
 
   if @refusal(terms) is some(refusal) { fail refusal }
   if not @has_credit(provider, prepaid) { fail Refusal.no_credits }
+  @restore(terms, provider)
+}
+
+// Puts a document in flight as the journal says that it was. It was within the provider's credits
+// then, and an earlier release may have sent another spelling of its folio too.
+pub fn Ledger.restore(edit self, terms: Terms, provider: Text) {
+  if @refusal_as_spelled(terms) is some(refusal) { fail refusal }
 
   var carried = 0
   if terms.role.cited() is some(cited) {
@@ -283,6 +334,7 @@ pub fn Ledger.begin(edit self, terms: Terms, provider: Text, prepaid: Int) {
   }
 
   @spent.increment(provider)
+  @spellings.get_or_insert(terms.id.key(), []).push_unique(terms.id)
   @entries[terms.id] = Entry { terms, provider, carried }
 }
 

@@ -8,6 +8,7 @@ import settings
 import ./accounts { Account, Accounts }
 import ./batch
 import ./journal
+import ./ledger { Ledger }
 import ./register { Row }
 import ./rules { Rules }
 import ./runner
@@ -20,6 +21,9 @@ claim never uses providers.submit except [runner.make_call]
 claim never uses runner.make_call except [runner.make_calls]
 claim never uses runner.calls except [runner.hand_out, runner.make_calls]
 claim never uses runner.hand_out except [runner.direct]
+
+// Only what the journal has already recorded gets past the checks of credits and spellings.
+claim never uses Ledger.restore except [Ledger.begin, journal.open]
 
 // Gets invoices, credit notes and replacements stamped, and prints the register as CSV.
 data Options {

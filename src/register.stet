@@ -66,7 +66,8 @@ spec fn has_row(all: [Row], id: Id, ledger: Ledger) -> Bool {
 }
 
 spec fn is_named(id: Id, batch: Batch) -> Bool {
-  batch.items.any(item => item.document.id() == id) or batch.unreadable.any(bad => bad.ids.has(id))
+  batch.items.any(item => item.document.id().key() == id.key())
+    or batch.unreadable.any(bad => bad.ids.any(named => named.key() == id.key()))
 }
 
 pub fn rows(batch: Batch, run: Scheduler, now: Moment) -> List<Row> {
@@ -91,7 +92,7 @@ pub fn rows(batch: Batch, run: Scheduler, now: Moment) -> List<Row> {
   claim every row in result { is_borne_out(row, run.ledger) }
 
   // Nothing in doubt is hidden, and nor is a verdict on a folio that the batch names, however its
-  // line has been edited.
+  // line has been edited or respelled.
   claim every id, entry in run.ledger.entries {
     if entry.outcome is none or (entry.outcome is not some(:unstamped) and is_named(id, batch)) {
       any row in result { shows(row, entry) }
@@ -126,9 +127,9 @@ pub fn rows(batch: Batch, run: Scheduler, now: Moment) -> List<Row> {
   }
 
   named = batch.items.map(item => item.document.id()) + batch.unreadable.flat_map(bad => bad.ids)
-  ids = named + run.inherited
+  ids = named.flat_map(id => run.ledger.spellings_of(id)) + run.inherited
   prove every id: Id {
-    if is_named(id, batch) { ids.has(id) }
+    if is_named(id, batch) and run.ledger.entries.has(id) { ids.has(id) }
   }
 
   for at, id in ids {

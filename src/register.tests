@@ -2,13 +2,21 @@ import json
 import ./documents { Document, Folio }
 import ./lanes { Limits }
 import ./ledger { Ledger, Outcome }
-import ./samples { as_lines, credit_note, invoice, morning, plain_rules, stamp }
+import ./samples { as_lines, credit_note, id, invoice, morning, plain_rules, stamp }
 
 fn Ledger.record(edit self, document: Document, outcome: Outcome?, provider: Str = "alfa") {
   item = Item { line: 1, document, deadline: morning(), fault: none }
   :ready(sealed) = standing_of(item, self, morning()) else panic("it's ready")
   @begin(sealed.terms, provider, 9)
   if outcome is some(known) { @settle(document.id(), known) }
+}
+
+// As an earlier release did, whatever other spellings it had sent.
+fn Ledger.record_spelling(edit self, folio: Str, outcome: Outcome?) {
+  var alone = Ledger()
+  alone.record(invoice(folio), none)
+  @restore(alone.entries[id(folio)].terms, "alfa")
+  if outcome is some(known) { @settle(id(folio), known) }
 }
 
 fn register_of(input: [u8], ledger: Ledger) -> List<Row> {
@@ -84,6 +92,27 @@ test "nor does damage that leaves the line no longer JSON" {
   all = register_of(damaged[each(0..4)], ledger)
   expect all.map(row => "{row.line else 0} {row.folio} {row.status.name}")
     == ["1  rejected", "0 A stamped"]
+}
+
+test "nor does another spelling on a line that can't be read" {
+  var ledger = Ledger()
+  ledger.record(invoice("A"), :stamped(stamp(1)))
+  all = register_of(as_lines([invoice("a ")]) + ",", ledger)
+  expect all.map(row => "{row.line else 0} {row.folio} {row.status.name}")
+    == ["1  rejected", "0 A stamped"]
+}
+
+test "two spellings that were both stamped each keep their row" {
+  var ledger = Ledger()
+  ledger.record_spelling("A", :stamped(stamp(1)))
+  ledger.record_spelling("a", :stamped(stamp(2)))
+  (month, expected) = each(
+    (as_lines([invoice("A"), invoice("a")]), "1 A stamped, 2 a stamped"),
+    (as_lines([invoice("a")]), "1 a stamped, 0 A stamped"),
+    (as_lines([invoice("A ")]), "1 A  rejected, 0 A stamped, 0 a stamped"),
+  )
+  all = register_of(month, ledger)
+  expect all.map(row => "{row.line else 0} {row.folio} {row.status.name}").join(", ") == expected
 }
 
 type Typo = quote | backslash | opening | closing | byte(u8) | omission

@@ -8,6 +8,7 @@ import ./batch { Batch, Item }
 import ./documents { Amount, Document, Kind }
 import ./journal { Journal }
 import ./lanes { Limits }
+import ./ledger { Ledger }
 import ./providers { Answer, Rejection, Report, Stamp }
 import ./samples { as_lines, credit_note, invoice, morning, plain_rules, replacement, stamp }
 import ./scheduler { Call, Scheduler }
@@ -48,6 +49,7 @@ data World {
   now: Duration = 0s,
   submissions: List<Submission> = [],
   under_way: List<Exchange> = [],
+  old_spellings: List<Text> = [],  // of one folio, which an earlier release sent side by side
 }
 
 fn World.is_open(self, submission: Submission) -> Bool {
@@ -98,7 +100,9 @@ fn World.receive(edit self, call: Call) {
 fn World.take_submission(edit self, content: Text, provider: Size) {
   Content { document, cited_uuid } = json.try_decode<Content>(content) else panic("bad content")
   for earlier in @submissions.filter(sent => bare(sent.document.folio) == bare(document.folio)) {
-    expect earlier.content == content and earlier.verdict is none and not @is_open(earlier)
+    expect earlier.verdict is none and not @is_open(earlier)
+    is_old_twin = earlier.document.folio != document.folio and @old_spellings.has(document.folio)
+    expect earlier.content == content or is_old_twin
   }
 
   if document.cites is some(cited) {
@@ -371,5 +375,40 @@ test "each folio is sent in one spelling, however each month's file writes it" (
     }
 
     _ = run_once(edit world, items, Sim.below(20), (edit now, _) => misbehave(edit now))
+  }
+}
+
+type Fate = stamped | stamped_unheard | lost | turned_away
+
+// Leaves a journal as an earlier release could, which took each spelling for its own document.
+fn send_spellings(edit world: World, fates: [(Text, Fate)]) {
+  var (log, _) = journal.open("journal")
+  for position, (folio, fate) in fates {
+    document = invoice(folio)
+    item = Item { line: 1, document, deadline: morning(), fault: none }
+    :ready(sealed) = standing_of(item, Ledger(), morning()) else panic("it's ready")
+    log.save([:began(sealed.terms, "beta")])
+    world.old_spellings.push(folio)
+    world.submissions.push(Submission { document, content: sealed.content, provider: 1 })
+    if fate is :stamped | :stamped_unheard { world.act(position, accepts: true) }
+    world.submissions[position].expires_at = 0s
+    match fate {
+      :stamped => log.save([:settled(document.id(), :stamped(stamp(position)))])
+      :turned_away => log.save([:settled(document.id(), :unstamped)])
+      :stamped_unheard | :lost => {}
+    }
+  }
+}
+
+test "a folder with two spellings gets a stamp for that folio only if it has none" {
+  fates: List<(Text, Fate)> = [("F", each(Fate.all)), ("f", each(Fate.all))]
+  var world = World { accounts: accounts(99) }
+  send_spellings(edit world, fates)
+  stamps = world.standing().size
+
+  for folio in each(["F", "f"], ["f", "F"]) {
+    items = batch.parse(as_lines([invoice(folio)]), plain_rules()).items
+    expect run_once(edit world, items, 200, (edit now, wait) => behave(edit now, wait))
+    expect world.standing().size == max(stamps, 1)
   }
 }

@@ -359,6 +359,11 @@ fn Scheduler.settle(edit self, id: Id, outcome: Outcome) {
   @ledger.settle(id, outcome) catch _ { panic("a call is about a document in flight") }
   @unsaved.push(:settled(id, outcome))
 
+  // If an earlier release tried another spelling of its folio, that one may now be free to go.
+  for other in @ledger.spellings_of(id).filter(tried => tried != id) {
+    if @positions.get(other) is some(position) { @offer(position) }
+  }
+
   // One that's to be tried again keeps its turn, so what's held behind it stays held, unless its
   // line no longer cites that invoice, or the turn is another's.
   sent_citing = @ledger.entries[id].terms.role.cited()
