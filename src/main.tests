@@ -209,6 +209,23 @@ test "a submission in doubt stays with its provider, and holds what cites it" {
   })
 }
 
+test "a doubt from last month that turns out unstamped gets a row" {
+  with_books([invoice("J")], () => {
+    set_peer("alfa", :status(500))
+    expect run_month() == "J unresolved"
+
+    set_peer("alfa", :ok)
+    write_file("month", as_lines([invoice("F")]))
+    february = run_command("books month")
+    expect statuses(february) == "F stamped, J blocked" and february.exit_code == 1
+    expect february.stdout.lines()[2]
+      == `,AAA010101AAA,J,invoice,100.00,blocked,,,"it wasn't stamped, and isn't in this file"`
+
+    write_file("month", as_lines([invoice("J")]))
+    expect run_month() == "J stamped"
+  })
+}
+
 test "a provider that never answers isn't given another document when patience runs out" {
   with_books([invoice("A"), invoice("B"), invoice("C")], beta: 0, () => {
     set_peer("alfa", each(:stall, :status(500)))
