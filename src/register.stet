@@ -65,6 +65,10 @@ spec fn has_row(all: [Row], id: Id, ledger: Ledger) -> Bool {
   ledger.entries.get(id) is some(entry) and any row in all { shows(row, entry) }
 }
 
+spec fn has_folio(all: [Row], id: Id) -> Bool {
+  any row in all { id_of(row).key() == id.key() }
+}
+
 spec fn is_named(id: Id, batch: Batch) -> Bool {
   batch.items.any(item => item.document.id().key() == id.key())
     or batch.unreadable.any(bad => bad.ids.any(named => named.key() == id.key()))
@@ -97,6 +101,11 @@ pub fn rows(batch: Batch, run: Scheduler, now: Moment) -> List<Row> {
     if entry.outcome is none or (entry.outcome is not some(:unstamped) and is_named(id, batch)) {
       any row in result { shows(row, entry) }
     }
+  }
+
+  // Whatever came of an earlier run's doubt, its folio is in the register.
+  claim every id in run.inherited {
+    if run.ledger.entries.has(id) { has_folio(result, id) }
   }
 
   var all = batch.items.map(item => item_row(item, run, now))

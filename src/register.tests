@@ -115,6 +115,52 @@ test "two spellings that were both stamped each keep their row" {
   expect all.map(row => "{row.line else 0} {row.folio} {row.status.name}").join(", ") == expected
 }
 
+// What a later file may have of a document.
+type Trace = nothing | same | edited | respelled | unreadable | unreadable_and_respelled
+
+fn Trace.line(self, folio: Str) -> Text {
+  match self {
+    :nothing => ""
+    :same => as_lines([invoice(folio)])
+    :edited => as_lines([invoice(folio, 7)])
+    :respelled => as_lines([invoice("{folio} ")])
+    :unreadable => as_lines([invoice(folio)]) + ","
+    :unreadable_and_respelled => as_lines([invoice("{folio} ")]) + ","
+  }
+}
+
+// Runs the file while the provider says that it has none of the documents in doubt.
+fn register_after_absent(input: [u8], ledger: Ledger) -> List<Row> {
+  given = batch.parse(input, plain_rules())
+  alfa = Limits { name: "alfa", credits: 0, concurrency: 999, settle: 1s, patience: 1s }
+  var run = Scheduler(given.items, ledger, [alfa])
+  for call in run.step(1s, morning()).calls { run.hear(call, :report(:absent), 1s) }
+  rows(given, run, morning())
+}
+
+type Traces = List<Trace> where it.size <= 9
+
+test "each doubt that turns out unstamped has one row, whatever became of its line" (
+  traces: Traces,
+) {
+  var ledger = Ledger(), input = ""
+  for number, left in traces {
+    ledger.record(invoice("{number}"), none)
+    input.add("{left.line("{number}")}\n")
+  }
+
+  all = register_after_absent(input, ledger)
+  for number, left in traces {
+    [row] = all.filter(row => row.folio.trim() == "{number}") else panic("it has one row")
+    expect row.provider == "" and (row.status is :rejected) == (left is :edited | :respelled)
+    if left is :same | :edited | :respelled {
+      expect row.line == number + 1
+    } else {
+      expect row.line is none and row.status is :blocked
+    }
+  }
+}
+
 type Typo = quote | backslash | opening | closing | byte(u8) | omission
 
 fn Typo.applied(self, text: [u8], position: Int) -> List<u8> {
