@@ -17,10 +17,9 @@
   deadline can take the last one. Kept credits would sit idle while that invoice is unresolved.
 - **May a credit note that fits pass one that waits for cents in flight?** Here it may. If the one
   in flight is then rejected, the one that waited may no longer fit. Strict order would hold them all.
-- **Should a month's register list earlier months' unfinished documents?** Here one that's not in the
-  file gets no row once it's found to be unstamped, and the run can exit with 0. If it's found to be
-  stamped, only that run's register says so, even if that one is lost. Listing them until they're
-  dealt with needs a way to dismiss them.
+- **What if the register that settles an earlier month's doubt is lost,** or its run is killed before
+  it prints? Here only that run gives the document a row, stamped or not, until it's in a file again.
+  Listing such documents until they're dealt with needs a way to dismiss them.
 - **Should a provider have to answer for old doubts before it gets new documents?** Here each run
   trusts it afresh, so each run can leave `concurrency` more unresolved at a broken one. But waiting
   would let one bad lookup shut a provider out for good.
@@ -47,6 +46,8 @@
 6. A document whose totals break the user's rules is never sent.
 7. The register leaves out no document, and never calls one rejected or blocked if it may have been
    stamped.
+8. A run that learns that an unresolved document wasn't stamped never leaves its folio out of the
+   register.
 
 ## Other rules
 - A line that can't be read, or has an unknown field, is rejected by itself. So are all the lines
@@ -66,6 +67,8 @@
 - If a line is edited after it was sent, or removed while it's unresolved, what was sent gets a row
   of its own with no line number, unless it's known not to have been acted on. That includes a line
   that's no longer JSON. One whose issuer or folio is itself damaged or changed counts as removed.
+- An earlier run's doubt that turns out unstamped has only its line's row, if a line that can be read
+  has its folio, even an edited or respelled one. Otherwise it's `blocked`, with no line number.
 - A submission in doubt is still resolved after its deadline. A date in the future is left for the
   provider to judge. A document that waits for another stays blocked even after its own deadline.
 - A credit note needs its invoice's receiver and currency. So does the replacement of an invoice

@@ -12,7 +12,9 @@ same folder every month.** Without the journal, or with a copy that's older or c
 can't know what's been stamped, and would send it again.
 
 Run a month's own file until nothing in it is unresolved or blocked, since a run only sends what's in
-its file. To keep new documents from a broken provider, set its `credits` to 0. It's still asked about
+its file. If a run finds that an earlier doubt wasn't stamped, and its file lacks that document, it
+gives it a `blocked` row with no line number and exits with 1. Later runs don't repeat that row, and
+it's lost if that run is killed. To keep new documents from a broken provider, set its `credits` to 0. It's still asked about
 those that it has.
 
 ## Try it
@@ -127,6 +129,7 @@ way, and prints the register. A second one skips the wait.
   verdict, the row says so. Otherwise it's rejected or blocked.
 - Every submission in doubt has a row, and so does every verdict on an issuer and folio that were read
   from a line, even an edited or respelled one. No row has a stamp that the ledger lacks.
+- The folio of each doubt that an earlier run left has a row, even if it turns out unstamped.
 
 ## What's checked on every call
 An answer is only taken for a document that's in flight at the provider that gave it. Otherwise the

@@ -3,7 +3,7 @@ import csv
 import uuid { Uuid }
 import ./batch { Batch, Item }
 import ./documents { Amount, Id, Kind }
-import ./ledger { Entry, Ledger }
+import ./ledger { Entry, Ledger, Terms }
 import ./scheduler { Scheduler }
 import ./standing { is_sent, standing_of }
 
@@ -135,12 +135,7 @@ pub fn rows(batch: Batch, run: Scheduler, now: Moment) -> List<Row> {
     if not row.provider.is_empty() { shown.add(Id { issuer: row.issuer, folio: row.folio }) }
   }
 
-  named = batch.items.map(item => item.document.id()) + batch.unreadable.flat_map(bad => bad.ids)
-  ids = named.flat_map(id => run.ledger.spellings_of(id)) + run.inherited
-  prove every id: Id {
-    if is_named(id, batch) and run.ledger.entries.has(id) { ids.has(id) }
-  }
-
+  ids = tried_spellings(batch, run.ledger) + run.inherited
   for at, id in ids {
     invariant every number: Int { rows_on(all, number) == rows_on(by_line, number) }
     invariant every row in all { is_borne_out(row, run.ledger) }
@@ -158,7 +153,56 @@ pub fn rows(batch: Batch, run: Scheduler, now: Moment) -> List<Row> {
     if entry.outcome is not some(:unstamped) and shown.add(id) { all.push(sent_row(entry, run)) }
   }
 
-  all
+  all + unstamped_rows(batch.items, run)
+}
+
+// Each spelling that's been tried of a folio that the batch names.
+fn tried_spellings(batch: Batch, ledger: Ledger) -> List<Id> {
+  claim every id: Id {
+    if is_named(id, batch) and ledger.entries.has(id) { result.has(id) }
+  }
+
+  named = batch.items.map(item => item.document.id()) + batch.unreadable.flat_map(bad => bad.ids)
+  named.flat_map(id => ledger.spellings_of(id))
+}
+
+// A row for each doubt from an earlier run that has turned out unstamped, and that no line shows.
+fn unstamped_rows(items: [Item], run: Scheduler) -> List<Row> {
+  claim every row in result { row.line is none and shows_unsent(row) }
+  claim every id in run.inherited {
+    if run.ledger.entries.get(id)?.outcome is some(:unstamped) {
+      items.any(item => item.document.id().key() == id.key()) or has_folio(result, id)
+    }
+  }
+
+  unstamped = run.inherited.filter(id => run.ledger.entries[id].outcome is some(:unstamped))
+  if unstamped.is_empty() { return [] }
+
+  in_file = ids_with_lines(items, run.ledger)
+  missing = unstamped.filter(id => not in_file.has(id))
+  missing.map(id => Row {
+    ..terms_row(run.ledger.entries[id].terms, :blocked),
+    detail: "it wasn't stamped, and isn't in this file",
+  })
+}
+
+// A line stands for its own spelling if that's been tried, and otherwise is an edit of the others.
+fn ids_with_lines(items: [Item], ledger: Ledger) -> Set<Id> {
+  claim every id: Id {
+    if result.has(id) { items.any(item => item.document.id().key() == id.key()) }
+  }
+
+  var ids = Set<Id>()
+  for item in items {
+    invariant every id: Id {
+      if ids.has(id) { items.any(other => other.document.id().key() == id.key()) }
+    }
+
+    own = item.document.id()
+    if ledger.entries.has(own) { ids.add(own) } else { ids.extend(ledger.spellings_of(own)) }
+  }
+
+  ids
 }
 
 fn item_row(item: Item, run: Scheduler, now: Moment) -> Row {
@@ -183,25 +227,26 @@ fn item_row(item: Item, run: Scheduler, now: Moment) -> Row {
   }
 }
 
-fn sent_row(entry: Entry, run: Scheduler) -> Row {
-  claim shows(result, entry) and result.line is none
-
-  terms = entry.terms
+fn terms_row(terms: Terms, status: Status) -> Row {
   kind: Kind = match terms.role {
     :invoice => :invoice
     :credit_note(_) => :credit_note
     :replacement(_) => :replacement
   }
 
-  row = Row {
+  Row {
     issuer: terms.id.issuer,
     folio: terms.id.folio,
     kind,
     total: Amount.units(terms.cents),
-    status: :unresolved,
-    provider: entry.provider,
+    status,
   }
+}
 
+fn sent_row(entry: Entry, run: Scheduler) -> Row {
+  claim shows(result, entry) and result.line is none
+
+  row = Row { ..terms_row(entry.terms, :unresolved), provider: entry.provider }
   match entry.outcome {
     some(:stamped(stamp)) => Row { ..row, status: :stamped, uuid: stamp }
     some(:rejected(reason)) => Row {

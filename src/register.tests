@@ -138,6 +138,15 @@ fn register_after_absent(input: [u8], ledger: Ledger) -> List<Row> {
   rows(given, run, morning())
 }
 
+test "an unstamped spelling has its row beside one that was stamped" {
+  var ledger = Ledger()
+  ledger.record_spelling("A", none)
+  ledger.record_spelling("a", :stamped(stamp(1)))
+  all = register_after_absent(as_lines([invoice("a")]), ledger)
+  expect all.map(row => "{row.line else 0} {row.folio} {row.status.name}")
+    == ["1 a stamped", "0 A blocked"]
+}
+
 type Traces = List<Trace> where it.size <= 9
 
 test "each doubt that turns out unstamped has one row, whatever became of its line" (

@@ -23,6 +23,7 @@ pub fn work(edit scheduler: Scheduler, edit journal: Journal, clients: [web.Clie
   proved require every api in clients { api.retry is none }
 
   claim identical(scheduler.items, old scheduler.items)
+  claim scheduler.inherited == old scheduler.inherited
 
   // The scheduler never has more calls out than this, so no call waits for a worker.
   slots = scheduler.lanes.sum(lane => lane.limits.concurrency)

@@ -48,7 +48,9 @@ pub type Scheduler {
   claim every id, entry in @ledger.entries {
     entry.outcome is not none or @inherited.has(id) or @items.any(item => item.document.id() == id)
   }
-  claim every method { identical(@items, old @items) and @inherited == old @inherited }
+  claim every method {
+    identical(@items, old @items) and @inherited == old @inherited
+  }
   // These say how they keep the events in step with the ledger. Nothing else touches either.
   claim every method except [step, begin, hear, settle] {
     identical(@ledger, old @ledger) and @unsaved == old @unsaved
@@ -129,7 +131,9 @@ spec fn took_lookups(calls: [Call], before: [Lane], after: [Lane]) -> Bool {
 pub fn Scheduler.new(items: [Item], take ledger: Ledger, providers: [Limits]) -> Scheduler {
   claim identical(result.items, items) and identical(result.ledger, old ledger)
   claim result.lanes.size == providers.size
-  claim every id, entry in result.ledger.entries { result.inherited.has(id) == entry.is_in_flight() }
+  claim every id, entry in result.ledger.entries {
+    result.inherited.has(id) == entry.is_in_flight()
+  }
 
   // Each document left in flight is asked after at its own provider, with its whole time to settle.
   claim every i, lane in result.lanes {
