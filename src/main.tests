@@ -21,6 +21,7 @@ shared type Providers {
   credits: Map<Text, Int> = Map(),
   bodies: Map<Text, Text> = Map(),
   stamped: Map<Text, Stamped> = Map(),
+  bad_lookups: Set<Text> = Set(),
 }
 
 Providers is Peers {
@@ -28,6 +29,7 @@ Providers is Peers {
     expect request.header("authorization") == "Bearer token-of-{request.peer}"
     match request.route {
       ["POST", "stamps"] => @take_submission(request.peer, request.body)
+      ["GET", "stamps"] if @bad_lookups.has(request.query["folio"]) => FakeResponse { status: 500 }
       ["GET", "stamps"] => @report(request.peer, request.query["folio"])
       else => FakeResponse { status: 404 }
     }
@@ -66,6 +68,8 @@ fn Providers.report(self, provider: Text, folio: Text) -> FakeResponse {
 }
 
 fn Providers.sell(edit self, provider: Text, credits: Int) { @credits[provider] = credits }
+
+fn Providers.fail_lookups_of(edit self, folio: Text) { @bad_lookups.add(folio) }
 
 with Peers = Providers {}
 
@@ -230,6 +234,40 @@ test "a provider that never answers isn't given another document when patience r
   with_books([invoice("A"), invoice("B"), invoice("C")], beta: 0, () => {
     set_peer("alfa", each(:stall, :status(500)))
     expect run_month() == "A unresolved, B unresolved, C blocked"
+  })
+}
+
+fn run_new_invoices(month: Int, count: Int) -> Text {
+  write_file("month", as_lines(List.filled_by(count, number => invoice("{month}-{number}"))))
+  run_month()
+}
+
+test "reruns strand no more documents at a provider that doesn't answer" {
+  with_books([], () => {
+    four_at_once = account("alfa", 99).replace(`"concurrency":2`, `"concurrency":4`)
+    write_file("books/providers.json", provider_list([four_at_once, account("beta", 99)]))
+    set_peer("alfa", each(:drop, :status(500)))
+    expect [1, 2, 3].map(month => run_new_invoices(month, 10).count("unresolved")) == [4, 4, 4]
+    expect Peers.stamped.count((_, done) => done.provider == "beta") == 26
+  })
+}
+
+test "once its lookups are given up, a silent provider gets what's left one at a time" {
+  with_books([], beta: 0, () => {
+    set_peer("alfa", :status(500))
+    expect run_new_invoices(1, 1) == "1-0 unresolved"
+    expect run_new_invoices(2, 3) == "2-0 unresolved, 2-1 blocked, 2-2 blocked, 1-0 unresolved"
+  })
+}
+
+test "one bad lookup doesn't shut a provider out" {
+  with_books([], beta: 0, () => {
+    set_peer("alfa", :status(500))
+    expect run_new_invoices(1, 1) == "1-0 unresolved"
+
+    set_peer("alfa", :ok)
+    Peers.fail_lookups_of("1-0")
+    expect run_new_invoices(2, 3) == "2-0 stamped, 2-1 stamped, 2-2 stamped, 1-0 unresolved"
   })
 }
 
