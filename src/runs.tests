@@ -49,6 +49,7 @@ data World {
   now: Duration = 0s,
   submissions: List<Submission> = [],
   under_way: List<Exchange> = [],
+  silent_since: Map<Size, Duration> = Map(),  // providers that haven't answered for an old doubt
   old_spellings: List<Text> = [],  // of one folio, which an earlier release sent side by side
 }
 
@@ -83,9 +84,23 @@ fn World.credited(self, document: Document) -> Int {
   inherited + notes.sum(note => note.total.units)
 }
 
+fn Exchange.provider(self) -> Size {
+  match self {
+    :submitting(call, _) | :looking_up(call, _) => call.provider
+  }
+}
+
+// A silent provider gets nothing until patience has run out, and then one call at a time.
+fn World.expect_may_take(self, provider: Size) {
+  since = @silent_since.get(provider) else return
+  expect @now >= since + @accounts[provider].settle + @accounts[provider].patience
+  expect @under_way.all(exchange => exchange.provider() != provider)
+}
+
 fn World.receive(edit self, call: Call) {
   match call.request {
     :submit(sealed) => {
+      @expect_may_take(call.provider)
       @under_way.push(:submitting(call, @submissions.size))
       @take_submission(sealed.content, call.provider)
     }
@@ -169,6 +184,15 @@ fn run_once(
   listed = copy world.accounts
   var run = Scheduler(items, ledger, listed), has_ended = false
   start = world.now
+  world.silent_since.clear()
+  for provider, limits in listed {
+    if run.ledger.entries.any(
+      (_, entry) => entry.is_in_flight() and entry.provider == limits.name
+    ) {
+      world.silent_since[provider] = start
+    }
+  }
+
   for _ in 0..steps {
     step = run.step(world.now - start, morning() + world.now)
     log.save(step.events)
@@ -182,6 +206,7 @@ fn run_once(
 
     (which, ending) = meanwhile(edit world, wait) else continue
     (call, answer) = world.end(world.under_way.remove(which), ending)
+    if answer is :report(_) { _ = world.silent_since.swap_remove(call.provider) }
     run.hear(call, answer, world.now - start)
   }
 
@@ -247,6 +272,39 @@ test "no rule is broken, however late the providers act and wherever a run is ki
   expect month.all(
     document => document.kind is not :invoice or world.report(document.folio) is not :absent
   )
+}
+
+// Alfa answers nothing, and beta answers everything. Calls end in any order.
+fn silence_alfa(edit world: World, wait: Duration) -> (Size, Ending)? {
+  if world.under_way.is_empty() {
+    world.now += wait
+    return none
+  }
+
+  which = Sim.below(world.under_way.size)
+  (which, if world.under_way[which].provider() == 0 { :lost } else { :answered })
+}
+
+type Sizes = List<Few> where it.size <= 4
+
+test "a silent provider gets no document that another could take, after the first run" (
+  sizes: Sizes,
+  credits: Few,
+) {
+  var world = World { accounts: accounts(1 + credits) }
+  world.accounts[0].credits = 99
+  for month, size in sizes {
+    stranded = world.submissions.count(sent => sent.provider == 0)
+    room = 1 + credits - world.submissions.count(sent => sent.provider == 1)
+    invoices = List.filled_by(size, number => invoice("{month}-{number}"))
+    items = batch.parse(as_lines(invoices), plain_rules()).items
+    expect run_once(edit world, items, 999, (edit now, wait) => silence_alfa(edit now, wait))
+
+    if stranded > 0 {
+      more = if size > room { 1 } else { 0 }
+      expect world.submissions.count(sent => sent.provider == 0) == stranded + more
+    }
+  }
 }
 
 // ## Documents that compete for an invoice

@@ -146,6 +146,13 @@ pub fn Scheduler.new(items: [Item], take ledger: Ledger, providers: [Limits]) ->
     }
   }
 
+  // A provider starts with no documents just if it holds a doubt.
+  claim every lane in result.lanes {
+    lane.is_shunned() == any id, _ in result.ledger.entries {
+      is_in_flight_at(result.ledger.entries, id, lane.limits.name)
+    }
+  }
+
   var positions = Map<Id, Int>()
   for position, item in items {
     if item.fault is none { positions[item.document.id()] = position }
