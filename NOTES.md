@@ -20,9 +20,6 @@
 - **What if the register that settles an earlier month's doubt is lost,** or its run is killed before
   it prints? Here only that run gives the document a row, stamped or not, until it's in a file again.
   Listing such documents until they're dealt with needs a way to dismiss them.
-- **Should a provider have to answer for old doubts before it gets new documents?** Here each run
-  trusts it afresh, so each run can leave `concurrency` more unresolved at a broken one. But waiting
-  would let one bad lookup shut a provider out for good.
 - **What should a line say if its issuer or folio can't be found,** as in a UTF-16 file? Here it's
   rejected, with no folio, though it may once have been a stamped document. The whole file could be
   refused instead.
@@ -79,6 +76,10 @@
 - A failing provider gets one document at a time, and none while it doesn't answer lookups. After a
   401, 402 or 403, or once patience runs out, it gets no more in that run. If only its lookups fail,
   it gets documents again once those are given up.
+- A provider that holds a doubt from an earlier run gets no documents until it answers a lookup in
+  this run, even with "pending" or "absent". Others take them meanwhile. If its lookups are all given
+  up unanswered, it counts as failing, and gets what's left one at a time until it gives a verdict.
+  So a run can still strand one more document there, if no other provider has taken it by then.
 - A provider that loses a document three times isn't offered it again in that run. Later documents
   that cite the same invoice wait until another provider has taken it.
 - A second run on a folder that's in use exits with 2.

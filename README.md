@@ -14,8 +14,11 @@ can't know what's been stamped, and would send it again.
 Run a month's own file until nothing in it is unresolved or blocked, since a run only sends what's in
 its file. If a run finds that an earlier doubt wasn't stamped, and its file lacks that document, it
 gives it a `blocked` row with no line number and exits with 1. Later runs don't repeat that row, and
-it's lost if that run is killed. To keep new documents from a broken provider, set its `credits` to 0. It's still asked about
-those that it has.
+it's lost if that run is killed.
+
+A provider that holds a doubt from an earlier run gets no documents until it answers a lookup. If it
+never does, it gets what the others have left, one at a time. To keep those from it too, set its
+`credits` to 0. It's still asked about those that it has.
 
 ## Try it
 `stet build` writes the program to tmp/main. This runs it against two stand-in providers:
@@ -145,8 +148,9 @@ for the log and for HTTP. These are left to tests:
   its `detail` and the exit code. So is finding the issuer and folio on a damaged line.
 - That a run finishes, and sends all that it can, nearest deadline first. Only the batch is proved to
   be in that order.
-- That a provider that fails both submissions and lookups gets no more documents. It's proved to stay
-  unavailable until it answers, but not that the scheduler heeds that.
+- That a provider gets no more documents if it fails both submissions and lookups, or hasn't answered
+  for an earlier run's doubt. It's proved to stay unavailable until it answers, or in the second case
+  until its lookups are given up, but not that the scheduler heeds that.
 
 Generated months are run through the scheduler and the journal, with kills between steps, against
 providers that act as late as they may. Some are edited between runs, and some are compared with

@@ -29,18 +29,19 @@ pub type Lane {
   pub readonly closed_because: Text? = none,  // It gets no more documents in this run.
   inquiries: Heap<Inquiry> = Heap(),
   unanswered: Set<Id> = Set(),  // documents whose latest lookup failed
+  is_silent: Bool = false,      // It holds an earlier run's doubt, and hasn't answered a lookup.
   trouble: Trouble? = none,
   rests_until: Duration = 0s,
 }
   claim every method { @limits == old @limits }
-  // Only an answer can bring a provider back.
+  // Only the end of a call can bring a provider back.
   claim every method except [end_submission, end_lookup, recover] {
     if (old self).is_shunned() { @is_shunned() }
   }
 
-// Whether it's closed, or is failing both its submissions and its lookups.
+// Whether it's closed or silent, or is failing both its submissions and its lookups.
 pub spec fn Lane.is_shunned(self) -> Bool {
-  @closed_because is not none or (@trouble is not none and not @unanswered.is_empty())
+  @closed_because is not none or @is_silent or (@trouble is not none and not @unanswered.is_empty())
 }
 
 // How many inquiries about this document, with this time to settle, are waiting to be made.
@@ -75,7 +76,7 @@ pub spec fn follows_verdict(outcome: Outcome?, answer: Answer) -> Bool {
 }
 
 pub fn Lane.new(take limits: Limits) -> Lane {
-  claim result.limits == limits
+  claim result.limits == limits and not result.is_shunned()
   claim every id: Id {
     every time: Duration { result.waiting(id, time) == 0 }
   }
@@ -85,12 +86,15 @@ pub fn Lane.new(take limits: Limits) -> Lane {
 
 // When the provider can take another document, or none if that depends on an answer.
 pub fn Lane.next_submission_at(self) -> Duration? {
-  claim if @is_shunned() { result is none }
+  claim if @is_shunned() or (@trouble is not none and @calls > 0) { result is none }
 
   // Each document that a failing provider takes may be stuck there. So it gets one at a time, and
   // none while it doesn't answer for the ones that it has.
   max_calls = if @trouble is none { @limits.concurrency } else { 1 }
-  if @closed_because is not none or not @unanswered.is_empty() or @calls >= max_calls {
+  if @closed_because is not none
+      or @is_silent
+      or not @unanswered.is_empty()
+      or @calls >= max_calls {
     return none
   }
 
@@ -122,6 +126,15 @@ pub fn Lane.inquire(edit self, take id: Id, now: Duration) {
 
   inquiry = Inquiry { id, settles_at: now + @limits.settle, ask_at: now + first_pause }
   @inquiries.push(inquiry, is_sooner)
+}
+
+// Takes on a doubt from an earlier run. That may have sent the document an instant ago, so the
+// whole time to settle starts again.
+pub fn Lane.inherit(edit self, take id: Id) {
+  claim @has_one_more(old self, id, @limits.settle) and @is_shunned()
+
+  @inquire(id, 0s)
+  @is_silent = true
 }
 
 // Returns the submission's outcome, or starts an inquiry if the answer doesn't show it.
@@ -168,6 +181,17 @@ pub fn Lane.end_lookup(edit self, inquiry: Inquiry, answer: Answer, now: Duratio
     @is_shunned()
   }
 
+  // A silent one stays so until it answers, or else counts as failing once no lookup is left.
+  claim if answer is :report(_) {
+    not @is_silent
+  } else if old @is_silent {
+    if @inquiries.is_empty() and @calls == 0 {
+      not @is_silent and @trouble is not none
+    } else {
+      @is_silent
+    }
+  }
+
   // Asking again never moves the time to settle.
   claim if result is none and inquiry.ask_at < inquiry.settles_at + @limits.patience {
     @has_one_more(old self, inquiry.id, inquiry.settles_at)
@@ -177,6 +201,7 @@ pub fn Lane.end_lookup(edit self, inquiry: Inquiry, answer: Answer, now: Duratio
 
   @calls -= 1
   @unanswered.swap_remove(inquiry.id)
+  if answer is :report(_) { @is_silent = false }
   is_settled = inquiry.ask_at >= inquiry.settles_at
   match answer {
     :report(:stamped(stamp)) => return @recover(:stamped(stamp.uuid))
@@ -192,6 +217,12 @@ pub fn Lane.end_lookup(edit self, inquiry: Inquiry, answer: Answer, now: Duratio
     // One that still stamps stays open, or a single bad lookup would close it in every run.
     if answer is not :report(_) and @trouble is not none and @closed_because is none {
       @closed_because = "doesn't answer"
+    }
+
+    // For the same reason, a silent one is tried as a failing one once no lookup is left.
+    if @is_silent and @inquiries.is_empty() and @calls == 0 {
+      @is_silent = false
+      @trouble = Trouble { since: now }
     }
 
     return none

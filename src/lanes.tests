@@ -57,6 +57,29 @@ test "an inquiry is given up when patience runs out" {
   expect lane.next_lookup_at() is none and lane.next_submission_at() == 0s
 }
 
+test "any answer about an earlier run's doubt lets a provider have documents" {
+  var lane = idle()
+  lane.inherit(id("A"))
+  expect lane.next_submission_at() is none
+  _ = lane.look_up(each(stamped(), :report(:pending), :report(:absent)), 1s)
+  lane.start_submission()
+  expect lane.next_submission_at() == 0s
+}
+
+test "with no answer it waits for the last lookup to be given up, and then counts as failing" {
+  var lane = idle()
+  for folio in ["A", "B"] { lane.inherit(id(folio)) }
+  last = lane.start_lookup(70s) else panic("both are due")
+  expect lane.look_up(:unclear("lost"), 70s) is none and lane.next_submission_at() is none
+  expect lane.end_lookup(last, :unclear("lost"), 71s) is none and lane.next_submission_at() == 0s
+
+  lane.start_submission()
+  expect lane.next_submission_at() is none
+  _ = lane.end_submission(id("C"), stamped(), 72s)
+  lane.start_submission()
+  expect lane.next_submission_at() == 0s
+}
+
 test "a failing provider rests for longer each time, and is closed in the end" {
   var lane = idle()
   for (now, retry_after, next) in [(0s, 0s, 1s), (1s, 0s, 3s), (3s, 20s, 23s), (50s, 0s, 58s)] {

@@ -158,28 +158,43 @@ pub fn Scheduler.new(items: [Item], take ledger: Ledger, providers: [Limits]) ->
     if item.fault is none { positions[item.document.id()] = position }
   }
 
-  // An earlier run may have sent these an instant ago, so the whole time to settle starts again.
-  var lanes = providers.map(limits => Lane(limits)), inherited = List<Id>()
+  var inherited = List<Id>()
   for id, entry in ledger.entries {
-    invariant every i, lane in lanes {
-      lane.limits == providers[i] and every other: Id {
-        every time: Duration {
-          is_owed =
-            is_in_flight_at(ledger.entries, other, lane.limits.name) and time == lane.limits.settle
-          lane.waiting(other, time) == if is_owed and not _rest.has(other) { 1 } else { 0 }
-        }
-      }
-    }
+    if entry.is_in_flight() { inherited.push(id) }
+  }
 
-    if not entry.is_in_flight() { continue }
-    inherited.push(id)
-    for edit lane in lanes {
-      if lane.limits.name == entry.provider { lane.inquire(id, 0s) }
+  lanes = providers.map(limits => lane_with_doubts(limits, ledger.entries))
+  queues = List.filled(lanes.size, SortedSet.of(positions.values()))
+  Scheduler { items, positions, ledger, lanes, inherited, queues }
+}
+
+fn lane_with_doubts(limits: Limits, entries: Map<Id, Entry>) -> Lane {
+  claim result.limits == limits and every id: Id {
+    every time: Duration {
+      is_owed = is_in_flight_at(entries, id, limits.name) and time == limits.settle
+      result.waiting(id, time) == if is_owed { 1 } else { 0 }
     }
   }
 
-  queues = List.filled(lanes.size, SortedSet.of(positions.values()))
-  Scheduler { items, positions, ledger, lanes, inherited, queues }
+  claim result.is_shunned() == any id, _ in entries { is_in_flight_at(entries, id, limits.name) }
+
+  var lane = Lane(limits)
+  for id, entry in entries {
+    invariant lane.limits == limits and every other: Id {
+      every time: Duration {
+        is_owed = is_in_flight_at(entries, other, limits.name) and time == limits.settle
+        lane.waiting(other, time) == if is_owed and not _rest.has(other) { 1 } else { 0 }
+      }
+    }
+
+    invariant lane.is_shunned() == any other, _ in entries {
+      is_in_flight_at(entries, other, limits.name) and not _rest.has(other)
+    }
+
+    if entry.is_in_flight() and entry.provider == limits.name { lane.inherit(id) }
+  }
+
+  lane
 }
 
 // Starts every call that can start. `elapsed` is the time since the run began.
