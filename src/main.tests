@@ -496,3 +496,26 @@ test "a citation needs the exact spelling" {
   month = [invoice("F 1 "), credit_note("N", "f 1", 5), credit_note("M", "F 1 ", 5)]
   with_books(month, () => { expect run_month() == "F 1  stamped, N blocked, M stamped" })
 }
+
+test "a document with no lines, or with a tax named twice, isn't sent" {
+  with_books([], () => {
+    sale = `{"description":"Chair","quantity":1,"unit_price":100,"taxes":["iva"]}`
+    totals = `"subtotal":100,"tax":16,"total":116`
+    lines: List<Text> = [
+      chair("T-1").replace(`["iva"]`, `["iva","iva"]`),
+      chair("T-2").replace(`["iva"]`, `["iva","isr","isr","iva"]`),
+      chair("T-3")
+        .replace(sale, "{sale},{sale}")
+        .replace(totals, `"subtotal":200,"tax":32,"total":232`),
+      chair("E-1").replace(sale, "").replace(totals, `"subtotal":0,"tax":0,"total":0`),
+      chair("E-2").replace(sale, ""),
+    ]
+    expect rows_offline(lines) == [
+      "1,AAA010101AAA,T-1,invoice,116.00,rejected,,,a line names the tax iva twice",
+      "2,AAA010101AAA,T-2,invoice,116.00,rejected,,,a line names the tax isr twice",
+      "3,AAA010101AAA,T-3,invoice,232.00,blocked,,,a: no credits left",
+      "4,AAA010101AAA,E-1,invoice,0.00,rejected,,,it has no lines",
+      "5,AAA010101AAA,E-2,invoice,116.00,rejected,,,it has no lines",
+    ]
+  })
+}
