@@ -1,7 +1,7 @@
 // Reads the run's documents, one on each line. A bad line doesn't hold up the others.
 import json
 import ./documents { Document, FolioKey, Id }
-import ./rules { Rules, has_right_totals }
+import ./rules { Rules, has_right_totals, has_sound_lines }
 import ./salvage
 
 // `fault` says why the document must not be sent, if the file alone shows that.
@@ -16,7 +16,8 @@ pub data Batch { items: List<Item>, unreadable: List<Unreadable> }
 // Whether the item carries what the rules say of its document.
 pub spec fn is_checked(item: Item, rules: Rules) -> Bool {
   item.deadline == item.document.issued_at.moment + 1h * rules.stamp_within_hours
-    and (item.fault is not none or has_right_totals(rules, item.document))
+    and (item.fault is not none
+      or (has_sound_lines(item.document) and has_right_totals(rules, item.document)))
 }
 
 spec fn lines_naming(key: FolioKey, items: [Item], unreadable: [Unreadable]) -> Int {

@@ -1,3 +1,5 @@
+import ./documents { Line }
+import ./rules { Tax }
 import ./samples { as_lines, invoice, plain_rules }
 
 test "items are ordered by deadline, and ties by line" {
@@ -35,4 +37,28 @@ test "a damaged line is still accounted for" (position: u16, new_byte: u8) {
   batch = parse(input, plain_rules())
   expect batch.items.size + batch.unreadable.size
     == input.split('\n').filter(part => not part.is_empty()).size
+}
+
+type TaxName = iva | isr | unknown
+
+test "a fault in the lines comes before any in the totals, and names the first tax met again" (
+  taxes: List<List<TaxName>>,
+) {
+  var document = invoice("A"), faults = List<Text>()
+  document.lines =
+    taxes.map(names => Line { ..document.lines[0], taxes: names.map(tax => "{tax.name}") })
+  if taxes.is_empty() { faults.push("it has no lines") }
+  for names in taxes {
+    for at, tax in names {
+      if names.find(tax) != at { faults.push("a line names the tax {tax.name} twice") }
+    }
+  }
+
+  rules = Rules {
+    ..plain_rules(),
+    taxes: Map.of_pairs([("iva", Tax { rate: 0 }), ("isr", Tax { rate: 0 })]),
+  }
+
+  rules.check_totals(document) catch fault { faults.push("{fault}") }
+  expect parse(as_lines([document]), rules).items[0].fault == faults.first()
 }

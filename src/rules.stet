@@ -34,6 +34,13 @@ pub Fault is Shown {
   }
 }
 
+// Whether there's a line, and each line names each of its taxes once.
+pub spec fn has_sound_lines(document: Document) -> Bool {
+  document.lines.size > 0 and every line in document.lines {
+    every later in 0..line.taxes.size { not line.taxes[..later].has(line.taxes[later]) }
+  }
+}
+
 // Whether the stated figures agree with the lines and the rules, in exact arithmetic on cents.
 pub spec fn has_right_totals(rules: Rules, document: Document) -> Bool {
   lines = document.lines
