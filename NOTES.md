@@ -23,8 +23,6 @@
 - **What should a line say if its issuer or folio can't be found,** as in a UTF-16 file? Here it's
   rejected, with no folio, though it may once have been a stamped document. The whole file could be
   refused instead.
-- **Should a tax that's named twice on a line, or a document with no lines, be refused?** Here both
-  are sent as written, and the tax counts once in the totals.
 - **Should a verdict that disagrees with its status code be believed,** such as "stamped" with a 422
   or "rejected" with a 202? Here it is, for good. It could be looked up instead.
 - **Does any provider normally answer "pending"?** Here that counts as failing, so it gets about one
@@ -50,6 +48,8 @@
 - A line that can't be read, or has an unknown field, is rejected by itself. So are all the lines
   that share an issuer and a folio, even with one that can't be read, unless that very content has
   been sent already.
+- A document with no lines, or with a tax named twice on a line, is rejected ahead of any fault in its
+  totals. If a provider already has it, or may have, it keeps its row.
 - One issuer's folios that differ only in the case of A to Z, or in white space at either end, are one
   folio. White space is Unicode's, which has the no-break space but no zero-width character. Once one
   spelling has been tried, a line with another is an edit of that document.

@@ -54,7 +54,7 @@ way, and prints the register. A second one skips the wait.
 | `issuer`, `folio` | An RFC and that issuer's number, which together name the document. `F-1`, `f-1` and `F-1 ` are one folio, which is sent and printed as written |
 | `cites` | Except on an invoice: the same issuer's folio, in its exact spelling, from this run or an earlier one |
 | `receiver`, `issued_at`, [`currency`] | An RFC, an RFC 3339 time that's sent with its own offset (`Z` for zero), and by default `MXN` |
-| `lines` | Each has `description`, `quantity`, `unit_price` and [`taxes`], a list of names |
+| `lines` | At least one. Each has `description`, `quantity`, `unit_price` and [`taxes`], a list of different names |
 | `subtotal`, [`tax`], [`withheld`], `total` | Amounts, with at most two places |
 | [`extra`] | Any other JSON that the providers need |
 
@@ -113,7 +113,8 @@ way, and prints the register. A second one skips the wait.
 - A document has a fault if its issuer and folio, in any spelling, were also read from another line,
   even a damaged one.
 
-**Totals:**
+**Lines and totals:**
+- A document is free of faults only if it has a line, and no line names a tax twice.
 - A document is free of faults only if its subtotal, tax and withholding agree with its lines and your
   rules, within your tolerance, and add up to its total exactly. This covers every way of rounding.
 - Totals that are right pass that check, unless the program finds them too large to work out. That

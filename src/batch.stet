@@ -1,7 +1,7 @@
 // Reads the run's documents, one on each line. A bad line doesn't hold up the others.
 import json
 import ./documents { Document, FolioKey, Id }
-import ./rules { Rules, has_right_totals, has_sound_lines }
+import ./rules { Rules, check_lines, has_right_totals, has_sound_lines }
 import ./salvage
 
 // `fault` says why the document must not be sent, if the file alone shows that.
@@ -32,7 +32,8 @@ pub fn parse(input: [u8], rules: Rules) -> Batch {
     }
   }
 
-  // A document has a fault just if its totals do, or another line names it, even an unreadable one.
+  // A document has a fault just if its lines or totals do, or another line of the file names its
+  // folio, even an unreadable one.
   claim every item in result.items {
     (item.fault is none)
       == (fault_in(item.document, rules) is none
@@ -74,6 +75,7 @@ pub fn parse(input: [u8], rules: Rules) -> Batch {
 }
 
 fn fault_in(document: Document, rules: Rules) -> Text? {
+  check_lines(document) catch fault { return "{fault}" }
   rules.check_totals(document) catch fault { return "{fault}" }
   none
 }

@@ -51,6 +51,20 @@ test "each line has a row, in the file's order" {
     """
 }
 
+test "a malformed document that a provider has, or may have, keeps its row" {
+  var twice = invoice("A")
+  twice.lines[0].taxes = ["iva", "iva"]
+  malformed = each(twice, Document { ..invoice("A", 0), lines: [] })
+  outcomes: List<Outcome?> = [:stamped(stamp(1)), :rejected("no"), none, :unstamped]
+  (which, expected) =
+    each((0, "stamped alfa"), (1, "rejected alfa"), (2, "unresolved alfa"), (3, "rejected "))
+
+  var ledger = Ledger()
+  ledger.record(malformed, outcomes[which])
+  all = register_of(as_lines([malformed]), ledger)
+  expect all.map(row => "{row.line else 0} {row.status.name} {row.provider}") == ["1 {expected}"]
+}
+
 test "editing or removing a line doesn't hide what was sent" {
   var ledger = Ledger()
   ledger.record(invoice("Old"), :stamped(stamp(1)))

@@ -22,11 +22,18 @@ pub Rules is Json
 
 pub type Figure = subtotal | tax | withheld | total
 
-pub type Fault = unknown_tax(Text) | too_large | wrong(figure: Figure, stated: Amount, due: Amount)
+pub type Fault =
+  | no_lines
+  | repeated_tax(Text)
+  | unknown_tax(Text)
+  | too_large
+  | wrong(figure: Figure, stated: Amount, due: Amount)
 
 pub Fault is Shown {
   fn text(self) -> Text {
     match self {
+      :no_lines => "it has no lines"
+      :repeated_tax(name) => "a line names the tax {name} twice"
       :unknown_tax(name) => "the rules have no tax named {name}"
       :too_large => "its amounts are too large to add up"
       :wrong(figure, stated, due) => "its {figure.name} is {stated} but should be {due}"
@@ -116,6 +123,29 @@ spec fn rounded(amount: Int, unit: Int, rounding: Round) -> Int {
 
 pub fn Rules.deadline(self, document: Document) -> Moment {
   document.issued_at.moment + 1h * @stamp_within_hours
+}
+
+// Fails if the document has no lines, or with the first tax that's met again on a line.
+pub fn check_lines(document: Document) {
+  claim succeeds == has_sound_lines(document)
+
+  if document.lines.is_empty() { fail Fault.no_lines }
+  for line in document.lines {
+    if first_repeat(line.taxes) is some(name) { fail Fault.repeated_tax(name) }
+  }
+}
+
+fn first_repeat(names: [Text]) -> Text? {
+  claim (result is none) == every later in 0..names.size { not names[..later].has(names[later]) }
+
+  var seen = Set<Text>()
+  for at, name in names {
+    invariant every other: Text { seen.has(other) == names[..at].has(other) }
+
+    if not seen.add(name) { return name }
+  }
+
+  none
 }
 
 // Fails with the first thing that's wrong with the document's totals.
