@@ -1,34 +1,11 @@
 # Notes
 
 ## Open questions
-- **Which API do the providers have?** SPEC.md names none, so the program speaks one small JSON API,
-  which README.md gives. A real provider needs an adapter, which also has to build and seal the XML.
-- **When is a provider known not to have stamped a document?** Here it's when the call never left,
-  when the provider turned it away unread, or when it says that it has no such document after its
-  `settle_seconds` have passed. Each provider has to promise that time. One that acts on a call
-  later still can cause a second stamp.
-- **Does a rejection cost a credit?** Here only a stamp does.
-- **May a document that a provider rejected be corrected under the same folio?** Here it may not,
-  since content never changes once it has been sent. Nor is it offered to another provider.
-- **What does a replacement do to credit notes?** Here the cents already credited carry over to the
-  replacement, and the replaced invoice takes no more. Canceling the replaced invoice with the tax
-  authority is left to the user.
-- **Should credits be kept for a document that waits for its invoice?** Here they aren't, so a later
-  deadline can take the last one. Kept credits would sit idle while that invoice is unresolved.
-- **May a credit note that fits pass one that waits for cents in flight?** Here it may. If the one
-  in flight is then rejected, the one that waited may no longer fit. Strict order would hold them all.
 - **What if the register that settles an earlier month's doubt is lost,** or its run is killed before
   it prints? Here only that run gives the document a row, stamped or not, until it's in a file again.
   Listing such documents until they're dealt with needs a way to dismiss them.
-- **What should a line say if its issuer or folio can't be found,** as in a UTF-16 file? Here it's
-  rejected, with no folio, though it may once have been a stamped document. The whole file could be
-  refused instead.
-- **Should a verdict that disagrees with its status code be believed,** such as "stamped" with a 422
-  or "rejected" with a 202? Here it is, for good. It could be looked up instead.
-- **Does any provider normally answer "pending"?** Here that counts as failing, so it gets about one
-  document every two seconds. It could be given its full concurrency instead.
-- **Can an invoice that was stamped without this folder be cited?** Here what cites it stays blocked.
-  That would need an import of old stamps and their credit notes.
+- **Is a zero-width character at the end of a folio white space?** Here it isn't, so `F-1` with one is
+  another folio. White space is Unicode's, which does have the no-break space.
 
 ## Rules that must always hold
 1. No document is stamped twice, however its folio is capitalized or padded. It goes to a second
@@ -48,11 +25,12 @@
 - A line that can't be read, or has an unknown field, is rejected by itself. So are all the lines
   that share an issuer and a folio, even with one that can't be read, unless that very content has
   been sent already.
+- A line whose issuer or folio can't be found, as in a UTF-16 file, is rejected with no folio, though
+  it may once have been a stamped document.
 - A document with no lines, or with a tax named twice on a line, is rejected ahead of any fault in its
   totals. If a provider already has it, or may have, it keeps its row.
 - One issuer's folios that differ only in the case of A to Z, or in white space at either end, are one
-  folio. White space is Unicode's, which has the no-break space but no zero-width character. Once one
-  spelling has been tried, a line with another is an edit of that document.
+  folio. Once one spelling has been tried, a line with another is an edit of that document.
 - A folder from an earlier release may have tried several spellings. Each keeps its row, and shows
   whenever the file names that folio. One is only tried again while all the others are known not to
   have been acted on, and is otherwise rejected as an edit.
@@ -66,16 +44,25 @@
   that's no longer JSON. One whose issuer or folio is itself damaged or changed counts as removed.
 - An earlier run's doubt that turns out unstamped has only its line's row, if a line that can be read
   has its folio, even an edited or respelled one. Otherwise it's `blocked`, with no line number.
+- A provider is known not to have stamped a document if the call never left, if it was turned away
+  unread, or if the provider says "absent" after its `settle_seconds` have passed.
+- A verdict is believed for good, even if it disagrees with its status code.
+- Only a stamp costs a credit. A provider's rejection is final: the document can't be corrected under
+  its folio, and isn't offered to another provider.
+- No credit is kept for a document that waits for its invoice, so a later deadline can take the last.
+- Cents that were credited on an invoice carry over to its replacement, and it takes no more itself.
 - A submission in doubt is still resolved after its deadline. A date in the future is left for the
   provider to judge. A document that waits for another stays blocked even after its own deadline.
 - A credit note needs its invoice's receiver and currency. So does the replacement of an invoice
   that has been credited, and its total can't be less than those cents. A credit note can't be cited.
 - A credit note that doesn't fit is blocked while others on its invoice are in flight, and is
-  rejected only once they're settled. A later one that fits may pass it. A replacement waits for all
-  that's in flight on its invoice, and nothing with a later deadline on that invoice passes it.
+  rejected only once they're settled. A later one that fits may pass it, even if the first then no
+  longer fits. A replacement waits for all that's in flight on its invoice, and nothing with a later
+  deadline on that invoice passes it.
 - A failing provider gets one document at a time, and none while it doesn't answer lookups. After a
   401, 402 or 403, or once patience runs out, it gets no more in that run. If only its lookups fail,
-  it gets documents again once those are given up.
+  it gets documents again once those are given up. "Pending" for a submission counts as failing, so
+  a provider that always says so gets about one document every two seconds.
 - A provider that holds a doubt from an earlier run gets no documents until it answers a lookup in
   this run, even with "pending" or "absent". Others take them meanwhile. If its lookups are all given
   up unanswered, it counts as failing, and gets what's left one at a time until it gives a verdict.

@@ -89,6 +89,14 @@ way, and prints the register. A second one skips the wait.
 - `GET URL/stamps?issuer=…&folio=…` resolves a doubt. It responds 200 with one of those two bodies,
   `{"status": "pending"}` or `{"status": "absent"}`.
 
+## Limits
+- The program speaks only that API. A real provider needs an adapter, which also has to build and seal
+  the XML.
+- A provider that acts on a call after its `settle_seconds` can cause a second stamp.
+- An invoice that was stamped without this folder can't be cited. What cites it stays blocked.
+- Canceling a replaced invoice with the tax authority is left to you.
+- A journal that's been cut short opens with only a warning, and what it has lost is sent again.
+
 ## What's proved
 **The ledger,** which is the program's record of submissions:
 - A document stays with its provider until it's recorded as not stamped there. A stamp or a
