@@ -50,6 +50,7 @@ pub fn parse(input: [u8], rules: Rules) -> Batch {
 
   var items = List<Item>(), unreadable = List<Unreadable>(), line = 0
   for text in (input.strip_prefix("\u{feff}") else input).split('\n') {
+    // The lines so far are each there once, and checked. Without these the proof is a long search.
     invariant 0 <= line <= lines.size and _rest.remaining() == lines[line..]
     invariant every item in items { is_checked(item, rules) }
     invariant every item in items { item.fault == fault_in(item.document, rules) }

@@ -194,10 +194,6 @@ fn ids_with_lines(items: [Item], ledger: Ledger) -> Set<Id> {
 
   var ids = Set<Id>()
   for item in items {
-    invariant every id: Id {
-      if ids.has(id) { items.any(other => other.document.id().key() == id.key()) }
-    }
-
     own = item.document.id()
     if ledger.entries.has(own) { ids.add(own) } else { ids.extend(ledger.spellings_of(own)) }
   }

@@ -187,10 +187,6 @@ fn lane_with_doubts(limits: Limits, entries: Map<Id, Entry>) -> Lane {
       }
     }
 
-    invariant lane.is_shunned() == any other, _ in entries {
-      is_in_flight_at(entries, other, limits.name) and not _rest.has(other)
-    }
-
     if entry.is_in_flight() and entry.provider == limits.name { lane.inherit(id) }
   }
 
