@@ -155,6 +155,8 @@ for the log and for HTTP. These are left to tests:
   provider's calls go to its own address, with its own token.
 - Reading the files and the providers' JSON, and writing a document's JSON, a lookup's URL, the CSV,
   its `detail` and the exit code. So is finding the issuer and folio on a damaged line.
+- That a time goes out with its line's own date and offset, and that a document first tried in UTC
+  matches its line. It's proved that a retry has the first try's hash.
 - That a run finishes, and sends all that it can, nearest deadline first. Only the batch is proved to
   be in that order.
 - That a provider gets no more documents if it fails both submissions and lookups, or hasn't answered
@@ -162,9 +164,10 @@ for the log and for HTTP. These are left to tests:
   until its lookups are given up, but not that the scheduler heeds that.
 
 Generated months are run through the scheduler and the journal, with kills between steps, against
-providers that act as late as they may. Some are edited between runs, and some are compared with
-sending one document at a time. The whole program is run against fake providers that check the rules
-at every call, with lost replies, late work, kills, power cuts and two runs at once. A script runs it
-over real sockets. It has never been tried against a real provider.
+providers that act as late as they may. Some are edited or respelled between runs, and some are
+compared with sending one document at a time. The whole program is run against fake providers that
+check the rules at every call, with lost replies, late work, kills, power cuts and two runs at once.
+A script runs it over real sockets. It has never been tried against a real provider.
 
-A month of 300,000 documents took 30 s against the stand-ins. Running it again took 1.2 s and 370 MB.
+A month of 300,000 documents took a minute against the stand-ins, with a kill partway. Running it
+again took 2.4 s and 420 MB.
