@@ -1,17 +1,18 @@
 # Notes
 
 ## Open questions
-- **What if the register that settles an earlier month's doubt is lost,** or its run is killed before
-  it prints? Here only that run gives the document a row, stamped or not, until it's in a file again.
-  Listing such documents until they're dealt with needs a way to dismiss them.
-- **Is a zero-width character at the end of a folio white space?** Here it isn't, so `F-1` with one is
-  another folio. White space is Unicode's, which does have the no-break space.
+- **Is a line of STAMPS that's already known refused if its folio is on another line too?** Here it
+  is, since the ticket only exempts it from the check of uuids. In DOCUMENTS, a repeated line keeps
+  its row if its content was sent.
+- **What if an earlier release left two spellings of a folio stamped or unresolved?** A line of STAMPS
+  that matches one then differs from the other. Here the match decides, so the line is already known
+  or settles that doubt. Otherwise such a doubt could never be settled by hand.
 
 ## Rules that must always hold
 1. No document is stamped twice, however its folio is capitalized or padded. It goes to a second
    provider only after the first is known not to have stamped it, even if the program is killed in
    between.
-2. Credit notes never exceed the cents remaining on their invoice, counting those in flight.
+2. Credit notes never exceed their invoice, counting recorded ones, ours and those in flight together.
 3. A document's content never changes between retries, even in a folder from an earlier release.
 4. No provider is asked for more stamps than were prepaid, counting those in flight.
 5. A credit note or a replacement is only sent with the identifier of the invoice that it cites.
@@ -20,6 +21,8 @@
    stamped.
 8. A run that learns that an unresolved document wasn't stamped never leaves its folio out of the
    register.
+9. A file of stamps is recorded whole or not at all, even if the program is killed.
+10. A recorded folio is never sent to a provider afterwards, in any spelling.
 
 ## Other rules
 - A line that can't be read, or has an unknown field, is rejected by itself. So are all the lines
@@ -48,7 +51,7 @@
   unread, or if the provider says "absent" after its `settle_seconds` have passed.
 - A verdict is believed for good, even if it disagrees with its status code.
 - Only a stamp costs a credit. A provider's rejection is final: the document can't be corrected under
-  its folio, and isn't offered to another provider.
+  its folio, and isn't offered to another provider. Only a recorded stamp can take its place.
 - No credit is kept for a document that waits for its invoice, so a later deadline can take the last.
 - Cents that were credited on an invoice carry over to its replacement, and it takes no more itself.
 - A submission in doubt is still resolved after its deadline. A date in the future is left for the
@@ -69,4 +72,20 @@
   So a run can still strand one more document there, if no other provider has taken it by then.
 - A provider that loses a document three times isn't offered it again in that run. Later documents
   that cite the same invoice wait until another provider has taken it.
-- A second run on a folder that's in use exits with 2.
+- A second run on a folder that's in use exits with 2, with or without `--record`.
+
+## Recording stamps made elsewhere
+- A record's terms are compared exactly, so the spellings of `folio` and `cites` count.
+- A line with an unresolved document's terms settles it at its provider, before any other line
+  counts. It isn't checked against its invoice again. If it's refused, the document stays in flight.
+- Any other record has no provider and uses no credit. If its folio was rejected or unstamped, it
+  stands in place of every spelling that was tried, and no later register shows that rejection.
+- Lines that cite one invoice count in line order, but credit notes before replacements. A refused
+  line counts for nothing there, but still counts as a repeat of its folio and, if it can be read, of
+  its uuid. Lines that cite each other in a circle are all refused.
+- A record that would have to wait for an unresolved document on its invoice is refused, in the
+  register's words.
+- A document with a providerless record's terms is `stamped`, whatever its lines, totals or deadline.
+  Other terms or another spelling are an edit. A line that can't be read is still rejected, and the
+  record gets a row of its own.
+- If `--record` exits with 3, the file may have been recorded. Running it again says which.

@@ -96,6 +96,10 @@ way, and prints the register. A second one skips the wait.
 - An invoice that was stamped without this folder can't be cited. What cites it stays blocked.
 - Canceling a replaced invoice with the tax authority is left to you.
 - A journal that's been cut short opens with only a warning, and what it has lost is sent again.
+- Only the run that settles an earlier month's doubt gives it a row, stamped or not. If that run is
+  killed before it prints, or its register is lost, the document has none until it's in a file again.
+- White space around a folio is Unicode's, which has the no-break space but no zero-width character.
+  So `F-1` with one of those at its end is another folio.
 
 ## What's proved
 **The ledger,** which is the program's record of submissions:
