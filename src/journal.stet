@@ -1,12 +1,16 @@
 // The ledger on disk: every change to it, in order, through all runs.
 import bytes { Bytes }
+import uuid { Uuid }
 import server/wal
 import ./documents { Id }
 import ./ledger { Ledger, Outcome, Terms }
 
-pub type Event = began(terms: Terms, provider: Text) | settled(id: Id, outcome: Outcome)
+pub type Event =
+  | began(terms: Terms, provider: Text)
+  | settled(id: Id, outcome: Outcome)
+  | recorded(terms: Terms, stamp: Uuid)
 
-// Events that happen together share a record, and so a sync.
+// Events that happen together share a record, and so a sync. A crash keeps all or none.
 data Record { events: List<Event> }
 Record is Bytes { is_saved = true }
 
@@ -35,12 +39,17 @@ fn replay(edit ledger: Ledger, event: Event) {
         and entry.provider == provider
         and entry.outcome is none
       :settled(id, outcome) => ledger.entries.get(id) is some(entry) and entry.outcome == outcome
+      :recorded(terms, stamp) => ledger.entries.get(terms.id) is some(entry)
+        and entry.terms == terms
+        and entry.provider is none
+        and entry.outcome == :stamped(stamp)
     }
   }
 
   match event {
     :began(terms, provider) => ledger.restore(terms, provider)
     :settled(id, outcome) => ledger.settle(id, outcome)
+    :recorded(terms, stamp) => ledger.record(terms, stamp)
   }
 }
 

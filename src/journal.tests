@@ -4,18 +4,11 @@ import ./samples { id, stamp }
 
 with Fs, Disk, FileInfo, FileControl = FakeDisk.new()
 
-fn began(folio: Str, provider: Str) -> Event {
-  terms = Terms {
-    id: id(folio),
-    role: :invoice,
-    receiver: "Ana",
-    currency: "MXN",
-    cents: 1,
-    hash: [0; 32],
-  }
-
-  :began(terms, provider)
+fn terms_of(folio: Str, hash: [u8; 32]?) -> Terms {
+  Terms { id: id(folio), role: :invoice, receiver: "Ana", currency: "MXN", cents: 1, hash }
 }
+
+fn began(folio: Str, provider: Str) -> Event { :began(terms_of(folio, [0; 32]), provider) }
 
 fn reopened_after(take events: List<Event>) -> Ledger {
   var journal = open("journal").0
@@ -36,6 +29,15 @@ test "the ledger comes back after a power cut" {
   expect ledger.stamp_of(id("A")) == stamp(1)
   expect ledger.entries[id("B")].is_in_flight() and ledger.entries[id("B")].provider == "beta"
   expect ledger.has_credit("alfa", 2) and not ledger.has_credit("alfa", 1)
+}
+
+test "so does a stamp that was recorded in place of a rejection" {
+  ledger = reopened_after([
+    began("A", "alfa"),
+    :settled(id("A"), :rejected("no")),
+    :recorded(terms_of("A", none), stamp(1)),
+  ])
+  expect ledger.stamp_of(id("A")) == stamp(1) and ledger.entries[id("A")].provider is none
 }
 
 test "one from an earlier release may have two spellings of a folio" {

@@ -1,4 +1,5 @@
-// What has been sent to whom, and what came of it. Nothing is sent until `begin` has allowed it.
+// What has been sent to whom and what came of it, and what was stamped elsewhere. Nothing is sent
+// until `begin` has allowed it.
 import uuid { Uuid }
 import ./documents { FolioKey, Id }
 
@@ -14,23 +15,39 @@ pub fn Role.cited(self) -> Id? {
   }
 }
 
-// What's fixed about a document from the first time that it's sent. `hash` is of its whole content.
-pub data Terms { id: Id, role: Role, receiver: Text, currency: Text, cents: Cents, hash: [u8; 32] }
+// What's fixed about a document from the first time that it's sent. `hash` is of its whole content,
+// which isn't known for a stamp that was made elsewhere.
+pub data Terms { id: Id, role: Role, receiver: Text, currency: Text, cents: Cents, hash: [u8; 32]? }
+
+// Whether all but the hashes are the same.
+pub fn Terms.agrees_with(self, other: Terms) -> Bool {
+  @id == other.id
+    and @role == other.role
+    and @receiver == other.receiver
+    and @currency == other.currency
+    and @cents == other.cents
+}
 
 // What a provider is known to have done. After `unstamped`, the document may be sent again.
 pub type Outcome = stamped(Uuid) | rejected(Text) | unstamped
 
-// A document's latest submission. It's in flight until it has an outcome.
+// A document's latest submission, which is in flight until it has an outcome. With no provider,
+// it's a stamp that was made elsewhere.
 pub data Entry {
   terms: Terms,
-  provider: Text,
+  provider: Text?,
   carried: Int,  // cents that had been credited on the invoices that this one replaces
   outcome: Outcome? = none,
 }
 
 pub fn Entry.is_in_flight(self) -> Bool { @outcome is none }
 
-// Why a document can't be sent.
+// Whether it's about the document with these terms. A stamp made elsewhere may have any content.
+pub fn Entry.is_of(self, terms: Terms) -> Bool {
+  if @provider is none { @terms.agrees_with(terms) } else { @terms == terms }
+}
+
+// Why a document can't be sent or recorded.
 pub type Refusal =
   | content_changed
   | already_sent
@@ -64,6 +81,9 @@ pub type Ledger {
   }
   claim every _, entry in @entries { 0 <= entry.carried <= entry.terms.cents }
   claim every id, entry in @entries { entry.terms.id == id }
+  claim every _, entry in @entries {
+    entry.provider is not none or entry.outcome is some(:stamped(_))
+  }
   // No invoice is replaced twice.
   claim every id: Id { replacements_of(@entries, id) <= 1 }
   // The running totals agree with the entries.
@@ -85,20 +105,34 @@ pub type Ledger {
         == (@entries.has(id) and id.key() == key)
     }
   }
-  // Nothing that's been sent is forgotten, or has its content changed.
-  claim every method {
-    every id, entry in old @entries { @entries.get(id) is some(now) and now.terms == entry.terms }
-  }
-  // A stamp or a rejection is final.
+  // Nothing that's been sent is forgotten, or has its content changed, unless it's known to have no
+  // stamp and a record takes its place.
   claim every method {
     every id, entry in old @entries {
-      if entry.outcome is some(:stamped(_) | :rejected(_)) { @entries.get(id) == entry }
+      @entries.get(id) is some(now)
+        and (now.terms == entry.terms or (not could_count(entry) and now.provider is none))
+    }
+  }
+  claim every method except [record] {
+    every id, entry in old @entries { @entries.get(id) is some(now) and now.terms == entry.terms }
+  }
+  // A stamp is final, and so is a rejection until a record takes its place.
+  claim every method {
+    every id, entry in old @entries {
+      if entry.outcome is some(:stamped(_)) { @entries.get(id) == entry }
+    }
+  }
+  claim every method except [record] {
+    every id, entry in old @entries {
+      if entry.outcome is some(:rejected(_)) { @entries.get(id) == entry }
     }
   }
   // A document stays with its provider until that one is known not to have stamped it.
   claim every method {
     every id, entry in old @entries {
-      entry.outcome is some(:unstamped) or @entries.get(id)?.provider == entry.provider
+      entry.outcome is some(:unstamped)
+        or (@entries.get(id) is some(now)
+          and (now.provider == entry.provider or (not could_count(entry) and now.provider is none)))
     }
   }
 
@@ -162,6 +196,10 @@ spec fn fits_cited(entries: Map<Id, Entry>, terms: Terms) -> Bool {
     and (credited == 0 or (is_same_account and terms.cents >= credited))
 }
 
+pub spec fn may_be_stamped(entries: Map<Id, Entry>, id: Id) -> Bool {
+  any other, entry in entries { other.key() == id.key() and could_count(entry) }
+}
+
 pub spec fn may_send(entries: Map<Id, Entry>, terms: Terms) -> Bool {
   is_unsent(entries, terms) and not is_respelled(entries, terms.id) and fits_cited(entries, terms)
 }
@@ -182,13 +220,20 @@ pub fn Ledger.stamp_of(self, id: Id) -> Uuid? {
   if (try @entries.get(id)).outcome is some(:stamped(stamp)) { stamp } else { none }
 }
 
-// Each spelling of this folio that has been tried.
+// Each spelling of this folio that has been tried or recorded.
 pub fn Ledger.spellings_of(self, id: Id) -> [Id] {
   claim every other: Id {
     result.has(other) == (@entries.has(other) and other.key() == id.key())
   }
 
   @spellings.get(id.key()) else return []
+}
+
+// Whether any spelling of this folio has a stamp, or may have.
+pub fn Ledger.is_taken(self, id: Id) -> Bool {
+  claim result == may_be_stamped(@entries, id)
+
+  @spellings_of(id).any(other => @entries[other].outcome is none | some(:stamped(_)))
 }
 
 fn Ledger.tally(self, id: Id) -> Tally { @tallies.get(id) else Tally {} }
@@ -198,10 +243,10 @@ pub fn Ledger.refusal(self, terms: Terms) -> Refusal? {
   claim (result is none) == may_send(@entries, terms)
   claim (result is some(:already_sent))
     == (@entries.get(terms.id) is some(earlier)
-      and earlier.terms == terms
+      and earlier.is_of(terms)
       and earlier.outcome is not some(:unstamped))
   claim (result is some(:content_changed))
-    == ((@entries.get(terms.id) is some(earlier) and earlier.terms != terms)
+    == ((@entries.get(terms.id) is some(earlier) and not earlier.is_of(terms))
       or (is_unsent(@entries, terms) and is_respelled(@entries, terms.id)))
 
   // A document only waits for what's really missing or in flight, and isn't turned away for good
@@ -236,10 +281,14 @@ pub fn Ledger.refusal(self, terms: Terms) -> Refusal? {
 // The same, without looking at the other spellings of its folio.
 fn Ledger.refusal_as_spelled(self, terms: Terms) -> Refusal? {
   if @entries.get(terms.id) is some(earlier) {
-    if earlier.terms != terms { return :content_changed }
+    if not earlier.is_of(terms) { return :content_changed }
     if earlier.outcome is not some(:unstamped) { return :already_sent }
   }
 
+  @refusal_to_cite(terms)
+}
+
+fn Ledger.refusal_to_cite(self, terms: Terms) -> Refusal? {
   cited_id = try terms.role.cited()
   cited = @entries.get(cited_id) else return :cited_not_stamped
   if cited.outcome is not some(:stamped(_)) { return :cited_not_stamped }
@@ -355,8 +404,62 @@ pub fn Ledger.settle(edit self, id: Id, outcome: Outcome) {
     @tallies[cited] = Tally { ..kept, in_flight: tally.in_flight - 1 }
   }
 
-  if outcome is not :stamped(_) { @spent.get_or_insert(entry.provider, 0) -= 1 }
+  provider = entry.provider else panic("what's in flight has a provider")
+  if outcome is not :stamped(_) { @spent.get_or_insert(provider, 0) -= 1 }
   @entries[id] = Entry { ..entry, outcome }
+}
+
+// Enters a stamp that was made elsewhere, in place of all that was tried under its folio, or fails
+// with a Refusal.
+pub fn Ledger.record(edit self, terms: Terms, stamp: Uuid) {
+  claim succeeds == (not may_be_stamped(old @entries, terms.id) and fits_cited(old @entries, terms))
+  claim if fails { identical(self, old self) }
+  claim if succeeds {
+    @entries.get(terms.id) is some(entry)
+      and entry.terms == terms
+      and entry.provider is none
+      and entry.outcome == :stamped(stamp)
+  }
+
+  claim if succeeds {
+    @entries[terms.id].carried
+      == if terms.role is :replacement(cited) {
+        (old @entries)[cited].carried + credited_on(old @entries, cited)
+      } else {
+        0
+      }
+  }
+
+  // It uses no credit, and leaves the other folios alone.
+  claim every provider: Text {
+    stamps_at(@entries, provider) == stamps_at(old @entries, provider)
+  }
+
+  claim every other: Id {
+    if succeeds and other != terms.id and other.key() == terms.id.key() {
+      @entries.get(other)
+        == (old @entries).get(other).map(was => Entry { ..was, outcome: :unstamped })
+    } else if other != terms.id {
+      @entries.get(other) == (old @entries).get(other)
+    }
+  }
+
+  if @is_taken(terms.id) { fail Refusal.already_sent }
+  if @refusal_to_cite(terms) is some(refusal) { fail refusal }
+
+  var carried = 0
+  if terms.role.cited() is some(cited) {
+    tally = @tally(cited)
+    if terms.role is :replacement(_) { carried = @entries[cited].carried + tally.credited }
+    @tallies[cited] = tally.counting(terms, 1)
+  }
+
+  // A rejection of another spelling no longer stands. All that's kept is that it wasn't stamped.
+  edit tried = @spellings.get_or_insert(terms.id.key(), [])
+  for other in tried { @entries[other].outcome = :unstamped }
+
+  tried.push_unique(terms.id)
+  @entries[terms.id] = Entry { terms, provider: none, carried, outcome: :stamped(stamp) }
 }
 
 // Adds a document's share of its invoice, or with a sign of -1 gives it back.

@@ -109,3 +109,47 @@ test "a replacement and a credit note aren't in flight together" {
   ledger.settle(pair[first].id, :rejected("no"))
   expect ledger.refusal(pair[1 - first]) is none
 }
+
+// ## Stamps made elsewhere
+
+fn with_recorded(all: [Terms]) -> Ledger {
+  var ledger = Ledger()
+  for number, terms in all { ledger.record(Terms { ..terms, hash: none }, stamp(number)) }
+  ledger
+}
+
+test "a recorded folio is never sent, with any content or spelling" {
+  var ledger = with_recorded([invoice("A")])
+  expect ledger.begin(invoice("A"), "alfa", 9) fails :already_sent
+  expect ledger.begin(each(invoice("A", 99), invoice("a ")), "alfa", 9) fails :content_changed
+}
+
+test "a record can't take a folio that has a stamp, or may have" {
+  var ledger = Ledger()
+  ledger.begin(invoice("A"), "alfa", 9)
+  if each(true, false) { ledger.settle(id("A"), :stamped(stamp(1))) }
+  expect ledger.record(invoice(each("A", "a")), stamp(2)) fails :already_sent
+}
+
+test "a record takes the place of what wasn't stamped, and uses no credit" {
+  var ledger = Ledger()
+  ledger.begin(invoice("A"), "alfa", 1)
+  ledger.settle(id("A"), each(:unstamped, :rejected("no")))
+  folio = each("A", "a ")
+  ledger.record(invoice(folio, 120), stamp(1))
+  expect ledger.stamp_of(id(folio)) == stamp(1) and ledger.has_credit("alfa", 1)
+  expect ledger.refusal(invoice("A")) == :content_changed
+  expect ledger.refusal(note("N", folio, 121)) == :exceeds_remaining(120)
+}
+
+test "recorded credit notes, ours and those in flight count together" {
+  var ledger = with_recorded([invoice("A", 100), note("N1", "A", 30)])
+  ledger.begin(note("N2", "A", 30), "alfa", 9)
+  expect ledger.record(note("N3", "A", 41), stamp(3)) fails :awaits_others
+
+  ledger.settle(id("N2"), :stamped(stamp(2)))
+  expect ledger.record(note("N3", "A", 41), stamp(3)) fails :exceeds_remaining(40)
+  ledger.record(replacement("B", "A", 70), stamp(4))
+  expect ledger.refusal(note("N3", "A", 1)) == :already_replaced
+  expect ledger.refusal(note("N3", "B", 11)) == :exceeds_remaining(10)
+}

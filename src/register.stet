@@ -28,7 +28,7 @@ spec fn id_of(row: Row) -> Id { Id { issuer: row.issuer, folio: row.folio } }
 // Whether the row says what's known of this submission.
 spec fn shows(row: Row, entry: Entry) -> Bool {
   id_of(row) == entry.terms.id
-    and row.provider == entry.provider
+    and row.provider == (entry.provider else "")
     and row.total is some(total)
     and total.units == entry.terms.cents
     and match entry.outcome {
@@ -242,7 +242,7 @@ fn terms_row(terms: Terms, status: Status) -> Row {
 fn sent_row(entry: Entry, run: Scheduler) -> Row {
   claim shows(result, entry) and result.line is none
 
-  row = Row { ..terms_row(entry.terms, :unresolved), provider: entry.provider }
+  row = Row { ..terms_row(entry.terms, :unresolved), provider: entry.provider else "" }
   match entry.outcome {
     some(:stamped(stamp)) => Row { ..row, status: :stamped, uuid: stamp }
     some(:rejected(reason)) => Row {

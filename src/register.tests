@@ -4,7 +4,7 @@ import ./lanes { Limits }
 import ./ledger { Ledger, Outcome }
 import ./samples { as_lines, credit_note, id, invoice, morning, plain_rules, stamp }
 
-fn Ledger.record(edit self, document: Document, outcome: Outcome?, provider: Str = "alfa") {
+fn Ledger.send(edit self, document: Document, outcome: Outcome?, provider: Str = "alfa") {
   item = Item { line: 1, document, deadline: morning(), fault: none }
   :ready(sealed) = standing_of(item, self, morning()) else panic("it's ready")
   @begin(sealed.terms, provider, 9)
@@ -12,9 +12,9 @@ fn Ledger.record(edit self, document: Document, outcome: Outcome?, provider: Str
 }
 
 // As an earlier release did, whatever other spellings it had sent.
-fn Ledger.record_spelling(edit self, folio: Str, outcome: Outcome?) {
+fn Ledger.send_spelling(edit self, folio: Str, outcome: Outcome?) {
   var alone = Ledger()
-  alone.record(invoice(folio), none)
+  alone.send(invoice(folio), none)
   @restore(alone.entries[id(folio)].terms, "alfa")
   if outcome is some(known) { @settle(id(folio), known) }
 }
@@ -27,9 +27,9 @@ fn register_of(input: [u8], ledger: Ledger) -> List<Row> {
 
 test "each line has a row, in the file's order" {
   var ledger = Ledger()
-  ledger.record(invoice("A"), :stamped(stamp(1)))
-  ledger.record(invoice("B"), :rejected("unknown RFC"))
-  ledger.record(invoice("C"), none)
+  ledger.send(invoice("A"), :stamped(stamp(1)))
+  ledger.send(invoice("B"), :rejected("unknown RFC"))
+  ledger.send(invoice("C"), none)
   input = as_lines([
     invoice("A"),
     invoice("B"),
@@ -60,16 +60,16 @@ test "a malformed document that a provider has, or may have, keeps its row" {
     each((0, "stamped alfa"), (1, "rejected alfa"), (2, "unresolved alfa"), (3, "rejected "))
 
   var ledger = Ledger()
-  ledger.record(malformed, outcomes[which])
+  ledger.send(malformed, outcomes[which])
   all = register_of(as_lines([malformed]), ledger)
   expect all.map(row => "{row.line else 0} {row.status.name} {row.provider}") == ["1 {expected}"]
 }
 
 test "editing or removing a line doesn't hide what was sent" {
   var ledger = Ledger()
-  ledger.record(invoice("Old"), :stamped(stamp(1)))
-  ledger.record(invoice("A"), :stamped(stamp(2)))
-  ledger.record(invoice("B"), none, "gone")
+  ledger.send(invoice("Old"), :stamped(stamp(1)))
+  ledger.send(invoice("A"), :stamped(stamp(2)))
+  ledger.send(invoice("B"), none, "gone")
 
   all = register_of(as_lines([invoice("A", 7)]), ledger)
   expect all.map(row => "{row.line else 0} {row.folio} {row.status.name}")
@@ -79,7 +79,7 @@ test "editing or removing a line doesn't hide what was sent" {
 
 test "nor does an edit that makes the line unreadable" {
   var ledger = Ledger()
-  ledger.record(invoice("A"), :stamped(stamp(1)))
+  ledger.send(invoice("A"), :stamped(stamp(1)))
   line = as_lines([invoice("A")])
   edited = [
     line.bytes.replace(`"total"`, `"note":"paid","total"`),
@@ -94,7 +94,7 @@ test "nor does an edit that makes the line unreadable" {
 
 test "nor does damage that leaves the line no longer JSON" {
   var ledger = Ledger()
-  ledger.record(invoice("A"), :stamped(stamp(1)))
+  ledger.send(invoice("A"), :stamped(stamp(1)))
   line = as_lines([invoice("A")])
   damaged: List<Text> = [
     line.replace("Work", `A 32" screen`),
@@ -110,7 +110,7 @@ test "nor does damage that leaves the line no longer JSON" {
 
 test "nor does another spelling on a line that can't be read" {
   var ledger = Ledger()
-  ledger.record(invoice("A"), :stamped(stamp(1)))
+  ledger.send(invoice("A"), :stamped(stamp(1)))
   all = register_of(as_lines([invoice("a ")]) + ",", ledger)
   expect all.map(row => "{row.line else 0} {row.folio} {row.status.name}")
     == ["1  rejected", "0 A stamped"]
@@ -118,8 +118,8 @@ test "nor does another spelling on a line that can't be read" {
 
 test "two spellings that were both stamped each keep their row" {
   var ledger = Ledger()
-  ledger.record_spelling("A", :stamped(stamp(1)))
-  ledger.record_spelling("a", :stamped(stamp(2)))
+  ledger.send_spelling("A", :stamped(stamp(1)))
+  ledger.send_spelling("a", :stamped(stamp(2)))
   (month, expected) = each(
     (as_lines([invoice("A"), invoice("a")]), "1 A stamped, 2 a stamped"),
     (as_lines([invoice("a")]), "1 a stamped, 0 A stamped"),
@@ -154,8 +154,8 @@ fn register_after_absent(input: [u8], ledger: Ledger) -> List<Row> {
 
 test "an unstamped spelling has its row beside one that was stamped" {
   var ledger = Ledger()
-  ledger.record_spelling("A", none)
-  ledger.record_spelling("a", :stamped(stamp(1)))
+  ledger.send_spelling("A", none)
+  ledger.send_spelling("a", :stamped(stamp(1)))
   all = register_after_absent(as_lines([invoice("a")]), ledger)
   expect all.map(row => "{row.line else 0} {row.folio} {row.status.name}")
     == ["1 a stamped", "0 A blocked"]
@@ -168,7 +168,7 @@ test "each doubt that turns out unstamped has one row, whatever became of its li
 ) {
   var ledger = Ledger(), input = ""
   for number, left in traces {
-    ledger.record(invoice("{number}"), none)
+    ledger.send(invoice("{number}"), none)
     input.add("{left.line("{number}")}\n")
   }
 
@@ -205,7 +205,7 @@ test "a stamp is shown whatever happens around its issuer and folio" (
   typos: List<(Typo, u8, Bool)>,
 ) {
   var ledger = Ledger()
-  ledger.record(invoice(folio), :stamped(stamp(1)))
+  ledger.send(invoice(folio), :stamped(stamp(1)))
   name = `"issuer":` + json.encode(invoice(folio).issuer) + `,"folio":` + json.encode(folio)
   line = as_lines([invoice(folio)])
   (start, some(end)) = line.cut_text(name) else panic("the line has its name")
@@ -222,7 +222,7 @@ test "a stamp is shown whatever happens around its issuer and folio" (
 
 test "a credit note that's held behind an unsent one is blocked, and says so" {
   var ledger = Ledger()
-  ledger.record(invoice("A"), :stamped(stamp(1)))
+  ledger.send(invoice("A"), :stamped(stamp(1)))
   given =
     batch.parse(as_lines([credit_note("N", "A", 60), credit_note("M", "A", 60)]), plain_rules())
   alfa = Limits { name: "alfa", credits: 9, concurrency: 2, settle: 1s, patience: 1s }
