@@ -25,7 +25,7 @@ pub Row is csv.Csv
 
 spec fn id_of(row: Row) -> Id { Id { issuer: row.issuer, folio: row.folio } }
 
-// Whether the row says what's known of this submission.
+// Whether the row says what's known of this submission or record.
 spec fn shows(row: Row, entry: Entry) -> Bool {
   id_of(row) == entry.terms.id
     and row.provider == (entry.provider else "")
@@ -132,7 +132,9 @@ pub fn rows(batch: Batch, run: Scheduler, now: Moment) -> List<Row> {
       if shown.has(id) { has_row(all, id, run.ledger) }
     }
 
-    if not row.provider.is_empty() { shown.add(Id { issuer: row.issuer, folio: row.folio }) }
+    if row.status is :stamped or not row.provider.is_empty() {
+      shown.add(Id { issuer: row.issuer, folio: row.folio })
+    }
   }
 
   ids = tried_spellings(batch, run.ledger) + run.inherited
@@ -244,7 +246,12 @@ fn sent_row(entry: Entry, run: Scheduler) -> Row {
 
   row = Row { ..terms_row(entry.terms, :unresolved), provider: entry.provider else "" }
   match entry.outcome {
-    some(:stamped(stamp)) => Row { ..row, status: :stamped, uuid: stamp }
+    some(:stamped(stamp)) => Row {
+      ..row,
+      status: :stamped,
+      uuid: stamp,
+      detail: if entry.provider is none { "stamped elsewhere" } else { "" },
+    }
     some(:rejected(reason)) => Row {
       ..row,
       status: :rejected,

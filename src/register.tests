@@ -129,6 +129,60 @@ test "two spellings that were both stamped each keep their row" {
   expect all.map(row => "{row.line else 0} {row.folio} {row.status.name}").join(", ") == expected
 }
 
+fn Ledger.record_invoice(edit self, folio: Str) {
+  terms = Terms {
+    id: id(folio),
+    role: :invoice,
+    receiver: "XAXX010101000",
+    currency: "MXN",
+    cents: 100_00,
+    hash: none,
+  }
+
+  @record(terms, stamp(1))
+}
+
+test "a document with a record's terms is stamped, whatever its lines, totals or deadline" {
+  var ledger = Ledger()
+  ledger.record_invoice("A")
+  document = each(
+    invoice("A"),
+    invoice("A", age: 999h),
+    Document { ..invoice("A"), lines: [] },
+    Document { ..invoice("A"), subtotal: 7 },
+  )
+  expect to_csv(register_of(as_lines([document]), ledger)).lines()[1..]
+    == ["1,AAA010101AAA,A,invoice,100.00,stamped,,{stamp(1)},stamped elsewhere"]
+}
+
+test "other terms or another spelling are an edit of a record" {
+  var ledger = Ledger()
+  ledger.record_invoice("A")
+  edited = each(
+    invoice("A", 99),
+    invoice("a"),
+    credit_note("A", "B", 100),
+    Document { ..invoice("A"), receiver: "XEXX010101000" },
+    Document { ..invoice("A"), currency: "USD" },
+  )
+  expect register_of(as_lines([edited]), ledger)
+      .map(row => "{row.line else 0} {row.status.name}: {row.detail}")
+    == [
+      "1 rejected: other content has already been sent under this folio",
+      "0 stamped: stamped elsewhere",
+    ]
+}
+
+test "a rejection has no row once a record has taken its place" {
+  var ledger = Ledger()
+  ledger.send(invoice("A"), :rejected("already stamped"))
+  (folio, expected) = each(("A", "1 A stamped "), ("a", "1 A rejected , 0 a stamped "))
+  ledger.record_invoice(folio)
+  all = register_of(as_lines([invoice("A")]), ledger)
+  expect all.map(row => "{row.line else 0} {row.folio} {row.status.name} {row.provider}").join(", ")
+    == expected
+}
+
 // What a later file may have of a document.
 type Trace = nothing | same | edited | respelled | unreadable | unreadable_and_respelled
 

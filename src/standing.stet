@@ -48,16 +48,20 @@ pub spec fn is_sealed_from(sealed: Sealed, document: Document, entries: Map<Id, 
   }
 }
 
-// Whether this very content is in flight, or was stamped or rejected.
+// Whether this very content is in flight or has a verdict, or these terms were stamped elsewhere.
 pub spec fn is_sent(document: Document, ledger: Ledger) -> Bool {
   ledger.entries.get(document.id()) is some(entry)
-    and entry.terms == seal(document, ledger).terms
+    and if entry.provider is none {
+      is_about(entry.terms, document)
+    } else {
+      entry.terms == seal(document, ledger).terms
+    }
     and entry.outcome is not some(:unstamped)
 }
 
 pub type Standing =
   | ready(Sealed)
-  | sent(Entry)  // It's in flight, or a provider has stamped or rejected it.
+  | sent(Entry)  // It's in flight, or a provider has stamped or rejected it, or it's recorded.
   | blocked(reason: Text)
   | rejected(reason: Text)
 
@@ -106,7 +110,7 @@ pub fn standing_of(item: Item, ledger: Ledger, now: Moment) -> Standing {
 fn seal(document: Document, ledger: Ledger) -> Sealed {
   sealed = seal_as_written(document, ledger)
   first = ledger.entries.get(sealed.terms.id) else return sealed
-  if first.terms == sealed.terms { return sealed }
+  if first.is_of(sealed.terms) { return sealed }
 
   in_utc = seal_as_written(document.in_utc(), ledger)
   if first.terms == in_utc.terms { in_utc } else { sealed }
