@@ -1,12 +1,17 @@
 // What has been sent to whom and what came of it, and what was stamped elsewhere. Nothing is sent
 // until `begin` has allowed it.
 import uuid { Uuid }
-import ./documents { FolioKey, Id }
+import ./documents { FolioKey, Id, Kind }
 
 pub type Cents = Int where it >= 0
 
 // A document's kind, with the document that it cites.
 pub type Role = invoice | credit_note(Id) | replacement(Id)
+
+pub fn Role.of(kind: Kind, cited: Id?) -> Role {
+  id = cited else return :invoice
+  if kind is :credit_note { :credit_note(id) } else { :replacement(id) }
+}
 
 pub fn Role.cited(self) -> Id? {
   match self {

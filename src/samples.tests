@@ -4,6 +4,7 @@ import time
 import uuid { Uuid }
 import ./documents { Document, Id, Line, LocalTime, Money, Precise }
 import ./rules { Rules }
+import ./stamps { Written }
 
 pub const issuer = "AAA010101AAA"
 
@@ -40,5 +41,21 @@ pub fn replacement(folio: Str, cites: Str, total: Money, age: Duration = 1h) -> 
 }
 
 pub fn as_lines(all: [Document]) -> Text { all.map(document => json.encode(document)).join("\n") }
+
+// A file of stamps: each document's terms, with the stamp that has this number.
+pub fn as_stamps(all: [(Document, Int)]) -> Text {
+  lines = all.map(((document, number)) => json.encode(Written {
+    kind: document.kind,
+    issuer: document.issuer,
+    folio: document.folio,
+    cites: document.cites,
+    receiver: document.receiver,
+    currency: document.currency,
+    total: document.total,
+    uuid: stamp(number),
+  }))
+
+  lines.join("\n")
+}
 
 pub fn plain_rules() -> Rules { Rules { stamp_within_hours: 72, taxes: Map() } }

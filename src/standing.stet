@@ -117,7 +117,7 @@ fn seal(document: Document, ledger: Ledger) -> Sealed {
 }
 
 fn seal_as_written(document: Document, ledger: Ledger) -> Sealed {
-  role = role_of(document)
+  role = Role.of(document.kind, document.cited_id())
   cited_uuid = if role.cited() is some(cited) { ledger.stamp_of(cited) } else { none }
   content = document.content(cited_uuid)
   terms = Terms {
@@ -130,11 +130,6 @@ fn seal_as_written(document: Document, ledger: Ledger) -> Sealed {
   }
 
   Sealed { terms, content }
-}
-
-fn role_of(document: Document) -> Role {
-  cited = document.cited_id() else return :invoice
-  if document.kind is :credit_note { :credit_note(cited) } else { :replacement(cited) }
 }
 
 fn explain(refusal: Refusal, document: Document) -> Standing {
