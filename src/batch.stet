@@ -4,6 +4,8 @@ import ./documents { Document, FolioKey, Id }
 import ./rules { Rules, check_lines, has_right_totals, has_sound_lines }
 import ./salvage
 
+pub const repeated_folio = "its folio is on more than one line"
+
 // `fault` says why the document must not be sent, if the file alone shows that.
 pub data Item { line: Int, document: Document, deadline: Moment, fault: Text? }
 
@@ -97,7 +99,7 @@ fn mark_repeats(edit items: [Item], unreadable: [Unreadable]) {
     invariant every i in 0..at { is_marked(items[i], (old items)[i], old items, unreadable) }
 
     key = item.document.id().key()
-    if counts[key] > 1 or damaged.has(key) { item.fault = "its folio is on more than one line" }
+    if counts[key] > 1 or damaged.has(key) { item.fault = repeated_folio }
   }
 }
 

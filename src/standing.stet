@@ -138,15 +138,19 @@ fn explain(refusal: Refusal, document: Document) -> Standing {
   }
 
   cited = document.cites else panic("the other refusals are about a cited document")
+  reason = citation_text(refusal, cited)
+  if refusal is :cited_not_stamped | :awaits_others { :blocked(reason) } else { :rejected(reason) }
+}
+
+pub fn citation_text(refusal: Refusal, cited: Str) -> Text {
   match refusal {
-    :cited_not_stamped => :blocked("it waits for {cited} to be stamped")
-    :awaits_others => :blocked("it waits for an unresolved document that also cites {cited}")
-    :cites_credit_note => :rejected("{cited} is a credit note and can't be cited")
-    :already_replaced => :rejected("{cited} has been replaced")
-    :other_receiver_or_currency => :rejected("its receiver or currency isn't that of {cited}")
-    :exceeds_remaining(cents) => :rejected("only {Amount.units(cents)} remains on {cited}")
-    :below_credited(cents) =>
-      :rejected("its total is below the {Amount.units(cents)} credited on {cited}")
+    :cited_not_stamped => "it waits for {cited} to be stamped"
+    :awaits_others => "it waits for an unresolved document that also cites {cited}"
+    :cites_credit_note => "{cited} is a credit note and can't be cited"
+    :already_replaced => "{cited} has been replaced"
+    :other_receiver_or_currency => "its receiver or currency isn't that of {cited}"
+    :exceeds_remaining(cents) => "only {Amount.units(cents)} remains on {cited}"
+    :below_credited(cents) => "its total is below the {Amount.units(cents)} credited on {cited}"
     :content_changed | :already_sent | :no_credits => panic("that refusal isn't about a citation")
   }
 }
