@@ -8,7 +8,7 @@ import server/scenarios {
   PeerRequest, Peers, peer_address, run_command, set_peer_deadline, write_file,
 }
 import ./documents { Document }
-import ./samples { as_lines, credit_note, invoice, replacement, stamp }
+import ./samples { as_lines, as_stamps, credit_note, invoice, issuer, replacement, stamp }
 
 with scenarios
 
@@ -65,6 +65,10 @@ fn Providers.report(self, provider: Text, folio: Text) -> FakeResponse {
   }
 
   FakeResponse { body: `{"status":"absent"}` }
+}
+
+fn Providers.stamp_elsewhere(edit self, document: Document, uuid: Uuid, provider: Text = "") {
+  @stamped[document.folio] = Stamped { document, provider, uuid }
 }
 
 fn Providers.sell(edit self, provider: Text, credits: Int) { @credits[provider] = credits }
@@ -408,7 +412,7 @@ fn chair(folio: Str, issued_at: Str = new_years_eve) -> Text {
 }
 
 // Runs these lines against one provider that can't be reached, and returns the register's rows.
-fn rows_offline(lines: [Text], credits: Int = 0) -> List<Text> {
+fn rows_offline(lines: [Text], credits: Int = 0, exit_code: Int = 1) -> List<Text> {
   write_file(
     "books/rules.json",
     `{"stamp_within_hours":876000,"taxes":{"iva":{"rate":0.16},"isr":{"rate":0.1,"withheld":true}}}`,
@@ -426,7 +430,7 @@ fn rows_offline(lines: [Text], credits: Int = 0) -> List<Text> {
   if credits > 0 { set_peer("alfa", :down) }
 
   result = run_command("books month")
-  expect result.exit_code == 1
+  expect result.exit_code == exit_code
   result.stdout.lines()[1..].map(row => "{row}")
 }
 
@@ -517,5 +521,145 @@ test "a document with no lines, or with a tax named twice, isn't sent" {
       "4,AAA010101AAA,E-1,invoice,0.00,rejected,,,it has no lines",
       "5,AAA010101AAA,E-2,invoice,116.00,rejected,,,it has no lines",
     ]
+  })
+}
+
+// ## Recording stamps made elsewhere
+
+const uuid_start = "abcdef00-0000-4000-8000-0000000000"
+
+fn stamp_line(document: Document, uuid_end: Str, is_upper: Bool = false) -> Text {
+  written = "{uuid_start}{uuid_end}"
+  as_stamps([(document, 0)])
+    .replace("{stamp(0)}", if is_upper { written.upper_ascii() } else { written })
+}
+
+// Records these lines, and returns those that it prints.
+fn record_lines(lines: [Text], exit_code: Int = 0) -> List<Text> {
+  write_file("stamps", lines.join("\n"))
+  result = run_command("--record books stamps")
+  expect result.exit_code == exit_code
+  result.stdout.lines().map(line => "{line}")
+}
+
+test "a new customer's stamps are recorded, refused, known and cited" {
+  with_books([], () => {
+    history = [
+      stamp_line(credit_note("N-1", "F-1", 400), "01"),
+      stamp_line(replacement("R-2", "F-2", 600), "02"),
+      stamp_line(credit_note("N-2", "F-2", 100), "03"),
+      stamp_line(invoice("F-1", 1160), "04", is_upper: true),
+      stamp_line(invoice("F-2", 500), "05"),
+    ]
+    expect record_lines(history) == ["5 recorded, 0 already known"]
+
+    january = [
+      Document { ..invoice("F-1", 1160, age: 24h * 365 * 127), subtotal: 7 },
+      credit_note("N-3", "F-1", 760.01),
+      credit_note("N-4", "F-1", 760),
+      credit_note("N-5", "F-2", 1),
+      credit_note("N-6", "R-2", 500.01),
+      credit_note("n-1", "F-1", 400),
+      credit_note("N-2", "F-2", 100),
+    ]
+    expect rows_offline([as_lines(january)]) == [
+      "1,{issuer},F-1,invoice,1160.00,stamped,,{uuid_start}04,stamped elsewhere",
+      "2,{issuer},N-3,credit_note,760.01,rejected,,,only 760.00 remains on F-1",
+      "3,{issuer},N-4,credit_note,760.00,{unpaid}",
+      "4,{issuer},N-5,credit_note,1.00,rejected,,,F-2 has been replaced",
+      "5,{issuer},N-6,credit_note,500.01,rejected,,,only 500.00 remains on R-2",
+      "6,{issuer},n-1,credit_note,400.00,{edited}",
+      "7,{issuer},N-2,credit_note,100.00,stamped,,{uuid_start}03,stamped elsewhere",
+      ",{issuer},N-1,credit_note,400.00,stamped,,{uuid_start}01,stamped elsewhere",
+    ]
+
+    faulty = [
+      stamp_line(invoice("F-9", 300), "09"),
+      stamp_line(invoice("F-2", 501), "05"),
+      stamp_line(invoice("F-4", 100), "02", is_upper: true),
+      stamp_line(credit_note("N-7", "F-1", 720), "07"),
+      stamp_line(credit_note("N-8", "F-1", 40.01), "08"),
+      stamp_line(credit_note("N-9", "F-4", 10), "10"),
+      stamp_line(invoice("F-5", 100), "11"),
+      stamp_line(invoice("f-5 ", 100), "12"),
+      stamp_line(Document { ..credit_note("N-10", "F-9", 10), currency: "USD" }, "13"),
+      stamp_line(replacement("R-7", "R-8", 100), "14"),
+      stamp_line(replacement("R-8", "R-7", 100), "15"),
+    ]
+    expect record_lines(faulty, exit_code: 1) == [
+      "line 2: it differs from what this folder has",
+      "line 3: its uuid belongs to another document",
+      "line 5: only 40.00 remains on F-1",
+      "line 6: F-4 isn't known to be stamped",
+      "line 7: its folio is on more than one line",
+      "line 8: its folio is on more than one line",
+      "line 9: its receiver or currency isn't that of F-9",
+      "line 10: R-8 isn't known to be stamped",
+      "line 11: R-7 isn't known to be stamped",
+      "nothing was recorded",
+    ]
+
+    mended = [
+      stamp_line(invoice("F-1", 1160), "04"),
+      stamp_line(credit_note("N-1", "F-1", 400), "01"),
+      stamp_line(invoice("F-9", 300), "09"),
+      stamp_line(credit_note("N-11", "F-1", 760), "16"),
+    ]
+    expect record_lines(mended) == ["2 recorded, 2 already known"]
+
+    february = [invoice("F-9", 300), credit_note("N-11", "F-1", 760)]
+    expect rows_offline([as_lines(february)], exit_code: 0) == [
+      "1,{issuer},F-9,invoice,300.00,stamped,,{uuid_start}09,stamped elsewhere",
+      "2,{issuer},N-11,credit_note,760.00,stamped,,{uuid_start}16,stamped elsewhere",
+    ]
+  })
+}
+
+test "a record takes the place of a document that was tried and not stamped" {
+  with_books([], () => {
+    tried = [invoice("G-1", 100)]
+    expect rows_offline([as_lines(tried)], credits: 1)
+      == ["1,{issuer},G-1,invoice,100.00,{refused}"]
+
+    found = [stamp_line(invoice("G-1", 120), "20")]
+    expect record_lines(found) == ["1 recorded, 0 already known"]
+
+    later = [invoice("G-1", 100), credit_note("N-1", "G-1", 120)]
+    expect rows_offline([as_lines(later)], credits: 1) == [
+      "1,{issuer},G-1,invoice,100.00,{edited}",
+      "2,{issuer},N-1,credit_note,120.00,{refused}",
+      ",{issuer},G-1,invoice,120.00,stamped,,{uuid_start}20,stamped elsewhere",
+    ]
+  })
+}
+
+test "a recorded invoice isn't sent, and what cites it carries its uuid" {
+  with_books([invoice("A"), credit_note("N", "A", 5), replacement("R", "A", 90)], () => {
+    Peers.stamp_elsewhere(invoice("A"), stamp(77))
+    expect record_lines([as_stamps([(invoice("A"), 77)])]) == ["1 recorded, 0 already known"]
+    expect run_month() == "A stamped, N stamped, R stamped"
+    expect Peers.bodies.keys() == ["N", "R"]
+  })
+}
+
+test "a stamp from a provider's website settles its doubt, and uses its credit" {
+  with_books([invoice("A")], alfa: 1, beta: 0, () => {
+    set_peer("alfa", :status(500))
+    expect run_month() == "A unresolved"
+
+    Peers.stamp_elsewhere(invoice("A"), stamp(77), "alfa")
+    expect record_lines([as_stamps([(invoice("A"), 77)])]) == ["1 recorded, 0 already known"]
+    write_file("month", as_lines([invoice("A"), invoice("B")]))
+    expect run_command("books month").stdout.lines()[1..] == [
+      "1,{issuer},A,invoice,100.00,stamped,alfa,{stamp(77)},",
+      "2,{issuer},B,invoice,100.00,blocked,,,alfa: no credits left; beta: no credits left",
+    ]
+  })
+}
+
+test "recording needs the same folder as a run" {
+  with_books([], () => {
+    write_file(each("books/rules.json", "books/providers.json", "books/beta.token"), "")
+    expect record_lines([as_stamps([(invoice("A"), 1)])], exit_code: 2).is_empty()
   })
 }
