@@ -1,5 +1,6 @@
+import sim
 import ./batch { Item }
-import ./documents { Document }
+import ./documents { Amount, Document, Kind }
 import ./ledger { Outcome }
 import ./samples { as_stamps, credit_note, id, invoice, morning, replacement, stamp }
 import ./standing { standing_of }
@@ -89,4 +90,172 @@ test "each of an earlier release's spellings can be settled or known" {
   ledger.restore(alone.entries[id("a")].terms, "alfa")
   expect report_on(edit ledger, [(invoice("A"), 1)]) == "0 recorded, 1 already known"
   expect report_on(edit ledger, [(invoice("a"), 2)]) == "1 recorded, 0 already known"
+}
+
+// ## A slow model, written from the rules
+
+// A document that's stamped with this number, or is unresolved if it has none.
+data Held { document: Document, number: Int? }
+
+fn is_same_folio(a: Document, b: Document) -> Bool {
+  a.folio.upper_ascii() == b.folio.upper_ascii()
+}
+
+fn credited(books: [Held], document: Document) -> Int {
+  notes = books
+    .map(held => held.document)
+    .filter(other => other.kind is :credit_note and other.cites == document.folio)
+  replaced = books.first_where(held => document.cites == held.document.folio)
+  carried = if replaced is some(held) { credited(books, held.document) } else { 0 }
+  carried + notes.sum(note => note.total.units)
+}
+
+fn objection(books: [Held], document: Document, cited: Document) -> Text? {
+  if cited.kind is :credit_note { return "{cited.folio} is a credit note and can't be cited" }
+
+  others = books.filter(held => held.document.cites == cited.folio)
+  used = Amount.units(credited(books, cited))
+  is_note = document.kind is :credit_note
+  found: Text? = if others.any(held => held.document.kind is :replacement) {
+    "{cited.folio} has been replaced"
+  } else if document.currency != cited.currency and (is_note or used > 0) {
+    "its receiver or currency isn't that of {cited.folio}"
+  } else if is_note and used + document.total > cited.total {
+    "only {cited.total - used} remains on {cited.folio}"
+  } else if not is_note and document.total < used {
+    "its total is below the {used} credited on {cited.folio}"
+  } else {
+    none
+  }
+
+  if others.any(held => held.number is none) and (found is not none or not is_note) {
+    return "it waits for an unresolved document that also cites {cited.folio}"
+  }
+
+  found
+}
+
+// Returns the report, and adds to the books each line that it doesn't refuse.
+fn model_report(edit books: List<Held>, lines: [(Document, Int)]) -> Text {
+  before = copy books
+  var reasons = Map<Int, Text>(), citing = List<Int>(), known = 0
+  for at, (document, number) in lines {
+    had = before.find_where(held => is_same_folio(held.document, document))
+    is_known = before.has(Held { document, number })
+    is_doubt = before.has(Held { document, number: none })
+    if lines.count(line => is_same_folio(line.0, document)) > 1 {
+      reasons[at] = "its folio is on more than one line"
+    } else if is_known {
+      known += 1
+    } else if had is not none and not is_doubt {
+      reasons[at] = "it differs from what this folder has"
+    } else if before.any(held => held.number == number)
+        or lines.count(line => line.1 == number) > 1 {
+      reasons[at] = "its uuid belongs to another document"
+    } else if had is some(position) {
+      books[position].number = number
+    } else if document.cites is some(cited) {
+      reasons[at] = "{cited} isn't known to be stamped"
+      citing.push(at)
+    } else {
+      books.push(Held { document, number })
+    }
+  }
+
+  // Each stamped document in turn gets the lines that cite it, and those may be cited later.
+  var next = 0
+  while next < books.size {
+    cited = books[next]
+    next += 1
+    if cited.number is none { continue }
+    for kind in [Kind.credit_note, Kind.replacement] {
+      for at in citing {
+        (document, number) = lines[at]
+        if document.kind != kind or document.cites != cited.document.folio { continue }
+        if objection(books, document, cited.document) is some(reason) {
+          reasons[at] = reason
+        } else {
+          _ = reasons.swap_remove(at)
+          books.push(Held { document, number })
+        }
+      }
+    }
+  }
+
+  if reasons.is_empty() {
+    return "{lines.size - known} recorded, {known} already known"
+  }
+
+  reasons.keys().sorted().map(at => "line {at + 1}: {reasons[at]}; ").join("")
+    + "nothing was recorded"
+}
+
+// Low folios are mostly invoices, and the others mostly cite lower ones, so that many are accepted.
+fn any_document(folio: Int) -> Document {
+  spelling = if Sim.below(12) == 0 { "f{folio}" } else { "F{folio}" }
+  currency = if Sim.below(12) == 0 { "USD" } else { "MXN" }
+  if Sim.below(folio + 1) == 0 { return Document { ..invoice(spelling, 3), currency } }
+
+  plain = invoice(spelling, Amount.units(Sim.below(4) * 100))
+  cites = "F{if Sim.below(8) == 0 { Sim.below(8) } else { Sim.below(folio) / 2 }}"
+  Document { ..plain, kind: sim.one_of([Kind.credit_note, Kind.replacement]), cites, currency }
+}
+
+fn send_some(edit ledger: Ledger, edit books: List<Held>, first_number: Int) {
+  for folio in 0..8 {
+    document = any_document(folio)
+    item = Item { line: 1, document, deadline: morning(), fault: none }
+    if Sim.below(3) > 0 or standing_of(item, ledger, morning()) is not :ready(_) { continue }
+
+    expect not books.any(held => is_same_folio(held.document, document))
+    number = first_number + folio
+    outcomes: List<Outcome?> = [:stamped(stamp(number)), none, :rejected("no"), :unstamped]
+    outcome = sim.one_of(outcomes)
+    ledger.send(document, outcome)
+    if outcome is none { books.push(Held { document, number: none }) }
+    if outcome is some(:stamped(_)) { books.push(Held { document, number }) }
+  }
+}
+
+// Some lines repeat what the books have, with its own stamp or with another.
+fn any_lines(books: [Held], folios: [u8], first_number: Int) -> List<(Document, Int)> {
+  var lines = List<(Document, Int)>()
+  for drawn in folios {
+    folio = Int(drawn) % 8
+    if lines.any(line => line.0.folio.ends_with("{folio}")) and Sim.below(8) > 0 { continue }
+
+    number = if Sim.below(12) == 0 { Sim.below(first_number + 8) } else { first_number + folio }
+    if books.first_where(held => held.document.folio == "F{folio}") is some(held)
+        and Sim.below(6) > 0 {
+      lines.push((held.document, held.number else number))
+    } else {
+      lines.push((any_document(folio), number))
+    }
+  }
+
+  lines
+}
+
+type Folios = List<u8> where it.size <= 10
+
+test "files are judged as the model says, between runs that leave every kind of entry" (
+  files: [Folios; 6],
+) {
+  var ledger = Ledger(), books = List<Held>()
+  for round, folios in files {
+    send_some(edit ledger, edit books, round * 16)
+    lines = any_lines(books, folios, round * 16 + 8)
+    var tried = copy ledger, modeled = copy books
+    report = report_on(edit tried, lines)
+    expect report == model_report(edit modeled, lines)
+    if report.ends_with("nothing was recorded") { continue }
+
+    ledger = tried
+    books = modeled
+    for held in books {
+      expect ledger.stamp_of(held.document.id()) == held.number.map(number => stamp(number))
+      expect held.document.kind is :credit_note
+        or credited(books, held.document) <= held.document.total.units
+    }
+  }
 }
