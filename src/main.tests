@@ -5,7 +5,8 @@ import tasks
 import uuid { Uuid }
 import server/scenarios {
   set_peer, set_disk_fault, start_command, wait, move_clock, CommandResult, FakeResponse,
-  PeerRequest, Peers, peer_address, run_command, set_peer_deadline, write_file,
+  check_all_or_nothing, PeerRequest, Peers, peer_address, run_command, set_peer_deadline,
+  write_file,
 }
 import ./documents { Document }
 import ./samples { as_lines, as_stamps, credit_note, invoice, issuer, replacement, stamp }
@@ -661,5 +662,59 @@ test "recording needs the same folder as a run" {
   with_books([], () => {
     write_file(each("books/rules.json", "books/providers.json", "books/beta.token"), "")
     expect record_lines([as_stamps([(invoice("A"), 1)])], exit_code: 2).is_empty()
+  })
+}
+
+// Leaves A unresolved, and writes a file of stamps that settles it and adds two documents.
+fn prepare_recording() {
+  set_peer("alfa", :status(500))
+  expect run_month() == "A unresolved"
+
+  write_file("books/providers.json", provider_list([account("beta", 0)]))
+  write_file("month", as_lines([invoice("A"), invoice("B"), credit_note("N", "A", 5)]))
+  write_file("stamps", as_stamps([
+    (credit_note("N", "A", 5), 3),
+    (invoice("A"), 1),
+    (invoice("B"), 2),
+  ]))
+}
+
+test "a file is recorded whole or not at all, whatever fails" {
+  set_time_limit(120s)
+  with_books([invoice("A")], () => {
+    prepare_recording()
+    check_all_or_nothing("--record books stamps", reads: ["books month"], ignored_files: [
+      "books/journal",
+    ])
+  })
+}
+
+test "recording exits with 2 while a run has the folder" {
+  with_books([invoice("A")], () => {
+    set_peer("alfa", :slow(4s))
+    process = start_command("books month")
+    wait(1s)
+    write_file("stamps", as_stamps([(invoice("B"), 77)]))
+    expect run_command("--record books stamps")
+      == CommandResult { exit_code: 2, stderr: "stamp: another run is using this folder\n" }
+    expect process.wait_for_exit(1m) == 0
+  })
+}
+
+test "of two recordings and a run at once, just one gets what remains on an invoice" {
+  set_time_limit(120s)
+  with_books([credit_note("N0", "A", 60)], () => {
+    Peers.stamp_elsewhere(invoice("A"), stamp(77))
+    _ = record_lines([as_stamps([(invoice("A"), 77)])])
+    for number in 1..=2 {
+      write_file("stamps{number}", as_stamps([(credit_note("N{number}", "A", 60), 77 + number)]))
+    }
+
+    commands = ["books month", "--record books stamps1", "--record books stamps2"]
+    results = simulate(only: [], () => tasks.map_index(3, which => run_command(commands[which])))
+    expect results.count(result => result.exit_code == 0) == 1
+    expect results.all(result => result.exit_code <= 1 or result.stderr.contains("another run"))
+    expect commands.map(command => run_command(command).exit_code == 0)
+      == results.map(result => result.exit_code == 0)
   })
 }
