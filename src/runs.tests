@@ -10,8 +10,12 @@ import ./journal { Journal }
 import ./lanes { Limits }
 import ./ledger { Ledger }
 import ./providers { Answer, Rejection, Report, Stamp }
-import ./samples { as_lines, credit_note, invoice, morning, plain_rules, replacement, stamp }
+import ./recording
+import ./samples {
+  as_lines, as_stamps, credit_note, invoice, morning, plain_rules, replacement, stamp,
+}
 import ./scheduler { Call, Scheduler }
+import ./stamps
 import ./standing { standing_of }
 
 with Fs, Disk, FileInfo, FileControl = FakeDisk.new()
@@ -128,6 +132,10 @@ fn World.take_submission(edit self, content: Text, provider: Size) {
 
   @submissions.push(Submission { document, content, provider })
   expect @standing().count(sent => sent.provider == provider) <= @accounts[provider].credits
+  @expect_no_excess()
+}
+
+fn World.expect_no_excess(self) {
   for sent in @standing().filter(sent => sent.document.kind is not :credit_note) {
     expect @credited(sent.document) <= sent.document.total.units
   }
@@ -250,16 +258,21 @@ fn behave(edit world: World, wait: Duration) -> (Size, Ending)? {
 type Few = Int where 0 <= it <= 3
 type Drafts = List<(Kind, Few, Few, Few)> where it.size <= 8
 
-test "no rule is broken, however late the providers act and wherever a run is killed" (
-  drafts: Drafts,
-  credits: Few,
-) {
+fn drafted_month(drafts: Drafts) -> List<Document> {
   var month: List<Document> = [invoice("0", 3)]
   for (kind, cited, pesos, hours) in drafts {
     plain = invoice("{month.size}", Amount.units(pesos * 100), 1h * hours)
     month.push(if kind is :invoice { plain } else { Document { ..plain, kind, cites: "{cited}" } })
   }
 
+  month
+}
+
+test "no rule is broken, however late the providers act and wherever a run is killed" (
+  drafts: Drafts,
+  credits: Few,
+) {
+  month = drafted_month(drafts)
   items = batch.parse(as_lines(month), plain_rules()).items
   var world = World { accounts: accounts(credits) }
   for _ in 0..3 {
@@ -272,6 +285,55 @@ test "no rule is broken, however late the providers act and wherever a run is ki
   expect month.all(
     document => document.kind is not :invoice or world.report(document.folio) is not :absent
   )
+}
+
+// The user records the stamp that a provider has made of this document, or else one from elsewhere.
+fn record_one(edit world: World, document: Document) {
+  var (log, ledger) = journal.open("journal")
+  made = world.submissions.find_where(sent => {
+    sent.document == document and sent.verdict is some(:stamped(_))
+  })
+
+  if made is none and ledger.entries.get(document.id())?.is_in_flight() == true { return }
+
+  number = made else world.submissions.size
+  file = stamps.parse(as_stamps([(document, number)]))
+  :accepted(events, _) = recording.decide(file, edit ledger) else {
+    expect made is none
+    return
+  }
+
+  log.save(events)
+  if made is not none { return }
+
+  expect not world.standing().any(sent => sent.document == document)
+  for edit sent in world.submissions {
+    if sent.document == document { sent = Submission { ..sent, verdict: none, expires_at: 0s } }
+  }
+
+  verdict = Report.stamped(Stamp { uuid: stamp(number) })
+  world.submissions.push(Submission {
+    document,
+    content: "",
+    provider: world.accounts.size,
+    verdict,
+  })
+
+  world.expect_no_excess()
+}
+
+test "nor is any broken when stamps are recorded between runs" (drafts: Drafts, credits: Few) {
+  // With one deadline for all, a record can't look as if it had passed another document.
+  month = drafted_month(drafts.map(((kind, cited, pesos, _)) => (kind, cited, pesos, Few(1))))
+  items = batch.parse(as_lines(month), plain_rules()).items
+  var world = World { accounts: accounts(credits) }
+  for _ in 0..3 {
+    for _ in 0..Sim.below(4) { record_one(edit world, sim.one_of(month)) }
+    _ = run_once(edit world, items, Sim.below(20), (edit now, _) => misbehave(edit now))
+  }
+
+  world.accounts = accounts(month.size)
+  expect run_once(edit world, items, 200, (edit now, wait) => behave(edit now, wait))
 }
 
 // Alfa answers nothing, and beta answers everything. Calls end in any order.
