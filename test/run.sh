@@ -37,7 +37,14 @@ expect_text err 'no such file or folder'
 
 # A mistyped folder mustn't start an empty journal, which would send everything again.
 expect_exit 2 "$PROGRAM" boks month
+expect_exit 2 "$PROGRAM" --record boks month
 test ! -e boks
+
+expect_exit 1 "$PROGRAM" --record books month
+expect_text out 'line 1: must be JSON'
+expect_exit 0 "$PROGRAM" --record books empty
+expect_text out '0 recorded, 0 already known'
+expect_exit 2 "$PROGRAM" --record books missing
 
 expect_exit 0 "$PROGRAM" --help
 expect_text out usage
