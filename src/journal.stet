@@ -55,6 +55,7 @@ fn replay(edit ledger: Ledger, event: Event) {
 
 // Returns once the events would survive a power cut.
 pub fn Journal.save(edit self, take events: List<Event>) {
+  claim wal.BlockingLog.append.calls.size <= 1
   claim if succeeds and not (old events).is_empty() {
     last wal.BlockingLog.append(_, saved) returned _
       and bytes.spells(saved, Record { events: old events })

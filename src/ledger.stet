@@ -459,12 +459,39 @@ pub fn Ledger.record(edit self, terms: Terms, stamp: Uuid) {
     @tallies[cited] = tally.counting(terms, 1)
   }
 
-  // A rejection of another spelling no longer stands. All that's kept is that it wasn't stamped.
   edit tried = @spellings.get_or_insert(terms.id.key(), [])
-  for other in tried { @entries[other].outcome = :unstamped }
-
+  withdraw_rejections(edit @entries, tried)
   tried.push_unique(terms.id)
   @entries[terms.id] = Entry { terms, provider: none, carried, outcome: :stamped(stamp) }
+}
+
+// These make way for a record. All that's kept of their outcomes is that they weren't stamped.
+fn withdraw_rejections(edit entries: Map<Id, Entry>, ids: [Id]) {
+  proved require every id in ids { entries.get(id) is some(entry) and not could_count(entry) }
+
+  claim are_withdrawn(ids, old entries, entries)
+
+  for at, id in ids {
+    invariant are_withdrawn(ids[..at], old entries, entries)
+
+    entries[id].outcome = :unstamped
+  }
+}
+
+// Whether just these are now unstamped, and all that's counted is as it was.
+spec fn are_withdrawn(ids: [Id], before: Map<Id, Entry>, after: Map<Id, Entry>) -> Bool {
+  (every id: Id {
+    after.get(id)
+      == if ids.has(id) and before.get(id) is some(was) {
+        Entry { ..was, outcome: :unstamped }
+      } else {
+        before.get(id)
+      }
+  })
+    and (every provider: Text { stamps_at(after, provider) == stamps_at(before, provider) })
+    and (every id: Id { credited_on(after, id) == credited_on(before, id) })
+    and (every id: Id { replacements_of(after, id) == replacements_of(before, id) })
+    and (every id: Id { in_flight_on(after, id) == in_flight_on(before, id) })
 }
 
 // Adds a document's share of its invoice, or with a sign of -1 gives it back.

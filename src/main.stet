@@ -52,6 +52,10 @@ fn read_accounts() -> List<Account> {
 }
 
 fn read_setup(folder: Path) -> (List<Account>, List<web.Client>, Rules) {
+  claim if succeeds {
+    every api in result.1 { api.retry is none }
+  }
+
   listed = read_accounts() catch e { fail Failure.cannot_start("{e}") }
   clients = listed.map(account => account.client(folder) catch e {
     fail Failure.cannot_start("provider {account.name}: {e}")
@@ -115,6 +119,20 @@ fn run(options: Options) -> u8 {
 }
 
 fn record_all(folder: Path, file: Path) -> Decision {
+  claim never uses network
+
+  // The whole file is judged, and is saved in one piece or not at all.
+  claim before recording.decide(judged, _) {
+    last stamps.parse returned parsed and identical(judged, parsed)
+  }
+
+  claim Journal.save.calls.size <= 1
+  claim before Journal.save(_, events) {
+    last recording.decide returned :accepted(decided, _) and events == decided
+  }
+
+  claim if succeeds and result is :accepted(events, _) { Journal.save(_, events) returned _ }
+
   _ = read_setup(folder)  // A mistyped folder mustn't start an empty journal.
   given = stamps.parse(io.read(file)) catch e { fail Failure.cannot_start("{e}") }
   var (log, ledger) = open_journal(folder)

@@ -3,7 +3,7 @@ import uuid { Uuid }
 import ./batch { repeated_folio }
 import ./documents { Id }
 import ./journal { Event }
-import ./ledger { Ledger, Refusal }
+import ./ledger { Entry, Ledger, Refusal, Terms }
 import ./stamps { Stamp, Stamps }
 import ./standing { citation_text }
 
@@ -24,13 +24,64 @@ fn compare(stamp: Stamp, ledger: Ledger) -> Comparison {
   if ledger.is_taken(stamp.terms.id) { :differs } else { :free }
 }
 
+// Whether the ledger has this line's terms, stamped with its uuid.
+spec fn is_held(stamp: Stamp, entries: Map<Id, Entry>) -> Bool {
+  entries.get(stamp.terms.id) is some(entry)
+    and Terms { ..entry.terms, hash: none } == Terms { ..stamp.terms, hash: none }
+    and entry.outcome == :stamped(stamp.uuid)
+}
+
+spec fn is_event_of(event: Event, stamp: Stamp) -> Bool {
+  event == :settled(stamp.terms.id, :stamped(stamp.uuid))
+    or event == :recorded(stamp.terms, stamp.uuid)
+}
+
+// Whether it's in the ledger now, and either was before or has an event.
+spec fn is_entered(
+  stamp: Stamp,
+  events: [Event],
+  before: Map<Id, Entry>,
+  after: Map<Id, Entry>,
+) -> Bool {
+  is_held(stamp, after)
+    and (is_held(stamp, before) or any event in events { is_event_of(event, stamp) })
+}
+
+spec fn are_from(events: [Event], lines: [Stamp]) -> Bool {
+  every event in events {
+    any stamp in lines { is_event_of(event, stamp) }
+  }
+}
+
 // The lines are tried on the ledger as they're judged, so after a refusal it has to be thrown away.
 pub fn decide(file: Stamps, edit ledger: Ledger) -> Decision {
+  // A file is only accepted whole, and no stamp is made up.
+  spec earlier = (old ledger).entries
+  claim if result is :accepted(events, known) {
+    file.unreadable.is_empty()
+      and events.size + known == file.readable.size
+      and are_from(events, file.readable)
+      and every stamp in file.readable { is_entered(stamp, events, earlier, ledger.entries) }
+  }
+
   var refused = file.unreadable.map(bad => RefusedLine { line: bad.line, reason: bad.reason })
   var events = List<Event>(), fresh = List<Stamp>(), known = 0
   repeated = file.repeated_folios()
   uses = uuid_uses(file.readable, ledger)
-  for stamp in file.readable {
+  for at, stamp in file.readable {
+    invariant refused.size + events.size + known + fresh.size == file.unreadable.size + at
+    invariant refused.size >= file.unreadable.size
+    invariant are_from(events, file.readable)
+    invariant every waiting in fresh { file.readable.has(waiting) }
+    invariant every id, entry in ledger.entries {
+      earlier.get(id) == entry
+        or (entry.outcome is some(outcome) and events.has(:settled(id, outcome)))
+    }
+
+    invariant not refused.is_empty() or every done in file.readable[..at] {
+      fresh.has(done) or is_entered(done, events, earlier, ledger.entries)
+    }
+
     line = stamp.line
     match compare(stamp, ledger) {
       _ if repeated.has(stamp.terms.id.key()) =>
@@ -51,7 +102,15 @@ pub fn decide(file: Stamps, edit ledger: Ledger) -> Decision {
   // replacements.
   depths = citing_depths(fresh)
   fresh.sort_by(stamp => (depths[stamp.terms.id], stamp.terms.role is :replacement(_)))
-  for stamp in fresh {
+  for at, stamp in fresh {
+    invariant refused.size + events.size + known + fresh.size - at
+      == file.unreadable.size + file.readable.size
+    invariant refused.size >= file.unreadable.size
+    invariant are_from(events, file.readable)
+    invariant not refused.is_empty() or every done in file.readable {
+      fresh[at..].has(done) or is_entered(done, events, earlier, ledger.entries)
+    }
+
     ledger.record(stamp.terms, stamp.uuid) catch refusal {
       refused.push(RefusedLine { line: stamp.line, reason: explain(refusal, stamp) })
       continue

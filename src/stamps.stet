@@ -49,6 +49,12 @@ pub fn parse(input: [u8]) -> Stamps {
 
   var readable = List<Stamp>(), unreadable = List<Unreadable>(), line = 0
   for text in (input.strip_prefix("\u{feff}") else input).split('\n') {
+    invariant 0 <= line <= lines.size and _rest.remaining() == lines[line..]
+    invariant every number: Int {
+      readable.count(stamp => stamp.line == number) + unreadable.count(bad => bad.line == number)
+        == if 1 <= number <= line and not lines[number - 1].trim().is_empty() { 1 } else { 0 }
+    }
+
     line += 1
     if text.trim().is_empty() { continue }
     written = json.decode_strict<Written>(text) catch e {
