@@ -20,6 +20,37 @@ A provider that holds a doubt from an earlier run gets no documents until it ans
 never does, it gets what the others have left, one at a time. To keep those from it too, set its
 `credits` to 0. It's still asked about those that it has.
 
+## Stamps made elsewhere
+This enters stamps that an earlier system made, or that you found on a provider's website:
+
+    stamp --record FOLDER STAMPS
+
+It calls no provider. It needs the same folder as a run, locks it likewise, and has the same exit
+codes 2 and 3. **Records are final:** nothing can change or remove one, so check the file first.
+**Record an invoice's earlier credit notes along with it.** The program can't discover them, and
+without them it would let the invoice be credited past its total.
+
+Each line of STAMPS is a JSON object with a `uuid`, in either case, and the document's *terms*, which
+are `kind`, `issuer`, `folio`, `cites`, `receiver`, [`currency`] and `total`, as in DOCUMENTS.
+
+- A line with the terms and uuid of a stamp that the folder has is already known, and changes nothing.
+- A line with the terms of an unresolved document settles it, and uses that provider's credit.
+- Any other record has no provider and uses no credit. It may take a folio that a provider rejected,
+  or that's known to be unstamped. In later runs, a document with its terms is `stamped`, with the
+  detail `stamped elsewhere`, and one with other terms or another spelling is rejected as an edit.
+
+Records can be cited, and obey the same rules for citing as your documents. A line may come before
+the one that it cites. The command prints `3 recorded, 1 already known` and exits with 0, unless a
+line is refused. Then it records nothing, prints `line 4: REASON` for each such line and then
+`nothing was recorded`, and exits with 1. The reason is the first of these that applies:
+
+1. Why the line can't be read.
+2. `its folio is on more than one line`, in any spelling.
+3. `it differs from what this folder has`, which is a stamp or an unresolved document with that folio.
+4. `its uuid belongs to another document`, in the folder or on another line.
+5. `F-1 isn't known to be stamped`, where F-1 is what it cites.
+6. What the register would say of the citation, such as `only 40.00 remains on F-1`.
+
 ## Try it
 `stet build` writes the program to tmp/main. This runs it against two stand-in providers:
 
@@ -34,7 +65,7 @@ It has a row for each line of DOCUMENTS, with the columns `line`, `issuer`, `fol
 
 | Status | Meaning |
 |-|-|
-| stamped | `uuid` is its official identifier. |
+| stamped | `uuid` is its official identifier. `provider` is empty if it was stamped elsewhere. |
 | rejected | By your rules, or by the provider in that row. `detail` says why. |
 | blocked | It isn't stamped. It waits for another document, for credits or for a working provider. |
 | unresolved | The provider may have stamped it, and hasn't said. The next run asks again. |
@@ -52,7 +83,7 @@ way, and prints the register. A second one skips the wait.
 |-|-|
 | `kind` | `invoice`, `credit_note` or `replacement` |
 | `issuer`, `folio` | An RFC and that issuer's number, which together name the document. `F-1`, `f-1` and `F-1 ` are one folio, which is sent and printed as written |
-| `cites` | Except on an invoice: the same issuer's folio, in its exact spelling, from this run or an earlier one |
+| `cites` | Except on an invoice: the same issuer's folio, in its exact spelling, from this run, an earlier one or a record |
 | `receiver`, `issued_at`, [`currency`] | An RFC, an RFC 3339 time that's sent with its own offset (`Z` for zero), and by default `MXN` |
 | `lines` | At least one. Each has `description`, `quantity`, `unit_price` and [`taxes`], a list of different names |
 | `subtotal`, [`tax`], [`withheld`], `total` | Amounts, with at most two places |
@@ -93,7 +124,9 @@ way, and prints the register. A second one skips the wait.
 - The program speaks only that API. A real provider needs an adapter, which also has to build and seal
   the XML.
 - A provider that acts on a call after its `settle_seconds` can cause a second stamp.
-- An invoice that was stamped without this folder can't be cited. What cites it stays blocked.
+- An invoice that was stamped without this folder is sent again, and can't be cited, until it's
+  recorded. A record is believed, and is never checked with a provider or the tax authority.
+- Once a folder has a record with no provider, earlier releases can't open it.
 - Canceling a replaced invoice with the tax authority is left to you.
 - A journal that's been cut short opens with only a warning, and what it has lost is sent again.
 - Only the run that settles an earlier month's doubt gives it a row, stamped or not. If that run is
@@ -102,13 +135,16 @@ way, and prints the register. A second one skips the wait.
   So `F-1` with one of those at its end is another folio.
 
 ## What's proved
-**The ledger,** which is the program's record of submissions:
-- A document stays with its provider until it's recorded as not stamped there. A stamp or a
-  rejection is final, and the hash of its content never changes.
-- Nothing is sent while any spelling of its folio is in flight or has a verdict, and no new spelling
-  is sent once one has been tried. Which spellings are one folio is only tested.
-- Credit notes that are stamped or in flight never exceed their invoice, less what was credited on
-  those that it replaces. No invoice is replaced twice, and only a stamped one is cited.
+**The ledger,** which is the program's account of submissions and of stamps made elsewhere:
+- A document stays with its provider until it's known not to be stamped there. A stamp is final,
+  whoever made it. So is a rejection, and the hash of a document's content never changes, unless a
+  record takes its place.
+- Nothing is sent while any spelling of its folio is in flight, has a verdict or is recorded, and no
+  new spelling is sent once one has been tried. Which spellings are one folio is only tested.
+- It takes a record with no provider just if no spelling of its folio is stamped or in flight, and
+  the rules for citing allow it. That uses no credit.
+- Credit notes that are stamped, recorded or in flight never exceed their invoice, less what was
+  credited on those that it replaces. No invoice is replaced twice, and only a stamped one is cited.
 - No submission takes a provider past its credits, counting those in flight.
 - It accepts every document that the rules in NOTES.md allow. It only makes a document wait for an
   invoice that isn't stamped, or for others in flight on that invoice. None is turned away for good
@@ -124,6 +160,12 @@ way, and prints the register. A second one skips the wait.
   else uses the network.
 - A document has a fault if its issuer and folio, in any spelling, were also read from another line,
   even a damaged one.
+
+**Recording:**
+- A file is accepted only if each line that isn't blank was read, and the ledger then has its terms
+  with its uuid. Each line that it didn't have already gets an event, and each event is from a line.
+- Those events go to the journal in a single write, and nothing does if the file is refused. The
+  command doesn't use the network.
 
 **Lines and totals:**
 - A document is free of faults only if it has a line, and no line names a tax twice.
@@ -142,9 +184,9 @@ way, and prints the register. A second one skips the wait.
 
 **The register's rows:**
 - Each line that isn't blank has exactly one. If its content is in flight, or has a provider's
-  verdict, the row says so. Otherwise it's rejected or blocked.
-- Every submission in doubt has a row, and so does every verdict on an issuer and folio that were read
-  from a line, even an edited or respelled one. No row has a stamp that the ledger lacks.
+  verdict, or its terms were stamped elsewhere, the row says so. Otherwise it's rejected or blocked.
+- Every submission in doubt has a row, and so does every verdict or record on an issuer and folio that
+  were read from a line, even an edited or respelled one. No row has a stamp that the ledger lacks.
 - The folio of each doubt that an earlier run left has a row, even if it turns out unstamped.
 
 ## What's checked on every call
@@ -154,7 +196,10 @@ program stops.
 ## What's only tested
 The proofs are about one run, and believe the providers' promises, the clock, and Stet's libraries
 for the log and for HTTP. These are left to tests:
-- That the journal brings back the same ledger after a crash, and keeps a second run out.
+- That the journal brings back the same ledger after a crash, and keeps a second run out. So is
+  that a file of stamps survives a kill or a power cut whole or not at all.
+- Which lines of STAMPS are refused, and why, including repeated folios and uuids and the order in
+  which lines count. So is that a sound file is accepted. These are compared with a slow model.
 - That each call and answer passes between the scheduler and the workers just once, and that each
   provider's calls go to its own address, with its own token.
 - Reading the files and the providers' JSON, and writing a document's JSON, a lookup's URL, the CSV,
@@ -168,10 +213,11 @@ for the log and for HTTP. These are left to tests:
   until its lookups are given up, but not that the scheduler heeds that.
 
 Generated months are run through the scheduler and the journal, with kills between steps, against
-providers that act as late as they may. Some are edited or respelled between runs, and some are
-compared with sending one document at a time. The whole program is run against fake providers that
-check the rules at every call, with lost replies, late work, kills, power cuts and two runs at once.
-A script runs it over real sockets. It has never been tried against a real provider.
+providers that act as late as they may. Some are edited, respelled or partly recorded between
+runs, and some are compared with sending one document at a time. The whole program is run against
+fake providers that check the rules at every call, with lost replies, late work, kills, power cuts
+and two runs at once. A script runs it over real sockets. It has never been tried against a real
+provider.
 
 A month of 300,000 documents took a minute against the stand-ins, with a kill partway. Running it
-again took 2.4 s and 420 MB.
+again took 2.4 s and 420 MB. Recording a million stamps took 4 s and 1.5 GB.
