@@ -1,12 +1,13 @@
 # Notes
 
 ## Open questions
-- **Is a line of STAMPS that's already known refused if its folio is on another line too?** Here it
-  is, since the ticket only exempts it from the check of uuids. In DOCUMENTS, a repeated line keeps
-  its row if its content was sent.
-- **What if an earlier release left two spellings of a folio stamped or unresolved?** A line of STAMPS
-  that matches one then differs from the other. Here the match decides, so the line is already known
-  or settles that doubt. Otherwise such a doubt could never be settled by hand.
+- **May a correction take an invoice's total below what's been credited on it?** The ticket lists no
+  such refusal, but that would break rule 2. Here it's refused, after the ticket's three reasons, with
+  `its total is below the 100.00 credited on F-1`. Unresolved credit notes count.
+- **What becomes of a credit note or a replacement that was tried with a uuid that's since been
+  corrected, and wasn't stamped?** A retry with the new uuid would break rule 3, and one with the old
+  would break rule 5. Here the correction is accepted, and the document is rejected as an edit, even if
+  its call never connected. It needs a new folio, unless the uuid is corrected back.
 
 ## Rules that must always hold
 1. No document is stamped twice, however its folio is capitalized or padded. It goes to a second
@@ -21,8 +22,11 @@
    stamped.
 8. A run that learns that an unresolved document wasn't stamped never leaves its folio out of the
    register.
-9. A file of stamps is recorded whole or not at all, even if the program is killed.
+9. A file of stamps, with its corrections, is recorded whole or not at all, even if the program is
+   killed.
 10. A recorded folio is never sent to a provider afterwards, in any spelling.
+11. A stamp that has a provider never changes.
+12. A record only changes by a line that says `"correct": true`.
 
 ## Other rules
 - A line that can't be read, or has an unknown field, is rejected by itself. So are all the lines
@@ -76,6 +80,9 @@
 
 ## Recording stamps made elsewhere
 - A record's terms are compared exactly, so the spellings of `folio` and `cites` count.
+- A line that's already known is still refused if its folio is on another line.
+- If an earlier release left two spellings of a folio stamped or unresolved, a line that matches one
+  is already known, or settles that doubt.
 - A line with an unresolved document's terms settles it at its provider, before any other line
   counts. It isn't checked against its invoice again. If it's refused, the document stays in flight.
 - Any other record has no provider and uses no credit. If its folio was rejected or unstamped, it
@@ -89,3 +96,11 @@
   Other terms or another spelling are an edit. A line that can't be read is still rejected, and the
   record gets a row of its own.
 - If `--record` exits with 3, the file may have been recorded. Running it again says which.
+
+## Correcting a record
+- A correction gives a providerless invoice a new total, a new uuid or both, even if it's been cited or
+  replaced. It counts before the file's new records, and a refused one leaves them the old total.
+- A correction of anything else is refused, even if it would change nothing.
+- A correction that keeps its record's uuid is never refused for it, whatever else has that uuid.
+- A document that's unresolved or has a provider's verdict keeps its line's row when the uuid that it
+  cites is corrected.
