@@ -3,12 +3,13 @@ import bytes { Bytes }
 import uuid { Uuid }
 import server/wal
 import ./documents { Id }
-import ./ledger { Ledger, Outcome, Terms }
+import ./ledger { Cents, Ledger, Outcome, Terms }
 
 pub type Event =
   | began(terms: Terms, provider: Text)
   | settled(id: Id, outcome: Outcome)
   | recorded(terms: Terms, stamp: Uuid)
+  | corrected(id: Id, cents: Cents, stamp: Uuid)
 
 // Events that happen together share a record, and so a sync. A crash keeps all or none.
 data Record { events: List<Event> }
@@ -43,6 +44,9 @@ fn replay(edit ledger: Ledger, event: Event) {
         and entry.terms == terms
         and entry.provider is none
         and entry.outcome == :stamped(stamp)
+      :corrected(id, cents, stamp) => ledger.entries.get(id) is some(entry)
+        and entry.terms.cents == cents
+        and entry.outcome == :stamped(stamp)
     }
   }
 
@@ -50,6 +54,7 @@ fn replay(edit ledger: Ledger, event: Event) {
     :began(terms, provider) => ledger.restore(terms, provider)
     :settled(id, outcome) => ledger.settle(id, outcome)
     :recorded(terms, stamp) => ledger.record(terms, stamp)
+    :corrected(id, cents, stamp) => ledger.correct(id, cents, stamp)
   }
 }
 

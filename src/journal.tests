@@ -40,6 +40,12 @@ test "so does a stamp that was recorded in place of a rejection" {
   expect ledger.stamp_of(id("A")) == stamp(1) and ledger.entries[id("A")].provider is none
 }
 
+test "so does a correction" {
+  ledger =
+    reopened_after([:recorded(terms_of("A", none), stamp(1)), :corrected(id("A"), 7, stamp(2))])
+  expect ledger.stamp_of(id("A")) == stamp(2) and ledger.entries[id("A")].terms.cents == 7
+}
+
 test "one from an earlier release may have two spellings of a folio" {
   ledger = reopened_after([
     began("F-1", "alfa"),

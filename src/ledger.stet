@@ -47,12 +47,14 @@ pub data Entry {
 
 pub fn Entry.is_in_flight(self) -> Bool { @outcome is none }
 
+pub fn Entry.is_recorded_invoice(self) -> Bool { @provider is none and @terms.role is :invoice }
+
 // Whether it's about the document with these terms. A stamp made elsewhere may have any content.
 pub fn Entry.is_of(self, terms: Terms) -> Bool {
   if @provider is none { @terms.agrees_with(terms) } else { @terms == terms }
 }
 
-// Why a document can't be sent or recorded.
+// Why a document can't be sent, recorded or corrected.
 pub type Refusal =
   | content_changed
   | already_sent
@@ -64,6 +66,7 @@ pub type Refusal =
   | other_receiver_or_currency
   | exceeds_remaining(cents: Int)
   | below_credited(cents: Int)
+  | not_correctable
 
 pub data NotInFlight {}
 
@@ -112,17 +115,27 @@ pub type Ledger {
   }
   // Nothing that's been sent is forgotten, or has its content changed, unless it's known to have no
   // stamp and a record takes its place.
-  claim every method {
+  claim every method except [correct] {
     every id, entry in old @entries {
       @entries.get(id) is some(now)
         and (now.terms == entry.terms or (not could_count(entry) and now.provider is none))
     }
   }
   claim every method except [record] {
-    every id, entry in old @entries { @entries.get(id) is some(now) and now.terms == entry.terms }
+    every id, entry in old @entries {
+      @entries.get(id) is some(now) and (now.terms == entry.terms or is_corrected(entry, now))
+    }
   }
-  // A stamp is final, and so is a rejection until a record takes its place.
+  // A stamp that has a provider never changes.
   claim every method {
+    every id, entry in old @entries {
+      if entry.outcome is some(:stamped(_)) and entry.provider is not none {
+        @entries.get(id) == entry
+      }
+    }
+  }
+  // A record is final until it's corrected, and a rejection until a record takes its place.
+  claim every method except [correct] {
     every id, entry in old @entries {
       if entry.outcome is some(:stamped(_)) { @entries.get(id) == entry }
     }
@@ -165,6 +178,15 @@ spec fn in_flight_on(entries: Map<Id, Entry>, id: Id) -> Int {
 }
 
 spec fn could_count(entry: Entry) -> Bool { entry.outcome is not some(:unstamped | :rejected(_)) }
+
+// Whether it was a recorded invoice, and has kept all but its total and its uuid.
+spec fn is_corrected(was: Entry, now: Entry) -> Bool {
+  was.provider is none
+    and was.terms.role is :invoice
+    and now.outcome is some(:stamped(_))
+    and now
+      == Entry { ..was, terms: Terms { ..was.terms, cents: now.terms.cents }, outcome: now.outcome }
+}
 
 // It has never been sent, or else this very content was, and is known not to have been acted on.
 pub spec fn is_unsent(entries: Map<Id, Entry>, terms: Terms) -> Bool {
@@ -492,6 +514,32 @@ spec fn are_withdrawn(ids: [Id], before: Map<Id, Entry>, after: Map<Id, Entry>) 
     and (every id: Id { credited_on(after, id) == credited_on(before, id) })
     and (every id: Id { replacements_of(after, id) == replacements_of(before, id) })
     and (every id: Id { in_flight_on(after, id) == in_flight_on(before, id) })
+}
+
+// Gives a recorded invoice this total and this stamp, or fails with a Refusal.
+pub fn Ledger.correct(edit self, id: Id, cents: Cents, stamp: Uuid) {
+  claim succeeds
+    == ((old @entries).get(id) is some(was)
+      and was.provider is none
+      and was.terms.role is :invoice
+      and was.carried + credited_on(old @entries, id) <= cents)
+  claim if fails { identical(self, old self) }
+  claim if succeeds {
+    was = (old @entries)[id]
+    @entries.get(id)
+      == Entry { ..was, terms: Terms { ..was.terms, cents }, outcome: :stamped(stamp) }
+  }
+
+  claim every other: Id {
+    other == id or @entries.get(other) == (old @entries).get(other)
+  }
+
+  entry = @entries.get(id) else fail Refusal.not_correctable
+  if not entry.is_recorded_invoice() { fail Refusal.not_correctable }
+
+  credited = entry.carried + @tally(id).credited
+  if cents < credited { fail Refusal.below_credited(credited) }
+  @entries[id] = Entry { ..entry, terms: Terms { ..entry.terms, cents }, outcome: :stamped(stamp) }
 }
 
 // Adds a document's share of its invoice, or with a sign of -1 gives it back.

@@ -153,3 +153,29 @@ test "recorded credit notes, ours and those in flight count together" {
   expect ledger.refusal(note("N3", "A", 1)) == :already_replaced
   expect ledger.refusal(note("N3", "B", 11)) == :exceeds_remaining(10)
 }
+
+test "a recorded invoice can be corrected again and again" {
+  var ledger = with_recorded([invoice("A", 100), note("N1", "A", 30)])
+  for number, cents in [1000, 30, 100] {
+    ledger.correct(id("A"), cents, stamp(10 + number))
+    expect ledger.stamp_of(id("A")) == stamp(10 + number)
+    expect ledger.refusal(note("N2", "A", 999)) == :exceeds_remaining(cents - 30)
+  }
+}
+
+test "nothing else can be corrected" {
+  var ledger = with_recorded([invoice("A"), note("N", "A", 30), replacement("R", "A", 100)])
+  ledger.begin(invoice("B"), "alfa", 9)
+  if each(true, false) { ledger.settle(id("B"), :stamped(stamp(8))) }
+  expect ledger.correct(id(each("a", "N", "R", "B", "C")), 100, stamp(9)) fails :not_correctable
+}
+
+test "a correction leaves room for the credit notes, counting those in flight" {
+  var ledger = with_recorded([invoice("A", 100), note("N1", "A", 30)])
+  ledger.begin(note("N2", "A", 20), "alfa", 9)
+  expect ledger.correct(id("A"), 49, stamp(0)) fails :below_credited(50)
+
+  ledger.settle(id("N2"), :unstamped)
+  ledger.correct(id("A"), 49, stamp(0))
+  expect ledger.refusal(note("N2", "A", 20)) == :exceeds_remaining(19)
+}

@@ -30,8 +30,9 @@ claim never uses runner.hand_out except [runner.direct]
 // Only what the journal has already recorded gets past the checks of credits and spellings.
 claim never uses Ledger.restore except [Ledger.begin, journal.open]
 
-// A run can't put a record in place of a document that it has tried.
+// A run can't put a record in place of a document that it has tried, or correct one.
 claim never uses Ledger.record except [recording.decide, journal.open]
+claim never uses Ledger.correct except [recording.decide, journal.open]
 claim never uses recording.decide except [record_all]
 
 // Gets invoices, credit notes and replacements stamped, and prints the register as CSV.

@@ -151,6 +151,7 @@ pub fn citation_text(refusal: Refusal, cited: Str) -> Text {
     :other_receiver_or_currency => "its receiver or currency isn't that of {cited}"
     :exceeds_remaining(cents) => "only {Amount.units(cents)} remains on {cited}"
     :below_credited(cents) => "its total is below the {Amount.units(cents)} credited on {cited}"
-    :content_changed | :already_sent | :no_credits => panic("that refusal isn't about a citation")
+    :content_changed | :already_sent | :no_credits | :not_correctable =>
+      panic("that refusal isn't about a citation")
   }
 }
