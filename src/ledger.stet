@@ -41,7 +41,8 @@ pub type Outcome = stamped(Uuid) | rejected(Text) | unstamped
 pub data Entry {
   terms: Terms,
   provider: Text?,
-  carried: Int,  // cents that had been credited on the invoices that this one replaces
+  carried: Int,              // cents that had been credited on the invoices that this one replaces
+  cited_uuid: Uuid? = none,  // the one that it was sent with, which may since have been corrected
   outcome: Outcome? = none,
 }
 
@@ -402,8 +403,9 @@ pub fn Ledger.begin(edit self, terms: Terms, provider: Text, prepaid: Int) {
 pub fn Ledger.restore(edit self, terms: Terms, provider: Text) {
   if @refusal_as_spelled(terms) is some(refusal) { fail refusal }
 
-  var carried = 0
+  var carried = 0, cited_uuid: Uuid? = none
   if terms.role.cited() is some(cited) {
+    cited_uuid = @stamp_of(cited)
     tally = @tally(cited)
     if terms.role is :replacement(_) { carried = @entries[cited].carried + tally.credited }
     @tallies[cited] = Tally { ..tally.counting(terms, 1), in_flight: tally.in_flight + 1 }
@@ -411,7 +413,7 @@ pub fn Ledger.restore(edit self, terms: Terms, provider: Text) {
 
   @spent.increment(provider)
   @spellings.get_or_insert(terms.id.key(), []).push_unique(terms.id)
-  @entries[terms.id] = Entry { terms, provider, carried }
+  @entries[terms.id] = Entry { terms, provider, carried, cited_uuid }
 }
 
 // Records what came of a document in flight, and frees what it held unless it was stamped.

@@ -118,8 +118,7 @@ fn seal(document: Document, ledger: Ledger) -> Sealed {
 
 fn seal_as_written(document: Document, ledger: Ledger) -> Sealed {
   role = Role.of(document.kind, document.cited_id())
-  cited_uuid = if role.cited() is some(cited) { ledger.stamp_of(cited) } else { none }
-  content = document.content(cited_uuid)
+  content = document.content(uuid_to_cite(document.id(), role, ledger))
   terms = Terms {
     id: document.id(),
     role,
@@ -130,6 +129,17 @@ fn seal_as_written(document: Document, ledger: Ledger) -> Sealed {
   }
 
   Sealed { terms, content }
+}
+
+// What a provider has, or may have, must still match its line after its invoice is corrected.
+// What's yet to be sent needs the invoice's present uuid, even if it was first tried with another.
+fn uuid_to_cite(id: Id, role: Role, ledger: Ledger) -> Uuid? {
+  cited = try role.cited()
+  if ledger.entries.get(id) is some(sent) and sent.outcome is not some(:unstamped) {
+    return sent.cited_uuid
+  }
+
+  ledger.stamp_of(cited)
 }
 
 fn explain(refusal: Refusal, document: Document) -> Standing {

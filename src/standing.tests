@@ -1,4 +1,5 @@
 import time { Date, Offset, TimeOfDay }
+import ./ledger { Outcome }
 import ./samples { as_lines, credit_note, id, invoice, morning, plain_rules, replacement, stamp }
 
 fn item(document: Document, fault: Text? = none) -> Item {
@@ -51,6 +52,41 @@ test "a credit note for another receiver or currency is rejected" {
   other = each(Document { ..note, receiver: "XEXX010101000" }, Document { ..note, currency: "USD" })
   expect standing_of(item(other), ledger, morning())
     == :rejected("its receiver or currency isn't that of A")
+}
+
+// ## When the uuid that's cited is corrected
+
+// The document was tried while A was recorded with stamp 1, which has since become stamp 2.
+fn with_corrected_uuid(document: Document, outcome: Outcome?) -> Ledger {
+  var ledger = Ledger()
+  ledger.record(Terms { ..seal(invoice("A"), ledger).terms, hash: none }, stamp(1))
+  ledger.begin(seal(document, ledger).terms, "alfa", 1)
+  if outcome is some(known) { ledger.settle(document.id(), known) }
+  ledger.correct(id("A"), 100_00, stamp(2))
+  ledger
+}
+
+test "what was sent with the old uuid still matches its line, and no other" {
+  citing = each(credit_note("N", "A", 5), replacement("R", "A", 5))
+  ledger = with_corrected_uuid(citing, each(none, some(:stamped(stamp(3))), some(:rejected("no"))))
+  expect standing_of(item(citing), ledger, morning()) is :sent(_)
+
+  var edited = citing
+  edited.lines[0].description = "Other work"
+  expect standing_of(item(edited), ledger, morning()) is :rejected(_)
+}
+
+test "what wasn't stamped is retried with neither uuid, until the old one is right again" {
+  note = credit_note("N", "A", 5)
+  var ledger = with_corrected_uuid(note, :unstamped)
+  expect standing_of(item(note), ledger, morning())
+    == :rejected("other content has already been sent under this folio")
+  expect standing_of(item(credit_note("M", "A", 5)), ledger, morning()) is :ready(fresh)
+    and fresh.content.contains("{stamp(2)}")
+
+  ledger.correct(id("A"), 100_00, stamp(1))
+  expect standing_of(item(note), ledger, morning()) is :ready(retry)
+    and retry.content == note.content(stamp(1))
 }
 
 // ## Times of issue
