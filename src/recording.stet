@@ -13,15 +13,36 @@ pub data RefusedLine { line: Int, reason: Text }
 pub type Decision = accepted(events: List<Event>, known: Int) | refused(List<RefusedLine>)
 
 // How a line compares with what the ledger has under its folio.
-type Comparison = known | settles | differs | free
+type Comparison = known | settles | corrects | differs | not_correctable | free
 
 fn compare(stamp: Stamp, ledger: Ledger) -> Comparison {
+  if stamp.is_correction { return compare_correction(stamp, ledger) }
   if ledger.entries.get(stamp.terms.id) is some(entry) and entry.terms.agrees_with(stamp.terms) {
     if entry.outcome == :stamped(stamp.uuid) { return :known }
     if entry.is_in_flight() { return :settles }
   }
 
   if ledger.is_taken(stamp.terms.id) { :differs } else { :free }
+}
+
+fn compare_correction(stamp: Stamp, ledger: Ledger) -> Comparison {
+  spellings = ledger.spellings_of(stamp.terms.id)
+  id = spellings.first_where(other => ledger.entries[other].is_recorded_invoice())
+    else return :not_correctable
+  entry = ledger.entries[id]
+  if not entry.terms.agrees_with(Terms { ..stamp.terms, cents: entry.terms.cents }) {
+    return :differs
+  }
+
+  if entry.terms.cents == stamp.terms.cents and keeps_uuid(stamp, ledger) {
+    :known
+  } else {
+    :corrects
+  }
+}
+
+fn keeps_uuid(stamp: Stamp, ledger: Ledger) -> Bool {
+  ledger.stamp_of(stamp.terms.id) == stamp.uuid
 }
 
 // Whether the ledger has this line's terms, stamped with its uuid.
@@ -32,6 +53,10 @@ spec fn is_held(stamp: Stamp, entries: Map<Id, Entry>) -> Bool {
 }
 
 spec fn is_event_of(event: Event, stamp: Stamp) -> Bool {
+  if stamp.is_correction {
+    return event == :corrected(stamp.terms.id, stamp.terms.cents, stamp.uuid)
+  }
+
   event == :settled(stamp.terms.id, :stamped(stamp.uuid))
     or event == :recorded(stamp.terms, stamp.uuid)
 }
@@ -86,13 +111,23 @@ pub fn decide(file: Stamps, edit ledger: Ledger) -> Decision {
     match compare(stamp, ledger) {
       _ if repeated.has(stamp.terms.id.key()) =>
         refused.push(RefusedLine { line, reason: repeated_folio })
+      :not_correctable =>
+        refused.push(RefusedLine { line, reason: "only a recorded invoice can be corrected" })
       :differs => refused.push(RefusedLine { line, reason: "it differs from what this folder has" })
       :known => known += 1
-      _ if uses[stamp.uuid] > 1 =>
+      _ if uses[stamp.uuid] > 1 and not keeps_uuid(stamp, ledger) =>
         refused.push(RefusedLine { line, reason: "its uuid belongs to another document" })
       :settles => {
         ledger.settle(stamp.terms.id, :stamped(stamp.uuid)) catch _ { panic("it's in flight") }
         events.push(:settled(stamp.terms.id, :stamped(stamp.uuid)))
+      }
+      :corrects => {
+        ledger.correct(stamp.terms.id, stamp.terms.cents, stamp.uuid) catch refusal {
+          refused.push(RefusedLine { line, reason: citation_text(refusal, stamp.terms.id.folio) })
+          continue
+        }
+
+        events.push(:corrected(stamp.terms.id, stamp.terms.cents, stamp.uuid))
       }
       :free => fresh.push(stamp)
     }

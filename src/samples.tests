@@ -55,7 +55,10 @@ pub fn as_stamps(all: [(Document, Int)]) -> Text {
     uuid: stamp(number),
   }))
 
-  lines.join("\n")
+  lines.join("\n").replace(`,"correct":false`, "")
 }
+
+// Makes each of these lines of stamps a correction.
+pub fn correcting(lines: Str) -> Text { lines.replace(`}`, `,"correct":true}`) }
 
 pub fn plain_rules() -> Rules { Rules { stamp_within_hours: 72, taxes: Map() } }

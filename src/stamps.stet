@@ -6,7 +6,7 @@ import ./documents { Folio, FolioKey, Id, Kind, Money, Rfc }
 import ./ledger { Role, Terms }
 import ./salvage
 
-// A line as the user writes it. All but `uuid` are as in a Document.
+// A line as the user writes it. All but `uuid` and `correct` are as in a Document.
 pub data Written {
   kind: Kind,
   issuer: Rfc,
@@ -16,6 +16,7 @@ pub data Written {
   currency: Text = "MXN",
   total: Money,
   uuid: Uuid,
+  correct: Bool = false,
 }
   where (kind is :invoice) == (cites is none),
     "a credit note or a replacement needs `cites`, and an invoice can't have it"
@@ -33,7 +34,7 @@ fn Written.terms(self) -> Terms {
   }
 }
 
-pub data Stamp { line: Int, terms: Terms, uuid: Uuid }
+pub data Stamp { line: Int, terms: Terms, uuid: Uuid, is_correction: Bool = false }
 
 // Both lists are in line order.
 pub data Stamps { readable: List<Stamp>, unreadable: List<Unreadable> }
@@ -63,7 +64,12 @@ pub fn parse(input: [u8]) -> Stamps {
       continue
     }
 
-    readable.push(Stamp { line, terms: written.terms(), uuid: written.uuid })
+    readable.push(Stamp {
+      line,
+      terms: written.terms(),
+      uuid: written.uuid,
+      is_correction: written.correct,
+    })
   }
 
   Stamps { readable, unreadable }

@@ -16,12 +16,21 @@ test "a line gives its terms and its uuid, in either case" {
     == Stamps { readable: [Stamp { line: 2, terms, uuid: stamp(0xab) }], unreadable: [] }
 }
 
+test "a line is only a correction if it says so" {
+  (field, expected) = each(("", false), (`"correct":false,`, false), (`"correct":true,`, true))
+  line = as_stamps([(invoice("A"), 1)]).replace(`"total"`, field + `"total"`)
+  expect parse(line).readable is [given] and given.is_correction == expected
+}
+
 test "a malformed line isn't read" {
   (part, changed, complaint) = each(
     (`"total":100.00`, `"total":100.001`, "total"),
     (`"total":100.00`, `"total":-1`, "total"),
     (`"total"`, `"subtotal":100,"total"`, "the name at column 99 isn't allowed"),
     (`"total"`, `"total":1,"total"`, "total"),
+    (`"total"`, `"correct":"true","total"`, "correct"),
+    (`"total"`, `"correct":1,"total"`, "correct"),
+    (`"total"`, `"correct":false,"correct":true,"total"`, "correct"),
     (`"invoice"`, `"credit_note"`, "cites"),
     (`"folio":"A"`, `"folio":"A","cites":"B"`, "cites"),
     (`"folio":"A"`, `"folio":" "`, "folio"),
