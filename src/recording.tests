@@ -2,7 +2,7 @@ import sim
 import ./batch { Item }
 import ./documents { Amount, Document, Kind }
 import ./ledger { Outcome }
-import ./samples { as_stamps, credit_note, id, invoice, morning, replacement, stamp }
+import ./samples { as_stamps, correcting, credit_note, id, invoice, morning, replacement, stamp }
 import ./standing { standing_of }
 
 fn Ledger.send(edit self, document: Document, outcome: Outcome?) {
@@ -12,8 +12,11 @@ fn Ledger.send(edit self, document: Document, outcome: Outcome?) {
   if outcome is some(known) { @settle(document.id(), known) }
 }
 
-fn report_on(edit ledger: Ledger, lines: [(Document, Int)]) -> Text {
-  decide(stamps.parse(as_stamps(lines)), edit ledger).report().trim_end().replace("\n", "; ")
+// `corrections` are positions in `lines`.
+fn report_on(edit ledger: Ledger, lines: [(Document, Int)], corrections: [Int] = []) -> Text {
+  var file = lines.map(line => as_stamps([line]))
+  for at in corrections { file[at] = correcting(file[at]) }
+  decide(stamps.parse(file.join("\n")), edit ledger).report().trim_end().replace("\n", "; ")
 }
 
 // It has A, of 100 pesos, with stamp 1, and the credit note N of 60 on it, which is unresolved.
@@ -92,10 +95,45 @@ test "each of an earlier release's spellings can be settled or known" {
   expect report_on(edit ledger, [(invoice("a"), 2)]) == "1 recorded, 0 already known"
 }
 
+// It has the records A and B, of 100 pesos, with stamps 1 and 2.
+fn with_records() -> Ledger {
+  var ledger = Ledger()
+  _ = report_on(edit ledger, [(invoice("A"), 1), (invoice("B"), 2)])
+  ledger
+}
+
+test "a record may keep its uuid, whatever else has it" {
+  var ledger = with_records()
+  expect report_on(edit ledger, [(invoice("A", 7), 1), (invoice("C"), 1)], corrections: [0])
+    == "line 2: its uuid belongs to another document; nothing was recorded"
+
+  ledger = with_records()
+  ledger.send(invoice("C"), :stamped(stamp(1)))
+  expect report_on(edit ledger, [(invoice("A", 7), 1)], corrections: [0])
+    == "1 recorded, 0 already known"
+}
+
+test "two records can't swap uuids in one file" {
+  var ledger = with_records()
+  expect report_on(edit ledger, [(invoice("A"), 2), (invoice("B"), 1)], corrections: [0, 1])
+    == "line 1: its uuid belongs to another document; "
+      + "line 2: its uuid belongs to another document; nothing was recorded"
+}
+
+test "a correction needs the record's spelling, and not one that it took the place of" {
+  var ledger = Ledger()
+  ledger.send(invoice("a"), :rejected("no"))
+  _ = report_on(edit ledger, [(invoice("A"), 1)])
+  expect report_on(edit ledger, [(invoice("a"), 2)], corrections: [0])
+    == "line 1: it differs from what this folder has; nothing was recorded"
+  expect report_on(edit ledger, [(invoice("A"), 2)], corrections: [0])
+    == "1 recorded, 0 already known"
+}
+
 // ## A slow model, written from the rules
 
 // A document that's stamped with this number, or is unresolved if it has none.
-data Held { document: Document, number: Int? }
+data Held { document: Document, number: Int?, has_provider: Bool = false }
 
 fn is_same_folio(a: Document, b: Document) -> Bool {
   a.folio.upper_ascii() == b.folio.upper_ascii()
@@ -135,22 +173,53 @@ fn objection(books: [Held], document: Document, cited: Document) -> Text? {
   found
 }
 
-// Returns the report, and adds to the books each line that it doesn't refuse.
-fn model_report(edit books: List<Held>, lines: [(Document, Int)]) -> Text {
+fn objection_to_correcting(
+  books: [Held],
+  document: Document,
+  number: Int,
+  is_shared: Bool,
+) -> Text? {
+  record = books.first_where(held => {
+    is_same_folio(held.document, document)
+      and held.document.kind is :invoice
+      and not held.has_provider
+  }) else return "only a recorded invoice can be corrected"
+
+  was = record.document
+  used = Amount.units(credited(books, was))
+  if (document.kind, document.folio, document.currency) != (was.kind, was.folio, was.currency) {
+    "it differs from what this folder has"
+  } else if is_shared and record.number != number {
+    "its uuid belongs to another document"
+  } else if document.total < used {
+    "its total is below the {used} credited on {document.folio}"
+  } else {
+    none
+  }
+}
+
+// Returns the report, and puts in the books each line that it doesn't refuse.
+fn model_report(edit books: List<Held>, lines: [(Document, Int)], corrections: [Int]) -> Text {
   before = copy books
   var reasons = Map<Int, Text>(), citing = List<Int>(), known = 0
   for at, (document, number) in lines {
     had = before.find_where(held => is_same_folio(held.document, document))
-    is_known = before.has(Held { document, number })
-    is_doubt = before.has(Held { document, number: none })
+    is_known = before.any(held => held.document == document and held.number == number)
+    is_doubt = before.any(held => held.document == document and held.number is none)
+    is_shared =
+      before.any(held => held.number == number) or lines.count(line => line.1 == number) > 1
     if lines.count(line => is_same_folio(line.0, document)) > 1 {
       reasons[at] = "its folio is on more than one line"
+    } else if corrections.has(at)
+        and objection_to_correcting(before, document, number, is_shared) is some(reason) {
+      reasons[at] = reason
     } else if is_known {
       known += 1
+    } else if corrections.has(at) and had is some(position) {
+      books[position] = Held { document, number }
     } else if had is not none and not is_doubt {
       reasons[at] = "it differs from what this folder has"
-    } else if before.any(held => held.number == number)
-        or lines.count(line => line.1 == number) > 1 {
+    } else if is_shared {
       reasons[at] = "its uuid belongs to another document"
     } else if had is some(position) {
       books[position].number = number
@@ -212,8 +281,11 @@ fn send_some(edit ledger: Ledger, edit books: List<Held>, first_number: Int) {
     outcomes: List<Outcome?> = [:stamped(stamp(number)), none, :rejected("no"), :unstamped]
     outcome = sim.one_of(outcomes)
     ledger.send(document, outcome)
-    if outcome is none { books.push(Held { document, number: none }) }
-    if outcome is some(:stamped(_)) { books.push(Held { document, number }) }
+    if outcome is none {
+      books.push(Held { document, number: none, has_provider: true })
+    }
+
+    if outcome is some(:stamped(_)) { books.push(Held { document, number, has_provider: true }) }
   }
 }
 
@@ -236,6 +308,30 @@ fn any_lines(books: [Held], folios: [u8], first_number: Int) -> List<(Document, 
   lines
 }
 
+// Picks the lines that are to be corrections, mostly of recorded invoices, and changes some of
+// them.
+fn correct_some(edit lines: [(Document, Int)], books: [Held], numbers: Int) -> List<Int> {
+  var corrections = List<Int>()
+  for at, edit line in lines {
+    is_apt = line.0.kind is :invoice and books.has(Held { document: line.0, number: line.1 })
+    if Sim.below(24) >= if is_apt { 18 } else { 1 } { continue }
+
+    corrections.push(at)
+    if Sim.below(2) == 0 { line.1 = Sim.below(numbers) }
+    if Sim.below(2) == 0 {
+      plain = invoice(line.0.folio, Amount.units(Sim.below(6) * 100))
+      line.0 = Document {
+        ..plain,
+        kind: line.0.kind,
+        cites: line.0.cites,
+        currency: line.0.currency,
+      }
+    }
+  }
+
+  corrections
+}
+
 type Folios = List<u8> where it.size <= 10
 
 test "files are judged as the model says, between runs that leave every kind of entry" (
@@ -244,16 +340,18 @@ test "files are judged as the model says, between runs that leave every kind of 
   var ledger = Ledger(), books = List<Held>()
   for round, folios in files {
     send_some(edit ledger, edit books, round * 16)
-    lines = any_lines(books, folios, round * 16 + 8)
+    var lines = any_lines(books, folios, round * 16 + 8)
+    corrections = correct_some(edit lines, books, round * 16 + 16)
     var tried = copy ledger, modeled = copy books
-    report = report_on(edit tried, lines)
-    expect report == model_report(edit modeled, lines)
+    report = report_on(edit tried, lines, corrections)
+    expect report == model_report(edit modeled, lines, corrections)
     if report.ends_with("nothing was recorded") { continue }
 
     ledger = tried
     books = modeled
     for held in books {
       expect ledger.stamp_of(held.document.id()) == held.number.map(number => stamp(number))
+      expect ledger.entries[held.document.id()].terms.cents == held.document.total.units
       expect held.document.kind is :credit_note
         or credited(books, held.document) <= held.document.total.units
     }
