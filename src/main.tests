@@ -845,3 +845,35 @@ test "after a uuid is corrected, what was sent keeps its row, and only the new u
     expect run_month() == "N1 stamped, N2 rejected, N3 stamped"
   })
 }
+
+test "a file with corrections is recorded whole or not at all, whatever fails" {
+  set_time_limit(120s)
+  with_books(
+    [invoice("A", 1000), invoice("B"), credit_note("N", "A", 500)],
+    alfa: 0,
+    beta: 0,
+    () => {
+      _ = record_lines([as_stamps([(invoice("A"), 1), (invoice("B"), 2)])])
+      corrections = correcting(as_stamps([(invoice("A", 1000), 1), (invoice("B"), 4)]))
+      write_file("stamps", "{as_stamps([(credit_note("N", "A", 500), 3)])}\n{corrections}")
+      check_all_or_nothing("--record books stamps", reads: ["books month"], ignored_files: [
+        "books/journal",
+      ])
+    },
+  )
+}
+
+test "of a lower total and a credit note that it has no room for, at once, just one goes through" {
+  set_time_limit(120s)
+  with_books([credit_note("N", "A", 60)], () => {
+    Peers.stamp_elsewhere(invoice("A"), stamp(77))
+    _ = record_lines([as_stamps([(invoice("A"), 77)])])
+    write_file("stamps", correcting(as_stamps([(invoice("A", 50), 77)])))
+
+    commands = ["books month", "--record books stamps"]
+    results = simulate(only: [], () => tasks.map_index(2, which => run_command(commands[which])))
+    expect results.count(result => result.exit_code == 0) == 1
+    expect commands.map(command => run_command(command).exit_code)
+      == results.map(result => min(result.exit_code, 1))
+  })
+}

@@ -12,7 +12,7 @@ import ./ledger { Ledger }
 import ./providers { Answer, Rejection, Report, Stamp }
 import ./recording
 import ./samples {
-  as_lines, as_stamps, credit_note, invoice, morning, plain_rules, replacement, stamp,
+  as_lines, as_stamps, correcting, credit_note, invoice, morning, plain_rules, replacement, stamp,
 }
 import ./scheduler { Call, Scheduler }
 import ./stamps
@@ -330,6 +330,44 @@ test "nor is any broken when stamps are recorded between runs" (drafts: Drafts, 
   for _ in 0..3 {
     for _ in 0..Sim.below(4) { record_one(edit world, sim.one_of(month)) }
     _ = run_once(edit world, items, Sim.below(20), (edit now, _) => misbehave(edit now))
+  }
+
+  world.accounts = accounts(month.size)
+  expect run_once(edit world, items, 200, (edit now, wait) => behave(edit now, wait))
+}
+
+// The user corrects the first record, which is the invoice "0".
+fn correct_first(edit world: World, pesos: Int, number: Int) {
+  var (log, ledger) = journal.open("journal")
+  document = invoice("0", Amount.units(pesos * 100))
+  file = stamps.parse(correcting(as_stamps([(document, number)])))
+  :accepted(events, _) = recording.decide(file, edit ledger) else {
+    expect document.total < world.submissions[0].document.total
+    return
+  }
+
+  log.save(events)
+  world.submissions[0].document = document
+  world.submissions[0].verdict = Report.stamped(Stamp { uuid: stamp(number) })
+  world.expect_no_excess()
+}
+
+test "nor when a record is corrected between runs" (drafts: Drafts, credits: Few) {
+  month = drafted_month(drafts.map(((kind, cited, pesos, _)) => (kind, cited, pesos, Few(1))))
+  items = batch.parse(as_lines(month), plain_rules()).items
+  var world = World { accounts: accounts(credits) }
+  record_one(edit world, month[0])
+  for _ in 0..4 {
+    _ = run_once(edit world, items, Sim.below(20), (edit now, _) => misbehave(edit now))
+    correct_first(edit world, Sim.below(6), sim.one_of([0, 1000]))
+
+    // Whatever a provider may have stamped still matches its line.
+    (_, ledger) = journal.open("journal")
+    for item in items {
+      if world.standing()[1..].any(sent => sent.document == item.document) {
+        expect standing_of(item, ledger, morning() + world.now) is :sent(_)
+      }
+    }
   }
 
   world.accounts = accounts(month.size)

@@ -1,6 +1,7 @@
 #!/usr/bin/env python3
 # Records a large history with the built program, which is first killed as it writes. Each line comes
-# before the one that it cites, in one long chain. An argument sets the number of invoices.
+# before the one that it cites, in one long chain. Then it corrects as many mistyped invoices, with
+# a kill too. An argument sets the number of invoices.
 import csv
 import json
 import os
@@ -45,18 +46,36 @@ pathlib.Path("books/providers.json").write_text(json.dumps({"providers": [
 program = os.environ["PROGRAM"]
 command = [program, "--record", "books", "stamps"]
 log = pathlib.Path("books/journal/stamps.0")
-first = subprocess.Popen(command, stdout=subprocess.DEVNULL)
-while first.poll() is None and not (log.exists() and log.stat().st_size > 10 * invoices):
-    pass
-first.kill()
-first.wait()
 
-second = subprocess.run(command, stdout=subprocess.PIPE, text=True, check=True).stdout
-assert second in (f"{len(history)} recorded, 0 already known\n",
-                  f"0 recorded, {len(history)} already known\n"), second
 
+def record_with_a_kill(lines):
+    partway = (log.stat().st_size if log.exists() else 0) + 10 * invoices
+    first = subprocess.Popen(command, stdout=subprocess.DEVNULL)
+    while first.poll() is None and not (log.exists() and log.stat().st_size > partway):
+        pass
+    first.kill()
+    first.wait()
+
+    second = subprocess.run(command, stdout=subprocess.PIPE, text=True, check=True).stdout
+    assert second in (f"{lines} recorded, 0 already known\n",
+                      f"0 recorded, {lines} already known\n"), second
+
+
+record_with_a_kill(len(history))
 run = subprocess.run([program, "books", "month"], stdout=subprocess.PIPE, text=True)
 assert run.returncode == 1, run.returncode
 rows = list(csv.DictReader(run.stdout.splitlines()))
 assert [(row["uuid"], row["detail"]) for row in rows] == (
     [(made, "stamped elsewhere") for made in uuids] + [("", f"only 1.00 remains on F {invoices - 1}")])
+
+right = [terms("invoice", f"M {number}", 1160) for number in range(invoices)]
+right_uuids = [str(uuid.UUID(int=(2 << 64) + number)) for number in range(invoices)]
+write_lines("stamps", ({**given, "total": 116, "uuid": str(uuid.UUID(int=(1 << 64) + number))}
+                       for number, given in enumerate(right)))
+subprocess.run(command, stdout=subprocess.DEVNULL, check=True)
+write_lines("stamps", ({**given, "uuid": made, "correct": True} for given, made in zip(right, right_uuids)))
+record_with_a_kill(invoices)
+
+write_lines("month", map(document, right))
+run = subprocess.run([program, "books", "month"], stdout=subprocess.PIPE, text=True, check=True)
+assert [row["uuid"] for row in csv.DictReader(run.stdout.splitlines())] == right_uuids
