@@ -367,7 +367,8 @@ pub fn Ledger.begin(edit self, terms: Terms, provider: Text, prepaid: Int) {
 
   claim if succeeds and terms.role is :credit_note(cited) | :replacement(cited) {
     (old @entries).get(cited) is some(entry)
-      and entry.outcome is some(:stamped(_))
+      and entry.outcome is some(:stamped(stamp))
+      and @entries[terms.id].cited_uuid == stamp
       and replacements_of(old @entries, cited) == 0
   }
 

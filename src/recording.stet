@@ -78,6 +78,14 @@ spec fn are_from(events: [Event], lines: [Stamp]) -> Bool {
   }
 }
 
+spec fn keeps_uncorrected(lines: [Stamp], before: Map<Id, Entry>, after: Map<Id, Entry>) -> Bool {
+  every id, entry in before {
+    entry.outcome is not some(:stamped(_))
+      or after.get(id) == entry
+      or any stamp in lines { stamp.is_correction and stamp.terms.id == id }
+  }
+}
+
 // The lines are tried on the ledger as they're judged, so after a refusal it has to be thrown away.
 pub fn decide(file: Stamps, edit ledger: Ledger) -> Decision {
   // A file is only accepted whole, and no stamp is made up.
@@ -89,6 +97,9 @@ pub fn decide(file: Stamps, edit ledger: Ledger) -> Decision {
       and every stamp in file.readable { is_entered(stamp, events, earlier, ledger.entries) }
   }
 
+  // A stamp only changes by a line that says that it's a correction.
+  claim keeps_uncorrected(file.readable, earlier, ledger.entries)
+
   var refused = file.unreadable.map(bad => RefusedLine { line: bad.line, reason: bad.reason })
   var events = List<Event>(), fresh = List<Stamp>(), known = 0
   repeated = file.repeated_folios()
@@ -97,10 +108,11 @@ pub fn decide(file: Stamps, edit ledger: Ledger) -> Decision {
     invariant refused.size + events.size + known + fresh.size == file.unreadable.size + at
     invariant refused.size >= file.unreadable.size
     invariant are_from(events, file.readable)
-    invariant every waiting in fresh { file.readable.has(waiting) }
-    invariant every id, entry in ledger.entries {
-      earlier.get(id) == entry
-        or (entry.outcome is some(outcome) and events.has(:settled(id, outcome)))
+    invariant every waiting in fresh { file.readable.has(waiting) and not waiting.is_correction }
+    invariant keeps_uncorrected(file.readable, earlier, ledger.entries)
+    invariant every id: Id {
+      ledger.entries.get(id) == earlier.get(id)
+        or any done in file.readable[..at] { done.terms.id == id }
     }
 
     invariant not refused.is_empty() or every done in file.readable[..at] {
@@ -142,6 +154,7 @@ pub fn decide(file: Stamps, edit ledger: Ledger) -> Decision {
       == file.unreadable.size + file.readable.size
     invariant refused.size >= file.unreadable.size
     invariant are_from(events, file.readable)
+    invariant keeps_uncorrected(file.readable, earlier, ledger.entries)
     invariant not refused.is_empty() or every done in file.readable {
       fresh[at..].has(done) or is_entered(done, events, earlier, ledger.entries)
     }

@@ -75,11 +75,24 @@ pub fn parse(input: [u8]) -> Stamps {
   Stamps { readable, unreadable }
 }
 
+spec fn has_repeats_of(keys: Set<FolioKey>, lines: [Stamp]) -> Bool {
+  every later, stamp in lines {
+    every sooner in 0..later {
+      if lines[sooner].terms.id.key() == stamp.terms.id.key() { keys.has(stamp.terms.id.key()) }
+    }
+  }
+}
+
 // The readable lines' folios that another line names too, even one that can't be read.
 pub fn Stamps.repeated_folios(self) -> Set<FolioKey> {
+  claim has_repeats_of(result, @readable)
+
   var seen = Set.of(@unreadable.flat_map(bad => bad.ids).map(id => id.key()))
   var repeated = Set<FolioKey>()
-  for stamp in @readable {
+  for at, stamp in @readable {
+    invariant every done in @readable[..at] { seen.has(done.terms.id.key()) }
+    invariant has_repeats_of(repeated, @readable[..at])
+
     key = stamp.terms.id.key()
     if not seen.add(key) { repeated.add(key) }
   }

@@ -59,6 +59,12 @@ pub spec fn is_sent(document: Document, ledger: Ledger) -> Bool {
     and entry.outcome is not some(:unstamped)
 }
 
+// What has been sent still matches its line, whatever becomes of the invoice that it cites.
+pub proof fn stays_sent(document: Document, before: Ledger, after: Ledger) {
+  require after.entries.get(document.id()) == before.entries.get(document.id())
+  claim is_sent(document, after) == is_sent(document, before)
+}
+
 pub type Standing =
   | ready(Sealed)
   | sent(Entry)  // It's in flight, or a provider has stamped or rejected it, or it's recorded.
