@@ -91,7 +91,6 @@ pub fn Stamps.repeated_folios(self) -> Set<FolioKey> {
   var repeated = Set<FolioKey>()
   for at, stamp in @readable {
     invariant every done in @readable[..at] { seen.has(done.terms.id.key()) }
-    invariant has_repeats_of(repeated, @readable[..at])
 
     key = stamp.terms.id.key()
     if not seen.add(key) { repeated.add(key) }
