@@ -26,7 +26,8 @@ This enters stamps that an earlier system made, or that you found on a provider'
     stamp --record FOLDER STAMPS
 
 It calls no provider. It needs the same folder as a run, locks it likewise, and has the same exit
-codes 2 and 3. **Records are final:** nothing can change or remove one, so check the file first.
+codes 2 and 3. **Records are final,** but for [an invoice's total and uuid](#correcting-a-record), so
+check the file first.
 **Record an invoice's earlier credit notes along with it.** The program can't discover them, and
 without them it would let the invoice be credited past its total.
 
@@ -50,6 +51,28 @@ line is refused. Then it records nothing, prints `line 4: REASON` for each such 
 4. `its uuid belongs to another document`, in the folder or on another line.
 5. `F-1 isn't known to be stamped`, where F-1 is what it cites.
 6. What the register would say of the citation, such as `only 40.00 remains on F-1`.
+
+### Correcting a record
+To give a recorded invoice a new `total`, a new `uuid` or both, record its line again with the right
+values and `"correct": true`. Later runs and records go by those, and it can be corrected again.
+
+**Still final** are that invoice's other terms, including its folio's spelling, every recorded credit
+note and replacement, and every stamp that has a provider, even a doubt that you settled by hand.
+Nothing removes a record.
+
+Corrections count before the file's new records, wherever they stand. Each is reported as recorded, or
+as already known if it changes nothing. The old uuid is free for later files, but not for this one.
+A refused correction stops the whole file, like any line. After reasons 1 and 2 above, these apply:
+
+1. `only a recorded invoice can be corrected`, if no spelling of its folio is an invoice that was
+   recorded with no provider.
+2. `it differs from what this folder has`, in any term but the total.
+3. `its uuid belongs to another document`, unless it's the record's own.
+4. `its total is below the 100.00 credited on F-1`, counting unresolved credit notes.
+
+**A new uuid doesn't mend what was sent with the old one.** A credit note or a replacement that's
+stamped, rejected or unresolved keeps its row, and still cites the old uuid. One that was tried and
+wasn't stamped can't change its content, so it's rejected as an edit. Give that one a new folio.
 
 ## Try it
 `stet build` writes the program to tmp/main. This runs it against two stand-in providers:
@@ -126,7 +149,8 @@ way, and prints the register. A second one skips the wait.
 - A provider that acts on a call after its `settle_seconds` can cause a second stamp.
 - An invoice that was stamped without this folder is sent again, and can't be cited, until it's
   recorded. A record is believed, and is never checked with a provider or the tax authority.
-- Once a folder has a record with no provider, earlier releases can't open it.
+- Once a folder has a record with no provider, or a correction, releases from before those can't
+  open it.
 - Canceling a replaced invoice with the tax authority is left to you.
 - A journal that's been cut short opens with only a warning, and what it has lost is sent again.
 - Only the run that settles an earlier month's doubt gives it a row, stamped or not. If that run is
@@ -136,9 +160,10 @@ way, and prints the register. A second one skips the wait.
 
 ## What's proved
 **The ledger,** which is the program's account of submissions and of stamps made elsewhere:
-- A document stays with its provider until it's known not to be stamped there. A stamp is final,
-  whoever made it. So is a rejection, and the hash of a document's content never changes, unless a
-  record takes its place.
+- A document stays with its provider until it's known not to be stamped there. A rejection is final,
+  and the hash of a document's content never changes, unless a record takes its place.
+- A stamp that has a provider never changes. Nor does a record, except that an invoice's total and
+  uuid can be corrected. It takes that just if the total covers what's been credited on the invoice.
 - Nothing is sent while any spelling of its folio is in flight, has a verdict or is recorded, and no
   new spelling is sent once one has been tried. Which spellings are one folio is only tested.
 - It takes a record with no provider just if no spelling of its folio is stamped or in flight, and
@@ -164,7 +189,9 @@ way, and prints the register. A second one skips the wait.
 **Recording:**
 - A file is accepted only if each line that isn't blank was read, and the ledger then has its terms
   with its uuid. Each line that it didn't have already gets an event, and each event is from a line.
-- Those events go to the journal in a single write, and nothing does if the file is refused. The
+- A stamp only changes if a line with its folio was read as a correction. Reading `correct` is only
+  tested.
+- A file's events go to the journal in a single write, and nothing does if it's refused. The
   command doesn't use the network.
 
 **Lines and totals:**
@@ -185,6 +212,7 @@ way, and prints the register. A second one skips the wait.
 **The register's rows:**
 - Each line that isn't blank has exactly one. If its content is in flight, or has a provider's
   verdict, or its terms were stamped elsewhere, the row says so. Otherwise it's rejected or blocked.
+- Correcting an invoice doesn't change whether a line that cites it counts as sent or recorded.
 - Every submission in doubt has a row, and so does every verdict or record on an issuer and folio that
   were read from a line, even an edited or respelled one. No row has a stamp that the ledger lacks.
 - The folio of each doubt that an earlier run left has a row, even if it turns out unstamped.
@@ -213,11 +241,12 @@ for the log and for HTTP. These are left to tests:
   until its lookups are given up, but not that the scheduler heeds that.
 
 Generated months are run through the scheduler and the journal, with kills between steps, against
-providers that act as late as they may. Some are edited, respelled or partly recorded between
-runs, and some are compared with sending one document at a time. The whole program is run against
-fake providers that check the rules at every call, with lost replies, late work, kills, power cuts
-and two runs at once. A script runs it over real sockets. It has never been tried against a real
+providers that act as late as they may. Some are edited, respelled, partly recorded or corrected
+between runs, and some are compared with sending one document at a time. The whole program is run
+against fake providers that check the rules at every call, with lost replies, late work, kills, power
+cuts and two runs at once. A script runs it over real sockets. It has never been tried against a real
 provider.
 
 A month of 300,000 documents took a minute against the stand-ins, with a kill partway. Running it
-again took 2.4 s and 420 MB. Recording a million stamps took 4 s and 1.5 GB.
+again took 2.4 s and 420 MB. Recording a million stamps took 4 s and 1.5 GB, and correcting them all
+took 3 s and 1.4 GB.
