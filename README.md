@@ -159,86 +159,97 @@ way, and prints the register. A second one skips the wait.
   So `F-1` with one of those at its end is another folio.
 
 ## What's proved
-**The ledger,** which is the program's account of submissions and of stamps made elsewhere:
-- A document stays with its provider until it's known not to be stamped there. A rejection is final,
-  and the hash of a document's content never changes, unless a record takes its place.
+The proofs are about one run. They believe the providers' promises, the clock, and Stet's libraries
+for the log and for HTTP. Several jobs that they rest on are [only tested](#whats-only-tested), above
+all reading the files, and remembering earlier runs.
+
+Here a document is *in flight* from when it's sent until its outcome is known, and *in doubt* if its
+call ended without showing that. A *verdict* is a provider's stamp or rejection. A *record* is a stamp
+that was made elsewhere, and has no provider.
+
+**The ledger,** which is the program's account of submissions and records:
+- A document stays with its provider until it's known not to be stamped there.
+- A rejection is final, and a retry has the first try's content, as compared by its hash. Only a
+  record can take the place of either.
 - A stamp that has a provider never changes. Nor does a record, except that an invoice's total and
-  uuid can be corrected. It takes that just if the total covers what's been credited on the invoice.
+  uuid can be corrected. The ledger allows that if, and only if, the total covers what's been credited.
 - Nothing is sent while any spelling of its folio is in flight, has a verdict or is recorded, and no
-  new spelling is sent once one has been tried. Which spellings are one folio is only tested.
-- It takes a record with no provider just if no spelling of its folio is stamped or in flight, and
-  the rules for citing allow it. That uses no credit.
+  new spelling is sent once one has been tried.
+- The ledger takes a record if, and only if, no spelling of its folio is stamped or in flight, and
+  the rules for citing in NOTES.md allow it. A record uses no credit.
 - Credit notes that are stamped, recorded or in flight never exceed their invoice, less what was
   credited on those that it replaces. No invoice is replaced twice, and only a stamped one is cited.
 - No submission takes a provider past its credits, counting those in flight.
-- It accepts every document that the rules in NOTES.md allow. It only makes a document wait for an
-  invoice that isn't stamped, or for others in flight on that invoice. None is turned away for good
-  over cents that are still in flight. Whose turn it is on an invoice is only tested.
+- The ledger accepts every document that these rules and the rules for citing allow. It only makes one
+  wait for an invoice that isn't stamped, or for others in flight on that invoice. None is turned away
+  for good over cents that are still in flight.
 
-**What's sent:**
-- Each submission is a document of the batch that has no fault, and whose deadline hadn't passed
-  when it was scheduled. The ledger judged that document's own kind, cents, receiver and currency,
-  and the hash of the very text that goes out.
-- A credit note's or a replacement's text is made with the stamp of the document that it cites.
-- Each submission has an event of its own, with its provider and its hash, and the journal has
-  accepted that event before the call goes to a worker. The worker sends it at most once, and nothing
-  else uses the network.
-- A document has a fault if its issuer and folio, in any spelling, were also read from another line,
-  even a damaged one.
-
-**Recording:**
-- A file is accepted only if each line that isn't blank was read, and the ledger then has its terms
-  with its uuid. Each line that it didn't have already gets an event, and each event is from a line.
-- A stamp only changes if a line with its folio was read as a correction. Reading `correct` is only
-  tested.
-- A file's events go to the journal in a single write, and nothing does if it's refused. The
-  command doesn't use the network.
-
-**Lines and totals:**
-- A document is free of faults only if it has a line, and no line names a tax twice.
-- A document is free of faults only if its subtotal, tax and withholding agree with its lines and your
-  rules, within your tolerance, and add up to its total exactly. This covers every way of rounding.
+**Which documents may be sent:**
+- A document is only sent if it's in the file, and its deadline hadn't passed when it was scheduled.
+- It isn't sent if its issuer and folio, in any spelling, were also read from another line, even a
+  damaged one.
+- It has to have an entry in `lines`, and no entry may name a tax twice.
+- Its subtotal, tax and withholding have to agree with its `lines` and your rules, within your
+  tolerance, and add up to its total exactly. This covers every way of rounding.
 - Totals that are right pass that check, unless the program finds them too large to work out. That
   this takes trillions is only tested.
 
+**How they're sent:**
+- The ledger judges the document's own kind, total, receiver and currency, and the hash of the very
+  text that goes out.
+- A credit note's or a replacement's text is made with the stamp of the document that it cites.
+- Each submission is in the journal, with its provider and its hash, before the call is handed to a
+  worker. The worker makes that call at most once, and nothing else uses the network.
+
+**Recording:**
+- A file is accepted only if each line that isn't blank was read, and the ledger then has its terms
+  with its uuid. What's saved is a change for each line that wasn't already known, and nothing else.
+- A stamp only changes if a line with its folio was read as a correction.
+- A file's changes go to the journal in a single write, and nothing does if it's refused. The
+  command doesn't use the network.
+
 **Doubts:**
 - A submission counts as "not stamped" only if the call never left, or got a 401, 402, 403 or 429, or
-  after an "absent" that was asked for once its time to settle had come.
+  the provider said "absent" to a lookup that was made after its time to settle.
 - That time is `settle_seconds` after the call ended, or after the run began if an earlier run made
   the call, by a clock that can't be set. No later answer moves it.
-- A stamp or a rejection is recorded just as the provider reported it. A run that ends without an
-  error has saved every outcome that it recorded.
+- A verdict goes into the ledger just as it was read from the provider's response. A run that ends
+  without an error has saved every outcome in the ledger.
 
 **The register's rows:**
-- Each line that isn't blank has exactly one. If its content is in flight, or has a provider's
-  verdict, or its terms were stamped elsewhere, the row says so. Otherwise it's rejected or blocked.
-- Correcting an invoice doesn't change whether a line that cites it counts as sent or recorded.
-- Every submission in doubt has a row, and so does every verdict or record on an issuer and folio that
-  were read from a line, even an edited or respelled one. No row has a stamp that the ledger lacks.
+- Each line that isn't blank has exactly one. A line that can't be read is rejected.
+- A line with a record's terms is stamped. A line that's matched to a submission that's in flight, or
+  has a verdict, shows that. Any other line is rejected or blocked. The matching is only tested, so it
+  isn't proved that a sent document's own line won't be taken for an edit.
+- Correcting an invoice doesn't change what a line that cites it is matched to.
+- Whatever is matched, every submission in doubt has a row. So does every verdict or record on an
+  issuer and folio that were read from a line, even an edited or respelled one.
+- No row has a stamp that the ledger lacks.
 - The folio of each doubt that an earlier run left has a row, even if it turns out unstamped.
 
 ## What's checked on every call
-An answer is only taken for a document that's in flight at the provider that gave it. Otherwise the
-program stops.
+The program stops if either of these checks fails:
+- A document is only sent once the ledger has accepted it, by the rules above.
+- An answer is only taken for a document that's in flight at the provider that gave it.
 
 ## What's only tested
-The proofs are about one run, and believe the providers' promises, the clock, and Stet's libraries
-for the log and for HTTP. These are left to tests:
 - That the journal brings back the same ledger after a crash, and keeps a second run out. So is
   that a file of stamps survives a kill or a power cut whole or not at all.
+- Reading the files, including `correct`, and the providers' responses. So is finding the issuer and
+  folio on a damaged line, and which spellings are one folio.
+- Writing a document's JSON, a lookup's URL, the CSV, its `detail` and the exit code. So is that a
+  time goes out with its line's own date and offset.
+- That an unchanged line is matched to what was sent for it, including a document that was first
+  tried in UTC, and one that cites another.
 - Which lines of STAMPS are refused, and why, including repeated folios and uuids and the order in
   which lines count. So is that a sound file is accepted. These are compared with a slow model.
 - That each call and answer passes between the scheduler and the workers just once, and that each
   provider's calls go to its own address, with its own token.
-- Reading the files and the providers' JSON, and writing a document's JSON, a lookup's URL, the CSV,
-  its `detail` and the exit code. So is finding the issuer and folio on a damaged line.
-- That a time goes out with its line's own date and offset, and that a document first tried in UTC
-  matches its line. It's proved that a retry has the first try's hash.
-- That a run finishes, and sends all that it can, nearest deadline first. Only the batch is proved to
-  be in that order.
+- That a run finishes, and sends all that it can, nearest deadline first, and whose turn it is on an
+  invoice. It's only proved that the file's documents are sorted by deadline.
 - That a provider gets no more documents if it fails both submissions and lookups, or hasn't answered
-  for an earlier run's doubt. It's proved to stay unavailable until it answers, or in the second case
-  until its lookups are given up, but not that the scheduler heeds that.
+  for an earlier run's doubt. It's proved that such a provider is marked unavailable, but not that the
+  scheduler heeds the mark.
 
 Generated months are run through the scheduler and the journal, with kills between steps, against
 providers that act as late as they may. Some are edited, respelled, partly recorded or corrected
