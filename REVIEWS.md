@@ -64,3 +64,83 @@ Each was seen. None is ruled out by README.md or NOTES.md, but each could hurt a
 - If a provider gives two documents one uuid, both are `stamped`, with no warning.
 - 40,000 credit notes on one invoice take 16 s, but 151 s if every other one has the wrong receiver,
   and the time grows as the square. That's not counted as a bug, since the input is far-fetched.
+
+## 2027-01-08, at 23c06dc
+A second review of the same code, which looks where the first didn't. The two bugs above are still
+open. It found three more, none of which loses data, panics or stamps a document twice.
+
+**Tried:** token files, URLs with a path or a query, TLS, odd folder names, closed or full output,
+few file descriptors, and the largest `concurrency`; `extra` that's exported again or resembles a
+document; a journal with a file missing, emptied or added; rare failures, outages and failing lookups
+at realistic settings; a provider that's gone, or that rejects everything; 3.6 million records in one
+file; and 100,000 credit notes that overdraw one invoice. Also 300 random months whose folders went
+through up to four earlier releases and then this one, with flaky providers, kills, edits,
+respellings, records and corrections. Those broke no rule that was checked: one stamp for each folio,
+unchanged content, the right cited uuid, no hidden stamp, and nothing left for a further run to send.
+
+### Bugs
+1. **A credit note that fits isn't sent, because it waits behind one with a later deadline.**
+   - Input: a recorded invoice F for 100, and one provider, which answers 500 for the credit note N2
+     and stamps anything else. A first run sends N2, for 60 on F, and leaves it unresolved, as lookups
+     say "pending". Now they say "absent". The second run's file has N2 and also N1, for 60 on F,
+     which was issued before N2.
+   - Right: N1 is stamped once N2 is known to be unstamped. It has the nearest deadline, all 100
+     remain, and the provider works and has credits. NOTES.md only has *later* documents wait behind
+     one that keeps getting lost, and README.md says that a run sends all that it can.
+   - Seen: N2 is tried twice more and N1 never. The run ends with nothing in flight, and N1 `blocked`
+     with `it waits for an unsent document that cites the same invoice`. A third run, with nothing
+     changed, stamps N1 at once.
+2. **A sound invoice is rejected as a repeat when a bad line's `extra` mentions it.** This is minor.
+   - Input: line 1 is a good invoice F-1 of AAA010101AAA. Line 2 is another invoice, with the slip
+     `"folio": 2` and with `"extra": {"related": {"issuer": "AAA010101AAA", "folio": "F-1"}}`. It's
+     the same if line 2 has the folio `"F-2"` and lacks its last brace.
+   - Right: F-1 is stamped, as it is when line 2 is sound or has an unknown field. No other line has
+     its folio, and by NOTES.md a line that can't be read is rejected by itself.
+   - Seen: F-1 isn't sent, and is `rejected` with `its folio is on more than one line`.
+3. **A token file in FOLDER is refused if its name has a slash.** This is minor.
+   - Input: `"token_file": "./a.token"` or `"tokens/a"`, where that file is in FOLDER and holds `abc`.
+   - Right: the token is used, as it is with a bare name. README.md only asks for "a file in FOLDER".
+   - Seen: a run and `--record` both exit with 2 and `stamp: provider a: "the token file": it can't be
+     read: invalid`, which doesn't say that the name is at fault.
+
+### For the owner to decide
+Each was seen, and isn't in the list above. None is ruled out by README.md or NOTES.md.
+
+**Good documents are lost for good:**
+- A provider that rejects everything uses up the month's folios. A second-choice provider that
+  answered 422 `certificate expired` at once took 992 of 1,000 invoices in 0.4 s, while the healthy
+  first choice, at 200 ms a call, stamped 8. They stay rejected after that provider is removed.
+- A doubt at a provider that's gone can be settled by hand as stamped, but not as unstamped. A credit
+  note in that state holds its cents, its invoice can't be replaced, and every later run exits with 1.
+- A provider that says "pending" for ever strands more in each run, though another is healthy: 7, 13
+  and then 19 in three runs, with a `patience_seconds` of 30.
+
+**Good documents wait:**
+- One document whose submission and lookups fail stops a working provider for the rest. With
+  `settle_seconds` of 60, 90 good invoices waited 360 s. In a shorter trial 93 of 100 passed their
+  deadlines meanwhile, and were rejected. The next month's run waited just as long.
+- Rare failures cost minutes. With `settle_seconds` of 60, 2,000 invoices take 10 s, but 161 s if 1% of
+  all calls get a 503, and 504 s at 5%, with pauses of up to 83 s in which nothing is submitted.
+- A provider that always answers 202 "pending", and stamps at once, takes 193 s for 100 invoices.
+- Waiting for a doubt to settle uses up patience. With `settle_seconds` of 300, one 503 and then a 429
+  with `Retry-After: 1` on the retry ended the run with the invoice and its credit notes blocked.
+- With `settle_seconds` of 5, a minute of 503s for submissions left the three most urgent of 100
+  invoices blocked as `kept losing it`. The same run then stamped the other 97.
+
+**The register shows the wrong stamp, and the run exits with 0:**
+- A provider already has a folio from an earlier system, and answers a new document under it with
+  409. The lookup finds the old stamp, so the new one is `stamped` with that uuid and its own total,
+  and a credit note for that whole total is sent.
+- A doubt is settled by hand with a mistyped uuid. It's final, the provider isn't asked again once it
+  recovers, and credit notes cite the wrong uuid.
+
+**Other:**
+- The same `extra`, exported again with `ñ` for `\u00f1` or with its members in another order, is
+  rejected as an edit. So is `"extra": null` in place of none.
+- A credit note on an invoice that a provider rejected is `blocked`, waiting for a stamp that no run
+  can make. README.md says to run a file until nothing in it is blocked.
+- If lookups get a 401, the register only says that the next run asks again, and nothing mentions the
+  token. Lookups also ignore `Retry-After`.
+- A credit note that's dated before its invoice is sent, and so is a `currency` of `""` or `"pesos"`.
+- Memory grows with the folder's whole history. With 3.6 million records, which is a year at 300,000
+  a month, stamping one invoice takes 3.8 GB.
