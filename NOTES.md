@@ -1,13 +1,7 @@
 # Notes
 
 ## Open questions
-- **May a correction take an invoice's total below what's been credited on it?** The ticket lists no
-  such refusal, but that would break rule 2. Here it's refused, after the ticket's three reasons, with
-  `its total is below the 100.00 credited on F-1`. Unresolved credit notes count.
-- **What becomes of a credit note or a replacement that was tried with a uuid that's since been
-  corrected, and wasn't stamped?** A retry with the new uuid would break rule 3, and one with the old
-  would break rule 5. Here the correction is accepted, and the document is rejected as an edit, even if
-  its call never connected. It needs a new folio, unless the uuid is corrected back.
+None.
 
 ## Rules that must always hold
 1. No document is stamped twice, however its folio is capitalized or padded. It goes to a second
@@ -104,3 +98,5 @@
 - A correction that keeps its record's uuid is never refused for it, whatever else has that uuid.
 - A document that's unresolved or has a provider's verdict keeps its line's row when the uuid that it
   cites is corrected.
+- One that was tried with the old uuid and wasn't stamped is rejected as an edit, even if its call
+  never connected. It needs a new folio, unless the uuid is corrected back.
