@@ -20,8 +20,12 @@ with scenarios
 data Submission is Json { document: Document, cited_uuid: Uuid? }
 data Stamped { document: Document, provider: Text, uuid: Uuid }
 
+// How a provider differs from one that stamps every sound document at once.
+data Quirks { delay_ms: Int = 0, rejects_all: Bool = false }
+
 shared type Providers {
   credits: Map<Text, Int> = Map(),
+  quirks: Map<Text, Quirks> = Map(),
   bodies: Map<Text, Text> = Map(),
   stamped: Map<Text, Stamped> = Map(),
   bad_lookups: Set<Text> = Set(),
@@ -30,16 +34,24 @@ shared type Providers {
 Providers is Peers {
   fn respond(edit self, request: PeerRequest) -> FakeResponse {
     expect request.header("authorization") == "Bearer token-of-{request.peer}"
-    match request.route {
-      ["POST", "stamps"] => @take_submission(request.peer, request.body)
+    quirks = @quirks.get(request.peer) else Quirks {}
+    response = match request.route {
+      ["POST", "stamps"] => @take_submission(request.peer, request.body, quirks)
       ["GET", "stamps"] if @bad_lookups.has(request.query["folio"]) => FakeResponse { status: 500 }
       ["GET", "stamps"] => @report(request.peer, request.query["folio"])
       else => FakeResponse { status: 404 }
     }
+
+    FakeResponse { ..response, delay_ms: quirks.delay_ms }
   }
 }
 
-fn Providers.take_submission(edit self, provider: Text, body: Text) -> FakeResponse {
+fn Providers.take_submission(
+  edit self,
+  provider: Text,
+  body: Text,
+  quirks: Quirks,
+) -> FakeResponse {
   Submission { document, cited_uuid } = json.try_decode<Submission>(body) else panic("bad content")
   folio = document.folio
   expect @bodies.get_or_insert(folio, body) == body
@@ -52,6 +64,13 @@ fn Providers.take_submission(edit self, provider: Text, body: Text) -> FakeRespo
     citing = @stamped.values().map(done => done.document) + [document]
     notes = citing.filter(other => other.kind is :credit_note and other.cites == cited)
     expect notes.sum(note => note.total.units) <= @stamped[cited].document.total.units
+  }
+
+  if quirks.rejects_all {
+    return FakeResponse {
+      status: 422,
+      body: `{"status":"rejected","reason":"certificate expired"}`,
+    }
   }
 
   if folio.starts_with("Bad") {
@@ -75,6 +94,8 @@ fn Providers.stamp_elsewhere(edit self, document: Document, uuid: Uuid, provider
 }
 
 fn Providers.sell(edit self, provider: Text, credits: Int) { @credits[provider] = credits }
+
+fn Providers.set_quirks(edit self, provider: Text, quirks: Quirks) { @quirks[provider] = quirks }
 
 fn Providers.fail_lookups_of(edit self, folio: Text) { @bad_lookups.add(folio) }
 
@@ -875,5 +896,50 @@ test "of a lower total and a credit note that it has no room for, at once, just 
     expect results.count(result => result.exit_code == 0) == 1
     expect commands.map(command => run_command(command).exit_code)
       == results.map(result => min(result.exit_code, 1))
+  })
+}
+
+// ## One provider's trouble
+
+// An account with ample credits, and the default timeout and patience.
+fn quirky(name: Str, quirks: Quirks, concurrency: Int = 4) -> Text {
+  Peers.sell(name, 9999)
+  Peers.set_quirks(name, quirks)
+  json.object()
+    .put("name", name)
+    .put("url", peer_address(name))
+    .put("token_file", "{name}.token")
+    .put("credits", 9999)
+    .put("concurrency", concurrency)
+    .put("settle_seconds", 60)
+    .finish()
+}
+
+fn use_providers(all: [Text]) { write_file("books/providers.json", provider_list(all)) }
+
+fn invoices(series: Str, count: Size) -> List<Document> {
+  List.filled_by(count, number => invoice("{series}-{number}"))
+}
+
+test "a provider that rejects everything uses up 13 folios at most" {
+  with_books(invoices("F", 1000), () => {
+    use_providers([
+      quirky("alfa", Quirks { delay_ms: 200 }),
+      quirky("beta", Quirks { rejects_all: true }),
+    ])
+    rows = run_month()
+    expect 10 <= rows.count("rejected") <= 13
+    expect rows.count("stamped") == 1000 - rows.count("rejected")
+  })
+}
+
+test "what it would have rejected next is blocked, and each run counts afresh" {
+  with_books(invoices("F", 25), () => {
+    use_providers([quirky("beta", Quirks { rejects_all: true }, concurrency: 1)])
+    for left in [15, 5] {
+      rows = run_command("books month").stdout
+      expect rows.count("blocked,,,beta: rejected 10 of this issuer's in a row\n") == left
+      expect rows.count("rejected,beta,,the provider says: certificate expired\n") == 25 - left
+    }
   })
 }
