@@ -1,0 +1,139 @@
+// Timed runs of the scheduler against providers in trouble. They're judged by the calls that were
+// made and by the register, and never by what the scheduler thinks of a provider.
+import ./batch
+import ./documents { Document, Id }
+import ./lanes { Limits }
+import ./ledger { Ledger }
+import ./providers { Answer, Rejection, Stamp }
+import ./register { Row }
+import ./samples { as_lines, invoice, morning, plain_rules, stamp }
+import ./scheduler { Call, Scheduler }
+
+data Asked { provider: Size, id: Id, is_submission: Bool, at: Duration }
+data Exchange { asked: Asked, answer: Answer, ended_at: Duration }
+
+// The exchanges are in the order that they ended.
+data Played { exchanges: List<Exchange>, rows: List<Row>, ledger: Ledger }
+
+fn asked_by(call: Call, at: Duration) -> Asked {
+  id = match call.request {
+    :submit(sealed) => sealed.terms.id
+    :look_up(inquiry) => inquiry.id
+  }
+
+  Asked { provider: call.provider, id, is_submission: call.request is :submit(_), at }
+}
+
+// Runs a month to its end. `respond` gives each call's answer, and how long it takes.
+fn play(
+  month: [Document],
+  accounts: [Limits],
+  take ledger: Ledger,
+  respond: fn(Asked) -> (Answer, Duration),
+) -> Played {
+  given = batch.parse(as_lines(month), plain_rules())
+  var run = Scheduler(given.items, ledger, accounts), now = 0s
+  var under_way = List<(Call, Exchange)>(), exchanges = List<Exchange>()
+  loop {
+    for call in run.step(now, morning() + now).calls {
+      asked = asked_by(call, now)
+      (answer, takes) = respond(asked)
+      under_way.push((call, Exchange { asked, answer, ended_at: now + takes }))
+    }
+
+    var wait = run.time_to_wait(now) else break
+    for (_, exchange) in under_way { wait = min(wait, exchange.ended_at - now) }
+    now += wait
+    expect now < 1h
+    while under_way.find_where(((_, exchange)) => exchange.ended_at == now) is some(position) {
+      (call, ended) = under_way.remove(position)
+      run.hear(call, ended.answer, now)
+      exchanges.push(ended)
+    }
+  }
+
+  Played { exchanges, rows: register.rows(given, run, morning() + now), ledger: run.ledger }
+}
+
+fn stamped() -> Answer { :report(:stamped(Stamp { uuid: stamp(1) })) }
+fn rejected() -> Answer { :report(:rejected(Rejection { reason: "no" })) }
+fn failed() -> Answer { :unclear("status 500") }
+
+type Concurrency = Int where 1 <= it <= 5
+
+fn account(name: Str, concurrency: Concurrency) -> Limits {
+  Limits { name, credits: 9999, concurrency, settle: 1m, patience: 5m }
+}
+
+table Pace | takes: Duration {
+  instant  | 1ms
+  quick    | 20ms
+  steady   | 200ms
+}
+
+// ## Trouble with one issuer
+
+table Customer | rfc: Str {
+  first        | "AAA010101AAA"
+  second       | "BBB010101BBB"
+}
+
+type Treatment = rejects | stamps | rejects_unheard | stamps_unheard
+
+fn Treatment.answer(self, asked: Asked) -> Answer {
+  match self {
+    :rejects_unheard | :stamps_unheard if asked.is_submission => failed()
+    :rejects | :rejects_unheard => rejected()
+    :stamps | :stamps_unheard => stamped()
+  }
+}
+
+// Invoices in a row, and what each of two providers would do with them.
+data Stretch { customer: Customer, size: Dozen, treatments: [Treatment; 2] }
+type Dozen = Int where 1 <= it <= 12
+type Stretches = List<Stretch> where it.size <= 10
+
+// When the provider closed to this issuer, if it did, and why.
+fn Played.closing(self, provider: Size, issuer: Str) -> (Duration, Text)? {
+  var in_a_row = 0
+  for exchange in @exchanges {
+    if exchange.asked.provider != provider or exchange.asked.id.issuer != issuer { continue }
+    if exchange.answer == stamped() { in_a_row = 0 }
+    if exchange.answer == rejected() { in_a_row += 1 }
+    if in_a_row == 10 {
+      return (exchange.ended_at, "rejected 10 of this issuer's in a row")
+    }
+  }
+
+  none
+}
+
+test "an issuer's invoices go to every provider until it's closed to that issuer, and no longer" (
+  stretches: Stretches,
+  concurrency: Concurrency,
+  paces: [Pace; 2],
+) {
+  var month = List<Document>(), treatments = Map<Id, [Treatment; 2]>()
+  for stretch in stretches {
+    for _ in 0..stretch.size {
+      document = Document { ..invoice("{month.size}"), issuer: stretch.customer.rfc }
+      treatments[document.id()] = stretch.treatments
+      month.push(document)
+    }
+  }
+
+  played = play(month, [account("a", concurrency), account("b", concurrency)], Ledger(), asked => {
+    (treatments[asked.id][asked.provider].answer(asked), paces[asked.provider].takes)
+  })
+
+  for Exchange { asked, .. } in played.exchanges {
+    if asked.is_submission and played.closing(asked.provider, asked.id.issuer) is some((at, _)) {
+      expect asked.at < at
+    }
+  }
+
+  for row in played.rows.filter(row => row.status is not :stamped | :rejected) {
+    reasons = [0, 1].map(provider => played.closing(provider, row.issuer)?.1 else "still open")
+    expect row.status is :blocked and row.detail == "a: {reasons[0]}; b: {reasons[1]}"
+  }
+}
