@@ -21,6 +21,8 @@ None.
 10. A recorded folio is never sent to a provider afterwards, in any spelling.
 11. A stamp that has a provider never changes.
 12. A record only changes by a line that says `"correct": true`.
+13. A run submits nothing more of an issuer's to a provider that's closed to that issuer.
+14. One issuer's rejections never close a provider to another issuer.
 
 ## Other rules
 - A line that can't be read, or has an unknown field, is rejected by itself. So are all the lines
@@ -68,6 +70,9 @@ None.
   this run, even with "pending" or "absent". Others take them meanwhile. If its lookups are all given
   up unanswered, it counts as failing, and gets what's left one at a time until it gives a verdict.
   So a run can still strand one more document there, if no other provider has taken it by then.
+- Verdicts count toward closing a provider to an issuer in the order that the run hears them, even by
+  a lookup of an earlier run's doubt. A stamp that comes after the closing doesn't undo it. The
+  register gives the first reason that closed it to that issuer, ahead of any that applies to all.
 - A provider that loses a document three times isn't offered it again in that run. Later documents
   that cite the same invoice wait until another provider has taken it.
 - A second run on a folder that's in use exits with 2, with or without `--record`.

@@ -16,6 +16,13 @@ its file. If a run finds that an earlier doubt wasn't stamped, and its file lack
 gives it a `blocked` row with no line number and exits with 1. Later runs don't repeat that row, and
 it's lost if that run is killed.
 
+## When a provider has trouble
+Once a provider has rejected 10 of one issuer's documents in a run, with no stamp for that issuer
+between them, it's *closed to that issuer* for the rest of the run. Calls under way, lookups and other
+issuers go on. Other providers take that issuer's documents, and what's left is `blocked`.
+**Rejections are final, and each run counts afresh.** At the default `concurrency`, a provider that
+rejects everything can use up 13 of each issuer's folios in every run, so read its reason first.
+
 A provider that holds a doubt from an earlier run gets no documents until it answers a lookup. If it
 never does, it gets what the others have left, one at a time. To keep those from it too, set its
 `credits` to 0. It's still asked about those that it has.

@@ -8,6 +8,9 @@ const first_pause = 1s
 const max_rest = 8s    // between submissions to a provider that's failing
 const max_pause = 30s  // between lookups of one document
 
+// A rejection uses up a folio, and this many of one issuer's in a row may be the provider's fault.
+const max_rejections = 10
+
 pub data Limits { name: Text, credits: Int, concurrency: Int, settle: Duration, patience: Duration }
 
 // A submission whose fate isn't known. The provider may act on it until `settles_at`.
@@ -26,7 +29,9 @@ data Trouble { since: Duration, rest: Duration = first_pause }
 pub type Lane {
   pub readonly limits: Limits,
   pub readonly calls: Int = 0,
-  pub readonly closed_because: Text? = none,  // It gets no more documents in this run.
+  pub readonly closed_because: Text? = none,        // It gets no more documents in this run.
+  pub readonly closed_to: Map<Text, Text> = Map(),  // issuers that it gets no more of, and why
+  rejections: Map<Text, Int> = Map(),               // by issuer, since that issuer's latest stamp
   inquiries: Heap<Inquiry> = Heap(),
   unanswered: Set<Id> = Set(),  // documents whose latest lookup failed
   is_silent: Bool = false,      // It holds an earlier run's doubt, and hasn't answered a lookup.
@@ -35,7 +40,7 @@ pub type Lane {
 }
   claim every method { @limits == old @limits }
   // Only the end of a call can bring a provider back.
-  claim every method except [end_submission, end_lookup, recover] {
+  claim every method except [end_submission, end_lookup, note_verdict] {
     if (old self).is_shunned() { @is_shunned() }
   }
 
@@ -152,8 +157,8 @@ pub fn Lane.end_submission(edit self, id: Id, answer: Answer, now: Duration) -> 
 
   @calls -= 1
   match answer {
-    :report(:stamped(stamp)) => @recover(:stamped(stamp.uuid))
-    :report(:rejected(rejection)) => @recover(:rejected(rejection.reason))
+    :report(:stamped(stamp)) => @note_verdict(id, :stamped(stamp.uuid))
+    :report(:rejected(rejection)) => @note_verdict(id, :rejected(rejection.reason))
     :closed(reason) => {
       @closed_because = reason
       :unstamped
@@ -204,8 +209,8 @@ pub fn Lane.end_lookup(edit self, inquiry: Inquiry, answer: Answer, now: Duratio
   if answer is :report(_) { @is_silent = false }
   is_settled = inquiry.ask_at >= inquiry.settles_at
   match answer {
-    :report(:stamped(stamp)) => return @recover(:stamped(stamp.uuid))
-    :report(:rejected(rejection)) => return @recover(:rejected(rejection.reason))
+    :report(:stamped(stamp)) => return @note_verdict(inquiry.id, :stamped(stamp.uuid))
+    :report(:rejected(rejection)) => return @note_verdict(inquiry.id, :rejected(rejection.reason))
     :report(:absent) if is_settled => {
       @rests_until = max(@rests_until, now + first_pause)  // The others get first pick.
       return :unstamped
@@ -242,9 +247,20 @@ pub fn Lane.end_lookup(edit self, inquiry: Inquiry, answer: Answer, now: Duratio
   none
 }
 
-fn Lane.recover(edit self, take outcome: Outcome) -> Outcome {
+fn Lane.note_verdict(edit self, id: Id, take verdict: Outcome) -> Outcome {
   @trouble = none
-  outcome
+
+  edit in_a_row = @rejections.get_or_insert(id.issuer, 0)
+  in_a_row = if verdict is :rejected(_) { in_a_row + 1 } else { 0 }
+  if in_a_row >= max_rejections {
+    @close_to(id.issuer, "rejected {max_rejections} of this issuer's in a row")
+  }
+
+  verdict
+}
+
+fn Lane.close_to(edit self, issuer: Text, reason: Str) {
+  if not @closed_to.has(issuer) { @closed_to[issuer] = reason }
 }
 
 fn Lane.doubt(edit self, id: Id, reason: Str, now: Duration) -> Outcome? {

@@ -329,15 +329,17 @@ fn Scheduler.next_submission_at(self, provider: Size) -> Duration? {
   if has_credit and not @queues[provider].is_empty() { lane.next_submission_at() } else { none }
 }
 
-// Takes the provider's most urgent item off all the queues, and returns it if it can be sent.
+// Takes the provider's most urgent item off all the queues, and returns it if it can be sent. If
+// the provider is closed to its issuer, it stays on offer to the others.
 fn Scheduler.take_nearest(edit self, provider: Size, now: Moment) -> Sealed? {
   claim if result is some(sealed) { is_sound(sealed, @items, @ledger.entries, now) }
   claim identical(@lanes, old @lanes)
 
   position = @queues[provider].pop_first() else panic("the queue has an item")
+  item = @items[position]
+  if @lanes[provider].closed_to.has(item.document.issuer) { return none }
   for edit queue in @queues { _ = queue.remove(position) }
 
-  item = @items[position]
   match standing_of(item, @ledger, now) {
     :ready(sealed) if not @is_behind_another(position) => {
       if @first_turn(position) == position { @make_way(position) }
