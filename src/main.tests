@@ -21,7 +21,7 @@ data Submission is Json { document: Document, cited_uuid: Uuid? }
 data Stamped { document: Document, provider: Text, uuid: Uuid }
 
 // How a provider differs from one that stamps every sound document at once.
-data Quirks { delay_ms: Int = 0, rejects_all: Bool = false }
+data Quirks { delay_ms: Int = 0, rejects_all: Bool = false, forbidden_issuer: Text? = none }
 
 shared type Providers {
   credits: Map<Text, Int> = Map(),
@@ -66,6 +66,7 @@ fn Providers.take_submission(
     expect notes.sum(note => note.total.units) <= @stamped[cited].document.total.units
   }
 
+  if document.issuer == quirks.forbidden_issuer { return FakeResponse { status: 403 } }
   if quirks.rejects_all {
     return FakeResponse {
       status: 422,
@@ -227,7 +228,7 @@ test "slow providers are called at the same time" {
 
 test "a document goes elsewhere once its provider is known not to have stamped it" {
   with_books([invoice("A")], () => {
-    set_peer("alfa", each(:down, :status(401), :status(402), :status(429)))
+    set_peer("alfa", each(:down, :status(401), :status(402), :status(403), :status(429)))
     expect run_month() == "A stamped" and Peers.stamped["A"].provider == "beta"
   })
 }
@@ -941,5 +942,31 @@ test "what it would have rejected next is blocked, and each run counts afresh" {
       expect rows.count("blocked,,,beta: rejected 10 of this issuer's in a row\n") == left
       expect rows.count("rejected,beta,,the provider says: certificate expired\n") == 25 - left
     }
+  })
+}
+
+const other_issuer = "BBB010101BBB"
+
+// Four urgent invoices of one issuer, and 100 of another.
+fn two_customers() -> List<Document> {
+  urgent = List.filled_by(4, number => invoice("G-{number}", age: 2h))
+  urgent.map(document => Document { ..document, issuer: other_issuer }) + invoices("F", 100)
+}
+
+test "a 403 for one issuer blocks no other" {
+  with_books(two_customers(), () => {
+    use_providers([quirky("alfa", Quirks { forbidden_issuer: other_issuer }, each(1, 4))])
+    result = run_command("books month")
+    expect statuses(result).count("stamped") == 100
+    expect result.stdout.count("blocked,,,alfa: refused the token for this issuer\n") == 4
+  })
+}
+
+test "a 401 or a 402 blocks them all" {
+  with_books(two_customers(), () => {
+    (status, reason) = each((401, "refused the token"), (402, "says that its credits are used up"))
+    use_providers([quirky("alfa", Quirks {})])
+    set_peer("alfa", :status(status))
+    expect run_command("books month").stdout.count("blocked,,,alfa: {reason}\n") == 104
   })
 }
