@@ -1,5 +1,6 @@
 // Timed runs of the scheduler against providers in trouble. They're judged by the calls that were
 // made and by the register, and never by what the scheduler thinks of a provider.
+import web
 import ./batch
 import ./documents { Document, Id }
 import ./lanes { Limits }
@@ -59,6 +60,12 @@ fn stamped() -> Answer { :report(:stamped(Stamp { uuid: stamp(1) })) }
 fn rejected() -> Answer { :report(:rejected(Rejection { reason: "no" })) }
 fn failed() -> Answer { :unclear("status 500") }
 
+fn forbidden() -> Answer {
+  var http = web.FakeHttp { replies: [web.reply(403)] }
+  api = web.Client { site: web.site("https://alfa.example") }
+  with Http = edit http { providers.submit(api, `{}`) }
+}
+
 type Concurrency = Int where 1 <= it <= 5
 
 fn account(name: Str, concurrency: Concurrency) -> Limits {
@@ -78,13 +85,14 @@ table Customer | rfc: Str {
   second       | "BBB010101BBB"
 }
 
-type Treatment = rejects | stamps | rejects_unheard | stamps_unheard
+type Treatment = rejects | stamps | rejects_unheard | stamps_unheard | forbids
 
 fn Treatment.answer(self, asked: Asked) -> Answer {
   match self {
     :rejects_unheard | :stamps_unheard if asked.is_submission => failed()
     :rejects | :rejects_unheard => rejected()
     :stamps | :stamps_unheard => stamped()
+    :forbids => forbidden()
   }
 }
 
@@ -98,6 +106,10 @@ fn Played.closing(self, provider: Size, issuer: Str) -> (Duration, Text)? {
   var in_a_row = 0
   for exchange in @exchanges {
     if exchange.asked.provider != provider or exchange.asked.id.issuer != issuer { continue }
+    if exchange.answer == forbidden() {
+      return (exchange.ended_at, "refused the token for this issuer")
+    }
+
     if exchange.answer == stamped() { in_a_row = 0 }
     if exchange.answer == rejected() { in_a_row += 1 }
     if in_a_row == 10 {
