@@ -22,7 +22,7 @@ None.
 11. A stamp that has a provider never changes.
 12. A record only changes by a line that says `"correct": true`.
 13. A run submits nothing more of an issuer's to a provider that's closed to that issuer.
-14. One issuer's rejections never close a provider to another issuer.
+14. One issuer's rejections or 403s never close a provider to another issuer.
 
 ## Other rules
 - A line that can't be read, or has an unknown field, is rejected by itself. So are all the lines
@@ -63,7 +63,7 @@ None.
   longer fits. A replacement waits for all that's in flight on its invoice, and nothing with a later
   deadline on that invoice passes it.
 - A failing provider gets one document at a time, and none while it doesn't answer lookups. After a
-  401, 402 or 403, or once patience runs out, it gets no more in that run. If only its lookups fail,
+  401 or 402, or once patience runs out, it gets no more in that run. If only its lookups fail,
   it gets documents again once those are given up. "Pending" for a submission counts as failing, so
   a provider that always says so gets about one document every two seconds.
 - A provider that holds a doubt from an earlier run gets no documents until it answers a lookup in

@@ -23,6 +23,10 @@ issuers go on. Other providers take that issuer's documents, and what's left is 
 **Rejections are final, and each run counts afresh.** At the default `concurrency`, a provider that
 rejects everything can use up 13 of each issuer's folios in every run, so read its reason first.
 
+A 403 to a submission closes the provider to that issuer likewise. A 401 or a 402 closes it to all, and
+so does failing for longer than its `patience_seconds`. **Many urgent documents that all get a 500 can
+still use up that patience,** and leave the good ones behind them blocked.
+
 A provider that holds a doubt from an earlier run gets no documents until it answers a lookup. If it
 never does, it gets what the others have left, one at a time. To keep those from it too, set its
 `credits` to 0. It's still asked about those that it has.

@@ -144,7 +144,7 @@ pub fn Lane.inherit(edit self, take id: Id) {
 
 // Returns the submission's outcome, or starts an inquiry if the answer doesn't show it.
 pub fn Lane.end_submission(edit self, id: Id, answer: Answer, now: Duration) -> Outcome? {
-  claim (result is some(:unstamped)) == (answer is :busy(_, _) | :closed(_))
+  claim (result is some(:unstamped)) == (answer is :busy(_, _) | :closed(_) | :forbidden)
   claim follows_verdict(result, answer)
   claim if (old self).is_shunned() and answer is not :report(_) { @is_shunned() }
 
@@ -161,6 +161,10 @@ pub fn Lane.end_submission(edit self, id: Id, answer: Answer, now: Duration) -> 
     :report(:rejected(rejection)) => @note_verdict(id, :rejected(rejection.reason))
     :closed(reason) => {
       @closed_because = reason
+      :unstamped
+    }
+    :forbidden => {
+      @close_to(id.issuer, "refused the token for this issuer")
       :unstamped
     }
     :busy(reason, retry_after) => {

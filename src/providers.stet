@@ -10,11 +10,13 @@ pub data Stamp { uuid: Uuid }
 pub data Rejection { reason: Text }
 Report is Json { tag = :member("status") }
 
-// Only a submission is ever `busy` or `closed`, and both mean that it wasn't acted on.
+// Only a submission is ever `busy`, `closed` or `forbidden`, which all mean that it wasn't acted
+// on.
 pub type Answer =
   | report(Report)
   | busy(reason: Text, retry_after: Duration)
   | closed(reason: Text)
+  | forbidden  // for this document's issuer
   | unclear(reason: Text)
 
 // Sends the content once. Whether to try again isn't for the HTTP client to decide.
@@ -26,7 +28,7 @@ pub fn submit(api: web.Client, content: Str) -> Answer {
     identical(client, api) and request.body.data() == content.bytes and request.max_redirects == 0
   }
 
-  claim if result is :busy(_, _) | :closed(_) {
+  claim if result is :busy(_, _) | :closed(_) | :forbidden {
     last web.Client.send returned sent and is_turned_away(sent)
   }
 
@@ -50,15 +52,16 @@ spec fn is_turned_away(sent: web.SendResult) -> Bool {
 }
 
 fn read_submission(sent: web.SendResult, now: Moment) -> Answer {
-  claim (result is :busy(_, _) | :closed(_)) == is_turned_away(sent)
+  claim (result is :busy(_, _) | :closed(_) | :forbidden) == is_turned_away(sent)
 
   match sent {
     :not_sent(_) => :busy(sent.describe(), 0s)
     :invalid(_) => :closed(sent.describe())
     :response(response) => match response.status {
       200 | 201 | 202 | 422 => read_report(response)
-      401 | 403 => :closed("refused the token")
+      401 => :closed("refused the token")
       402 => :closed("says that its credits are used up")
+      403 => :forbidden
       429 => :busy("too many requests", response.retry_after(now) else 0s)
       else => :unclear("status {response.status}")
     }

@@ -20,7 +20,8 @@ test "a submission's plain answers" {
     == :report(:rejected(Rejection { reason: "bad RFC" }))
   expect submitted(202, `{"status":"pending"}`) == :report(:pending)
   expect submitted(429) is :busy(_, _)
-  expect submitted(each(401, 402, 403)) is :closed(_)
+  expect submitted(each(401, 402)) is :closed(_)
+  expect submitted(403) is :forbidden
 }
 
 test "any other response leaves a submission in doubt" {

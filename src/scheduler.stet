@@ -272,7 +272,7 @@ pub fn Scheduler.hear(edit self, call: Call, answer: Answer, elapsed: Duration) 
 
   // A document is set free only if it was turned away, or was absent after its time to settle.
   claim (@ledger.entries[id].outcome is some(:unstamped)) == match call.request {
-    :submit(_) => answer is :busy(_, _) | :closed(_)
+    :submit(_) => answer is :busy(_, _) | :closed(_) | :forbidden
     :look_up(inquiry) => answer is :report(:absent) and inquiry.ask_at >= inquiry.settles_at
   }
 
