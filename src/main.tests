@@ -21,7 +21,12 @@ data Submission is Json { document: Document, cited_uuid: Uuid? }
 data Stamped { document: Document, provider: Text, uuid: Uuid }
 
 // How a provider differs from one that stamps every sound document at once.
-data Quirks { delay_ms: Int = 0, rejects_all: Bool = false, forbidden_issuer: Text? = none }
+data Quirks {
+  delay_ms: Int = 0,
+  rejects_all: Bool = false,
+  forbidden_issuer: Text? = none,
+  failing_folio: Text? = none,
+}
 
 shared type Providers {
   credits: Map<Text, Int> = Map(),
@@ -67,6 +72,7 @@ fn Providers.take_submission(
   }
 
   if document.issuer == quirks.forbidden_issuer { return FakeResponse { status: 403 } }
+  if folio == quirks.failing_folio { return FakeResponse { status: 500 } }
   if quirks.rejects_all {
     return FakeResponse {
       status: 422,
@@ -918,8 +924,8 @@ fn quirky(name: Str, quirks: Quirks, concurrency: Int = 4) -> Text {
 
 fn use_providers(all: [Text]) { write_file("books/providers.json", provider_list(all)) }
 
-fn invoices(series: Str, count: Size) -> List<Document> {
-  List.filled_by(count, number => invoice("{series}-{number}"))
+fn invoices(series: Str, count: Size, age: Duration = 1h) -> List<Document> {
+  List.filled_by(count, number => invoice("{series}-{number}", age: age))
 }
 
 test "a provider that rejects everything uses up 13 folios at most" {
@@ -949,7 +955,7 @@ const other_issuer = "BBB010101BBB"
 
 // Four urgent invoices of one issuer, and 100 of another.
 fn two_customers() -> List<Document> {
-  urgent = List.filled_by(4, number => invoice("G-{number}", age: 2h))
+  urgent = invoices("G", 4, age: 2h)
   urgent.map(document => Document { ..document, issuer: other_issuer }) + invoices("F", 100)
 }
 
@@ -968,5 +974,23 @@ test "a 401 or a 402 blocks them all" {
     use_providers([quirky("alfa", Quirks {})])
     set_peer("alfa", :status(status))
     expect run_command("books month").stdout.count("blocked,,,alfa: {reason}\n") == 104
+  })
+}
+
+test "one bad document doesn't stop a working provider, in this run or the next" {
+  with_books([], () => {
+    use_providers([quirky("alfa", Quirks { delay_ms: 200, failing_folio: "Odd" }, each(1, 4))])
+    Peers.fail_lookups_of("Odd")
+    for month in 1..=2 {
+      age = 72h - 3m - (Clock.now() - samples.morning())  // The deadlines are three minutes away.
+      write_file("month", as_lines([invoice("Odd", age: 72h - 2m)] + invoices("{month}", 100, age)))
+      process = start_command("books month")
+      wait(30s)
+      expect Peers.stamped.size == 100 * month
+
+      exit_code = process.wait_for_exit(10m) else panic("it didn't end")
+      rows = statuses(CommandResult { exit_code, stdout: process.stdout() })
+      expect rows.starts_with("Odd unresolved") and rows.count("stamped") == 100
+    }
   })
 }
