@@ -66,6 +66,7 @@ fn forbidden() -> Answer {
   with Http = edit http { providers.submit(api, `{}`) }
 }
 
+type Position = Int where 0 <= it <= 1  // of one of two providers
 type Concurrency = Int where 1 <= it <= 5
 
 fn account(name: Str, concurrency: Concurrency) -> Limits {
@@ -147,5 +148,76 @@ test "an issuer's invoices go to every provider until it's closed to that issuer
   for row in played.rows.filter(row => row.status is not :stamped | :rejected) {
     reasons = [0, 1].map(provider => played.closing(provider, row.issuer)?.1 else "still open")
     expect row.status is :blocked and row.detail == "a: {reasons[0]}; b: {reasons[1]}"
+  }
+}
+
+// ## Trouble with one document, or with every call
+
+type Useless = has_no_credits | refuses_the_token | forbids_the_issuer | is_unreachable
+
+fn Useless.answer(self) -> Answer {
+  match self {
+    :has_no_credits => panic("it isn't called")
+    :refuses_the_token => :closed("refused the token")
+    :forbids_the_issuer => forbidden()
+    :is_unreachable => :busy("down", 0s)
+  }
+}
+
+fn invoices(month: Int, count: Size) -> List<Document> {
+  List.filled_by(count, number => invoice("{month}-{number + 1}"))
+}
+
+test "wherever one bad document is, the only useful provider stamps the rest in 30 s" (
+  bad: Dozen,
+  useful: Position,
+  other: Useless,
+  concurrency: Concurrency,
+  paces: [Pace; 2],
+) {
+  var accounts = [account("a", concurrency), account("b", concurrency)], ledger = Ledger()
+  if other is :has_no_credits { accounts[1 - useful].credits = 0 }
+  for month in 1..=2 {
+    played = play(invoices(month, 30), accounts, ledger, asked => {
+      if asked.provider != useful { return (other.answer(), paces[0].takes) }
+      if asked.id.folio == "1-{bad}" {
+        (failed(), paces[0].takes)
+      } else {
+        (stamped(), paces[1].takes)
+      }
+    })
+
+    in_time = played.exchanges.count(done => done.answer == stamped() and done.ended_at <= 30s)
+    expect in_time == if month == 1 { 29 } else { 30 }
+    expect played.rows.filter(row => row.status is :unresolved).map(row => row.folio) == ["1-{bad}"]
+    ledger = played.ledger
+  }
+}
+
+test "a dead provider strands a document after its first calls only if the other can't take it" (
+  dead: Position,
+  times_out: Bool,
+  credits: Dozen?,
+  pending: Dozen?,
+  concurrency: Concurrency,
+  pace: Pace,
+) {
+  var accounts = [account("a", concurrency), account("b", concurrency)], ledger = Ledger()
+  if credits is some(few) { accounts[1 - dead].credits = few }
+  for month in 1..=3 {
+    played = play(invoices(month, 30), accounts, ledger, asked => {
+      if asked.provider == dead {
+        return (failed(), if times_out { 30s } else { 1ms })
+      }
+
+      is_pending = pending is some(number) and asked.id.folio == "1-{number}"
+      (if is_pending { :report(:pending) } else { stamped() }, pace.takes * 25)
+    })
+
+    first_calls = if month == 1 { concurrency } else { 0 }
+    stranded =
+      played.exchanges.count(done => done.asked.is_submission and done.asked.provider == dead)
+    expect first_calls <= stranded <= first_calls + if credits is none { 0 } else { 1 }
+    ledger = played.ledger
   }
 }
