@@ -62,14 +62,20 @@ None.
   rejected only once they're settled. A later one that fits may pass it, even if the first then no
   longer fits. A replacement waits for all that's in flight on its invoice, and nothing with a later
   deadline on that invoice passes it.
-- A failing provider gets one document at a time, and none while it doesn't answer lookups. After a
-  401 or 402, or once patience runs out, it gets no more in that run. If only its lookups fail,
-  it gets documents again once those are given up. "Pending" for a submission counts as failing, so
-  a provider that always says so gets about one document every two seconds.
-- A provider that holds a doubt from an earlier run gets no documents until it answers a lookup in
-  this run, even with "pending" or "absent". Others take them meanwhile. If its lookups are all given
-  up unanswered, it counts as failing, and gets what's left one at a time until it gives a verdict.
-  So a run can still strand one more document there, if no other provider has taken it by then.
+- A failing provider gets one document at a time. "Pending" for a submission counts as failing, so a
+  provider that always says so gets about one document every two seconds.
+- A suspect provider's trial waits until one of its lookups has failed, and it has no call under way.
+  If the trial turns out unstamped, there can be another. A provider that holds an earlier run's doubt
+  stops being suspect at any answer to a lookup, even "pending" or "absent".
+- When a document's lookups are given up unanswered, its provider is closed to all if this run sent it
+  and has had no verdict from there since. If only earlier runs' doubts are given up, and it has
+  answered nothing, it counts as failing, and gets what's left one at a time until it gives a verdict.
+- A provider that gives verdicts, but fails the lookups of several documents, only gets what no other
+  can take, until those are given up.
+- Another provider can take a document even if it's busy or resting, or has yet to be asked about an
+  earlier run's doubt. It can't if it's closed to it, has no credit, keeps losing it, has stranded its
+  own trial, or has kept failing for 15 seconds. Only the most urgent document is considered. Of
+  several suspect providers, the one that's failing the fewest lookups is tried first.
 - Verdicts count toward closing a provider to an issuer in the order that the run hears them, even by
   a lookup of an earlier run's doubt. A stamp that comes after the closing doesn't undo it. The
   register gives the first reason that closed it to that issuer, ahead of any that applies to all.

@@ -27,9 +27,12 @@ A 403 to a submission closes the provider to that issuer likewise. A 401 or a 40
 so does failing for longer than its `patience_seconds`. **Many urgent documents that all get a 500 can
 still use up that patience,** and leave the good ones behind them blocked.
 
-A provider that holds a doubt from an earlier run gets no documents until it answers a lookup. If it
-never does, it gets what the others have left, one at a time. To keep those from it too, set its
-`credits` to 0. It's still asked about those that it has.
+A provider is *suspect* if a submission and its lookup have both failed since it last stamped or
+rejected anything, or if it holds a doubt from an earlier run and hasn't yet answered. It then gets one
+document as a *trial*, and only if no other provider can take it. If it stamps or rejects that, it goes
+back to work, so one bad document doesn't hold up the rest. A provider that's failing every call leaves
+its trial unresolved, in each run. To prevent that, set its `credits` to 0. It's still asked about the
+documents that it has.
 
 ## Stamps made elsewhere
 This enters stamps that an earlier system made, or that you found on a provider's website:

@@ -11,6 +11,9 @@ const max_pause = 30s  // between lookups of one document
 // A rejection uses up a folio, and this many of one issuer's in a row may be the provider's fault.
 const max_rejections = 10
 
+// Once a provider has kept failing for this long, no other leaves a document for it.
+const long_trouble = 15s
+
 pub data Limits { name: Text, credits: Int, concurrency: Int, settle: Duration, patience: Duration }
 
 // A submission whose fate isn't known. The provider may act on it until `settles_at`.
@@ -24,7 +27,7 @@ pub type Inquiry {
 fn is_sooner(a: Inquiry, b: Inquiry) -> Bool { a.ask_at < b.ask_at }
 
 // A run of failed submissions, with no stamp or rejection between them.
-data Trouble { since: Duration, rest: Duration = first_pause }
+data Trouble { since: Duration, rest: Duration = first_pause, is_long: Bool = false }
 
 pub type Lane {
   pub readonly limits: Limits,
@@ -34,7 +37,9 @@ pub type Lane {
   rejections: Map<Text, Int> = Map(),               // by issuer, since that issuer's latest stamp
   inquiries: Heap<Inquiry> = Heap(),
   unanswered: Set<Id> = Set(),  // documents whose latest lookup failed
-  is_silent: Bool = false,      // It holds an earlier run's doubt, and hasn't answered a lookup.
+  new_doubts: Set<Id> = Set(),  // documents that it has left in doubt since its latest verdict
+  is_silent: Bool = false,      // It holds an earlier run's doubt, and hasn't answered since.
+  trial: Id? = none,            // the document that it was given while it was suspect
   trouble: Trouble? = none,
   rests_until: Duration = 0s,
 }
@@ -44,9 +49,10 @@ pub type Lane {
     if (old self).is_shunned() { @is_shunned() }
   }
 
-// Whether it's closed or silent, or is failing both its submissions and its lookups.
+// Whether it's closed or silent, or has failed a submission and its lookup since its latest
+// verdict.
 pub spec fn Lane.is_shunned(self) -> Bool {
-  @closed_because is not none or @is_silent or (@trouble is not none and not @unanswered.is_empty())
+  @closed_because is not none or @is_silent or any id in @new_doubts { @unanswered.has(id) }
 }
 
 // How many inquiries about this document, with this time to settle, are waiting to be made.
@@ -91,26 +97,59 @@ pub fn Lane.new(take limits: Limits) -> Lane {
 
 // When the provider can take another document, or none if that depends on an answer.
 pub fn Lane.next_submission_at(self) -> Duration? {
-  claim if @is_shunned() or (@trouble is not none and @calls > 0) { result is none }
-
-  // Each document that a failing provider takes may be stuck there. So it gets one at a time, and
-  // none while it doesn't answer for the ones that it has.
-  max_calls = if @trouble is none { @limits.concurrency } else { 1 }
-  if @closed_because is not none
-      or @is_silent
-      or not @unanswered.is_empty()
-      or @calls >= max_calls {
-    return none
+  claim if @closed_because is not none
+      or (@is_shunned() and (@calls > 0 or @trial is not none))
+      or (@trouble is not none and @calls > 0) {
+    result is none
   }
 
-  @rests_until
+  // Failed lookups alone never stop a provider.
+  claim if not @is_shunned() and @trouble is none and @calls < @limits.concurrency {
+    result == @rests_until
+  }
+
+  if @closed_because is not none { return none }
+
+  // Each document that a failing provider takes may be stuck there, so it gets one at a time. A
+  // suspect one gets just one, as a trial, and not before a lookup has had its chance.
+  has_room = if @is_suspect() {
+    @calls == 0 and @trial is none and not @unanswered.is_empty()
+  } else if @trouble is not none {
+    @calls == 0
+  } else {
+    @calls < @limits.concurrency
+  }
+
+  if has_room { @rests_until } else { none }
 }
+
+// Whether it may be failing every call. Only another document can show if just one is at fault.
+fn Lane.is_suspect(self) -> Bool { @is_silent or @unanswered.has_any(@new_doubts) }
+
+// Whether a document that's on offer to both should be left for the other.
+pub fn Lane.gives_way_to(self, other: Lane) -> Bool {
+  is_last_resort = @is_suspect() or @unanswered.size > 1
+  is_last_resort and other.is_worth_waiting_for() and other.risk() < @risk()
+}
+
+fn Lane.is_worth_waiting_for(self) -> Bool {
+  has_failed_trial = @is_suspect() and @trial is some(id) and @new_doubts.has(id)
+  @closed_because is none and not has_failed_trial and @trouble?.is_long != true
+}
+
+// Orders providers by how likely they are to strand a document. Equals take their trials in turn.
+fn Lane.risk(self) -> (Bool, Int, Bool) { (@is_suspect(), @unanswered.size, @trial is none) }
 
 pub fn Lane.next_lookup_at(self) -> Duration? {
   if @calls < @limits.concurrency { @inquiries.peek()?.ask_at } else { none }
 }
 
-pub fn Lane.start_submission(edit self) { @calls += 1 }
+pub fn Lane.start_submission(edit self, id: Id) {
+  claim if @is_shunned() { @closed_because is not none or @trial == id }
+
+  @calls += 1
+  if @is_suspect() { @trial = id }
+}
 
 pub fn Lane.start_lookup(edit self, now: Duration) -> Inquiry? {
   claim if result is some(inquiry) {
@@ -161,15 +200,15 @@ pub fn Lane.end_submission(edit self, id: Id, answer: Answer, now: Duration) -> 
     :report(:rejected(rejection)) => @note_verdict(id, :rejected(rejection.reason))
     :closed(reason) => {
       @closed_because = reason
-      :unstamped
+      @let_go(id)
     }
     :forbidden => {
       @close_to(id.issuer, "refused the token for this issuer")
-      :unstamped
+      @let_go(id)
     }
     :busy(reason, retry_after) => {
       @note_failure(reason, now, retry_after)
-      :unstamped
+      @let_go(id)
     }
     :report(:pending | :absent) => @doubt(id, "gave no verdict", now)
     :unclear(reason) => @doubt(id, reason, now)
@@ -184,9 +223,9 @@ pub fn Lane.end_lookup(edit self, inquiry: Inquiry, answer: Answer, now: Duratio
     == (answer is :report(:absent) and inquiry.ask_at >= inquiry.settles_at)
   claim follows_verdict(result, answer)
 
-  // A failing provider gets no document after a lookup that it didn't answer, even the last one.
+  // A provider is shunned if it doesn't answer for a new doubt, even at the last lookup.
   claim if old @closed_because is not none
-      or (old @trouble is not none and answer is not :report(_)) {
+      or ((old @new_doubts).has(inquiry.id) and answer is not :report(_)) {
     @is_shunned()
   }
 
@@ -217,14 +256,14 @@ pub fn Lane.end_lookup(edit self, inquiry: Inquiry, answer: Answer, now: Duratio
     :report(:rejected(rejection)) => return @note_verdict(inquiry.id, :rejected(rejection.reason))
     :report(:absent) if is_settled => {
       @rests_until = max(@rests_until, now + first_pause)  // The others get first pick.
-      return :unstamped
+      return @let_go(inquiry.id)
     }
     else => {}
   }
 
   if inquiry.ask_at >= inquiry.settles_at + @limits.patience {
     // One that still stamps stays open, or a single bad lookup would close it in every run.
-    if answer is not :report(_) and @trouble is not none and @closed_because is none {
+    if answer is not :report(_) and @new_doubts.has(inquiry.id) and @closed_because is none {
       @closed_because = "doesn't answer"
     }
 
@@ -253,6 +292,9 @@ pub fn Lane.end_lookup(edit self, inquiry: Inquiry, answer: Answer, now: Duratio
 
 fn Lane.note_verdict(edit self, id: Id, take verdict: Outcome) -> Outcome {
   @trouble = none
+  @new_doubts.clear()
+  @is_silent = false
+  @trial = none
 
   edit in_a_row = @rejections.get_or_insert(id.issuer, 0)
   in_a_row = if verdict is :rejected(_) { in_a_row + 1 } else { 0 }
@@ -267,7 +309,15 @@ fn Lane.close_to(edit self, issuer: Text, reason: Str) {
   if not @closed_to.has(issuer) { @closed_to[issuer] = reason }
 }
 
+// The document isn't stranded here, so if it was a trial, there can be another.
+fn Lane.let_go(edit self, id: Id) -> Outcome {
+  @new_doubts.swap_remove(id)
+  if @trial == id { @trial = none }
+  :unstamped
+}
+
 fn Lane.doubt(edit self, id: Id, reason: Str, now: Duration) -> Outcome? {
+  @new_doubts.add(id)
   @note_failure(reason, now)
   @inquire(id, now)
   none
@@ -277,5 +327,9 @@ fn Lane.note_failure(edit self, reason: Str, now: Duration, retry_after: Duratio
   trouble = @trouble else Trouble { since: now }
   if now + retry_after - trouble.since >= @limits.patience { @closed_because = reason }
   @rests_until = max(@rests_until, now + max(trouble.rest, retry_after))
-  @trouble = Trouble { ..trouble, rest: min(trouble.rest * 2, max_rest) }
+  @trouble = Trouble {
+    ..trouble,
+    rest: min(trouble.rest * 2, max_rest),
+    is_long: now - trouble.since >= long_trouble,
+  }
 }

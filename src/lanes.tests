@@ -7,9 +7,9 @@ fn idle() -> Lane {
 
 fn stamped() -> Answer { :report(:stamped(Stamp { uuid: stamp(1) })) }
 
-fn Lane.submit(edit self, answer: Answer, now: Duration) -> Outcome? {
-  @start_submission()
-  @end_submission(id("A"), answer, now)
+fn Lane.submit(edit self, answer: Answer, now: Duration, folio: Str = "A") -> Outcome? {
+  @start_submission(id(folio))
+  @end_submission(id(folio), answer, now)
 }
 
 fn Lane.look_up(edit self, answer: Answer, asked: Duration, takes: Duration = 0s) -> Outcome? {
@@ -20,9 +20,9 @@ fn Lane.look_up(edit self, answer: Answer, asked: Duration, takes: Duration = 0s
 test "calls stay within the concurrency" {
   var lane = idle()
   lane.inquire(id("B"), 0s)
-  lane.start_submission()
+  lane.start_submission(id("C"))
   expect lane.next_submission_at() == 0s
-  lane.start_submission()
+  lane.start_submission(id("C"))
   expect lane.next_submission_at() is none and lane.next_lookup_at() is none
 }
 
@@ -40,13 +40,57 @@ test "a lookup can show a rejection" {
   expect lane.look_up(:report(:rejected(Rejection { reason: "no" })), 1s) == :rejected("no")
 }
 
-test "a provider that doesn't answer for one document gets no more" {
+// It has failed the submission of each of these, and then its lookup.
+fn suspect(folios: [Str]) -> Lane {
   var lane = idle()
-  expect lane.submit(:unclear("lost"), 0s) is none
-  expect lane.look_up(:unclear("lost"), 1s) is none
+  for folio in folios { expect lane.submit(:unclear("lost"), 0s, folio) is none }
+  for _ in folios { expect lane.look_up(:unclear("lost"), 1s) is none }
+  lane
+}
+
+test "a provider that doesn't answer for one document gets just one more" {
+  var lane = suspect(["A"])
+  expect lane.next_submission_at() == 1s
+  expect lane.submit(:unclear("lost"), 1s, "B") is none
   expect lane.next_submission_at() is none
   expect lane.look_up(stamped(), 2s) == :stamped(stamp(1))
-  expect lane.next_submission_at() == 1s
+  expect lane.next_submission_at() == 3s
+}
+
+test "a trial that's turned away leaves room for another" {
+  var lane = suspect(["A"])
+  expect lane.submit(each(:busy("down", 0s), :forbidden), 1s, "B") == :unstamped
+  expect lane.next_submission_at() is not none
+}
+
+test "giving up on a document closes its provider only if that has given no verdict since" {
+  var lane = suspect(["A"])
+  has_stamped = each(true, false)
+  if has_stamped {
+    _ = lane.submit(stamped(), 68s, "B")
+    _ = lane.submit(each(:busy("down", 0s), :unclear("lost")), 69s, "C")
+  }
+
+  expect lane.look_up(:unclear("lost"), 70s) is none
+  expect (lane.closed_because is none) == has_stamped
+}
+
+test "a provider that stamps gives way to a sound one only if several of its lookups fail" {
+  var one = suspect(["A"]), several = suspect(["A", "B"])
+  expect one.gives_way_to(idle()) and not idle().gives_way_to(one)
+  _ = one.submit(stamped(), 3s, "C")
+  _ = several.submit(stamped(), 3s, "C")
+  expect not one.gives_way_to(idle()) and several.gives_way_to(idle())
+}
+
+test "suspect providers are tried in turn, beginning with the one that fails the fewest lookups" {
+  var first = suspect(["A"])
+  second = suspect(["B"])
+  expect suspect(["C", "D"]).gives_way_to(first) and not second.gives_way_to(first)
+  first.start_submission(id("E"))
+  expect second.gives_way_to(first)
+  _ = first.end_submission(id("E"), :unclear("lost"), 2s)
+  expect not second.gives_way_to(first)
 }
 
 test "an inquiry is given up when patience runs out" {
@@ -62,7 +106,7 @@ test "any answer about an earlier run's doubt lets a provider have documents" {
   lane.inherit(id("A"))
   expect lane.next_submission_at() is none
   _ = lane.look_up(each(stamped(), :report(:pending), :report(:absent)), 1s)
-  lane.start_submission()
+  lane.start_submission(id("C"))
   expect lane.next_submission_at() == 0s
 }
 
@@ -73,10 +117,10 @@ test "with no answer it waits for the last lookup to be given up, and then count
   expect lane.look_up(:unclear("lost"), 70s) is none and lane.next_submission_at() is none
   expect lane.end_lookup(last, :unclear("lost"), 71s) is none and lane.next_submission_at() == 0s
 
-  lane.start_submission()
+  lane.start_submission(id("C"))
   expect lane.next_submission_at() is none
   _ = lane.end_submission(id("C"), stamped(), 72s)
-  lane.start_submission()
+  lane.start_submission(id("C"))
   expect lane.next_submission_at() == 0s
 }
 

@@ -265,10 +265,10 @@ test "a doubt from last month that turns out unstamped gets a row" {
   })
 }
 
-test "a provider that never answers isn't given another document when patience runs out" {
-  with_books([invoice("A"), invoice("B"), invoice("C")], beta: 0, () => {
+test "a provider that never answers gets one trial, and no other document when patience runs out" {
+  with_books([invoice("A"), invoice("B"), invoice("C"), invoice("D")], beta: 0, () => {
     set_peer("alfa", each(:stall, :status(500)))
-    expect run_month() == "A unresolved, B unresolved, C blocked"
+    expect run_month() == "A unresolved, B unresolved, C unresolved, D blocked"
   })
 }
 
@@ -287,7 +287,7 @@ test "reruns strand no more documents at a provider that doesn't answer" {
   })
 }
 
-test "once its lookups are given up, a silent provider gets what's left one at a time" {
+test "a silent provider gets what's left one at a time" {
   with_books([], beta: 0, () => {
     set_peer("alfa", :status(500))
     expect run_new_invoices(1, 1) == "1-0 unresolved"

@@ -54,6 +54,8 @@ data World {
   submissions: List<Submission> = [],
   under_way: List<Exchange> = [],
   silent_since: Map<Size, Duration> = Map(),  // providers that haven't answered for an old doubt
+  have_failed: Set<Size> = Set(),  // providers that have failed a call in this run
+  have_lost: Set<Size> = Set(),  // those whose failed call was a submission, which is in doubt
   old_spellings: List<Text> = [],  // of one folio, which an earlier release sent side by side
 }
 
@@ -94,11 +96,18 @@ fn Exchange.provider(self) -> Size {
   }
 }
 
-// A silent provider gets nothing until patience has run out, and then one call at a time.
+// A silent provider gets one call at a time. Until patience has run out it may strand just one
+// document, after a failed lookup, and none while another provider works and has credits.
 fn World.expect_may_take(self, provider: Size) {
   since = @silent_since.get(provider) else return
-  expect @now >= since + @accounts[provider].settle + @accounts[provider].patience
   expect @under_way.all(exchange => exchange.provider() != provider)
+  if @now >= since + @accounts[provider].settle + @accounts[provider].patience { return }
+
+  expect @have_failed.has(provider) and not @have_lost.has(provider)
+  for other, limits in @accounts {
+    expect @have_failed.has(other)
+      or @submissions.count(sent => sent.provider == other) >= limits.credits
+  }
 }
 
 fn World.receive(edit self, call: Call) {
@@ -193,6 +202,8 @@ fn run_once(
   var run = Scheduler(items, ledger, listed), has_ended = false
   start = world.now
   world.silent_since.clear()
+  world.have_failed.clear()
+  world.have_lost.clear()
   for provider, limits in listed {
     if run.ledger.entries.any(
       (_, entry) => entry.is_in_flight() and entry.provider == limits.name
@@ -215,6 +226,8 @@ fn run_once(
     (which, ending) = meanwhile(edit world, wait) else continue
     (call, answer) = world.end(world.under_way.remove(which), ending)
     if answer is :report(_) { _ = world.silent_since.swap_remove(call.provider) }
+    if answer is not :report(_) { world.have_failed.add(call.provider) }
+    if answer is :unclear(_) and call.request is :submit(_) { world.have_lost.add(call.provider) }
     run.hear(call, answer, world.now - start)
   }
 

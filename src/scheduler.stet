@@ -324,9 +324,28 @@ pub fn Scheduler.is_holding(self, item: Item) -> Bool {
 }
 
 fn Scheduler.next_submission_at(self, provider: Size) -> Duration? {
-  lane = @lanes[provider]
-  has_credit = @ledger.has_credit(lane.limits.name, lane.limits.credits)
-  if has_credit and not @queues[provider].is_empty() { lane.next_submission_at() } else { none }
+  time = try @lanes[provider].next_submission_at()
+  nearest = try @queues[provider].first()
+  if @has_credit(provider) and not @is_left_for_another(nearest, provider) { time } else { none }
+}
+
+fn Scheduler.has_credit(self, provider: Size) -> Bool {
+  limits = @lanes[provider].limits
+  @ledger.has_credit(limits.name, limits.credits)
+}
+
+// Whether this provider gives way to one that can take the item, even if that's busy just now.
+fn Scheduler.is_left_for_another(self, position: Int, provider: Size) -> Bool {
+  for other, lane in @lanes {
+    if @lanes[provider].gives_way_to(lane)
+        and @has_credit(other)
+        and @queues[other].has(position)
+        and not lane.closed_to.has(@items[position].document.issuer) {
+      return true
+    }
+  }
+
+  false
 }
 
 // Takes the provider's most urgent item off all the queues, and returns it if it can be sent. If
@@ -377,7 +396,7 @@ fn Scheduler.begin(edit self, sealed: Sealed, provider: Size) {
   }
 
   @unsaved.push(:began(sealed.terms, limits.name))
-  @lanes[provider].start_submission()
+  @lanes[provider].start_submission(sealed.terms.id)
 }
 
 fn Scheduler.settle(edit self, id: Id, outcome: Outcome) {

@@ -217,7 +217,11 @@ test "a dead provider strands a document after its first calls only if the other
     first_calls = if month == 1 { concurrency } else { 0 }
     stranded =
       played.exchanges.count(done => done.asked.is_submission and done.asked.provider == dead)
-    expect first_calls <= stranded <= first_calls + if credits is none { 0 } else { 1 }
+
+    // Old doubts' lookups can fill its slots until they're given up. It then gets a document as any
+    // failing provider does, before its trial.
+    more = if month > 1 and times_out { 2 } else { 1 }
+    expect first_calls <= stranded <= first_calls + if credits is none { 0 } else { more }
     ledger = played.ledger
   }
 }
