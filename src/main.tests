@@ -26,6 +26,7 @@ data Quirks {
   rejects_all: Bool = false,
   forbidden_issuer: Text? = none,
   failing_folio: Text? = none,
+  stamps_per_second: Int? = none,
 }
 
 shared type Providers {
@@ -34,6 +35,7 @@ shared type Providers {
   bodies: Map<Text, Text> = Map(),
   stamped: Map<Text, Stamped> = Map(),
   bad_lookups: Set<Text> = Set(),
+  submissions: Map<(Text, Int), Int> = Map(),  // by provider and second
 }
 
 Providers is Peers {
@@ -72,6 +74,14 @@ fn Providers.take_submission(
   }
 
   if document.issuer == quirks.forbidden_issuer { return FakeResponse { status: 403 } }
+  if quirks.stamps_per_second is some(limit) {
+    second = Clock.now().seconds()
+    @submissions.increment((provider, second))
+    if @submissions[(provider, second)] > limit {
+      return FakeResponse { status: 429, headers: [("retry-after", "1")] }
+    }
+  }
+
   if folio == quirks.failing_folio { return FakeResponse { status: 500 } }
   if quirks.rejects_all {
     return FakeResponse {
@@ -992,5 +1002,23 @@ test "one bad document doesn't stop a working provider, in this run or the next"
       rows = statuses(CommandResult { exit_code, stdout: process.stdout() })
       expect rows.starts_with("Odd unresolved") and rows.count("stamped") == 100
     }
+  })
+}
+
+test "a rate limit costs little more than the time that it asks for" {
+  with_books(invoices("F", 300), () => {
+    use_providers([quirky("alfa", Quirks { delay_ms: 20, stamps_per_second: 10 }, each(1, 4))])
+    start = Clock.monotonic()
+    expect run_command("books month").exit_code == 0
+    expect 29s <= Clock.monotonic() - start < 45s
+  })
+}
+
+test "a provider that only ever answers 429 runs out of patience" {
+  with_books(invoices("F", 5), () => {
+    use_providers([quirky("alfa", Quirks { stamps_per_second: 0 })])
+    start = Clock.monotonic()
+    expect run_command("books month").stdout.count("blocked,,,alfa: too many requests\n") == 5
+    expect 299s <= Clock.monotonic() - start < 310s
   })
 }
