@@ -225,3 +225,29 @@ test "a dead provider strands a document after its first calls only if the other
     ledger = played.ledger
   }
 }
+
+// ## Rate limits
+
+test "submissions resume just when a 429 says, even if other calls are slow" (
+  per_second: Dozen,
+  seconds_to_wait: Dozen,
+  concurrency: Concurrency,
+  paces: [Pace; 2],
+) {
+  var counts = Map<Int, Int>()
+  too_many = Answer.busy("too many requests", 1s * seconds_to_wait)
+  played = play(invoices(1, 40), [account("a", concurrency)], Ledger(), asked => {
+    counts.increment(asked.at.seconds())
+    if counts[asked.at.seconds()] > per_second { return (too_many, paces[0].takes) }
+    (stamped(), paces[1].takes * 25)
+  })
+
+  expect played.rows.all(row => row.status is :stamped)
+  sent = played.exchanges.map(done => done.asked.at)
+  refused = played.exchanges.filter(done => done.answer == too_many).map(done => done.ended_at)
+  for start in refused {
+    end = start + 1s * seconds_to_wait
+    expect not sent.any(time => start <= time < end)
+    expect sent.has(end) or refused.any(again => start < again <= end)
+  }
+}
