@@ -1,7 +1,9 @@
 # Notes
 
 ## Open questions
-None.
+- **Should a 429 to a lookup put off submissions too?** The ticket doesn't say which calls it means.
+  Here only a submission's `Retry-After` is obeyed, and a lookup's 429 is a failed lookup. Otherwise
+  one document's lookups could again stop a working provider.
 
 ## Rules that must always hold
 1. No document is stamped twice, however its folio is capitalized or padded. It goes to a second
@@ -64,7 +66,10 @@ None.
   deadline on that invoice passes it.
 - A failing provider gets one document at a time. "Pending" for a submission counts as failing, so a
   provider that always says so gets about one document every two seconds.
-- A suspect provider's trial waits until one of its lookups has failed, and it has no call under way.
+- When a `Retry-After` is over, one document goes, and the rest follow its provider's next verdict. It
+  only waits for the calls under way if that provider has left a doubt since its latest verdict. A
+  longer rest that another failure has begun still holds.
+ until one of its lookups has failed, and it has no call under way.
   If the trial turns out unstamped, there can be another. A provider that holds an earlier run's doubt
   stops being suspect at any answer to a lookup, even "pending" or "absent".
 - When a document's lookups are given up unanswered, its provider is closed to all if this run sent it

@@ -34,6 +34,9 @@ back to work, so one bad document doesn't hold up the rest. A provider that's fa
 its trial unresolved, in each run. To prevent that, set its `credits` to 0. It's still asked about the
 documents that it has.
 
+After a 429 with a `Retry-After` of a second or more, submissions resume when it says. That wait counts
+against the provider's patience. After other failures the provider rests for 1 to 8 seconds.
+
 ## Stamps made elsewhere
 This enters stamps that an earlier system made, or that you found on a provider's website:
 

@@ -42,6 +42,7 @@ pub type Lane {
   trial: Id? = none,            // the document that it was given while it was suspect
   trouble: Trouble? = none,
   rests_until: Duration = 0s,
+  has_appointment: Bool = false,  // Its latest failure said when to make the next submission.
 }
   claim every method { @limits == old @limits }
   // Only the end of a call can bring a provider back.
@@ -99,7 +100,9 @@ pub fn Lane.new(take limits: Limits) -> Lane {
 pub fn Lane.next_submission_at(self) -> Duration? {
   claim if @closed_because is not none
       or (@is_shunned() and (@calls > 0 or @trial is not none))
-      or (@trouble is not none and @calls > 0) {
+      or (@trouble is not none
+        and @calls > 0
+        and not (@has_appointment and @new_doubts.is_empty())) {
     result is none
   }
 
@@ -108,16 +111,16 @@ pub fn Lane.next_submission_at(self) -> Duration? {
     result == @rests_until
   }
 
-  if @closed_because is not none { return none }
+  if @closed_because is not none or @calls >= @limits.concurrency { return none }
 
   // Each document that a failing provider takes may be stuck there, so it gets one at a time. A
   // suspect one gets just one, as a trial, and not before a lookup has had its chance.
   has_room = if @is_suspect() {
     @calls == 0 and @trial is none and not @unanswered.is_empty()
   } else if @trouble is not none {
-    @calls == 0
+    @calls == 0 or (@has_appointment and @new_doubts.is_empty())
   } else {
-    @calls < @limits.concurrency
+    true
   }
 
   if has_room { @rests_until } else { none }
@@ -148,6 +151,7 @@ pub fn Lane.start_submission(edit self, id: Id) {
   claim if @is_shunned() { @closed_because is not none or @trial == id }
 
   @calls += 1
+  @has_appointment = false
   if @is_suspect() { @trial = id }
 }
 
@@ -324,12 +328,17 @@ fn Lane.doubt(edit self, id: Id, reason: Str, now: Duration) -> Outcome? {
 }
 
 fn Lane.note_failure(edit self, reason: Str, now: Duration, retry_after: Duration = 0s) {
-  trouble = @trouble else Trouble { since: now }
+  var trouble = @trouble else Trouble { since: now }
   if now + retry_after - trouble.since >= @limits.patience { @closed_because = reason }
-  @rests_until = max(@rests_until, now + max(trouble.rest, retry_after))
-  @trouble = Trouble {
-    ..trouble,
-    rest: min(trouble.rest * 2, max_rest),
-    is_long: now - trouble.since >= long_trouble,
+  trouble.is_long = now - trouble.since >= long_trouble
+
+  @has_appointment = retry_after >= 1s
+  if @has_appointment {
+    @rests_until = max(@rests_until, now + retry_after)
+  } else {
+    @rests_until = max(@rests_until, now + trouble.rest)
+    trouble.rest = min(trouble.rest * 2, max_rest)
   }
+
+  @trouble = trouble
 }

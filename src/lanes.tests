@@ -126,7 +126,8 @@ test "with no answer it waits for the last lookup to be given up, and then count
 
 test "a failing provider rests for longer each time, and is closed in the end" {
   var lane = idle()
-  for (now, retry_after, next) in [(0s, 0s, 1s), (1s, 0s, 3s), (3s, 20s, 23s), (50s, 0s, 58s)] {
+  failures = [(0s, 0s, 1s), (1s, 0s, 3s), (3s, 20s, 23s), (23s, 0s, 27s), (50s, 0s, 58s)]
+  for (now, retry_after, next) in failures {
     expect lane.submit(:busy("down", retry_after), now) == :unstamped
     expect lane.next_submission_at() == next
   }
@@ -135,4 +136,12 @@ test "a failing provider rests for longer each time, and is closed in the end" {
   if has_recovered { _ = lane.submit(stamped(), 58s) }
   _ = lane.submit(:busy("down", 0s), 60s)
   expect (lane.closed_because is none) == has_recovered
+}
+
+test "after a Retry-After just one document goes, until there's a verdict" {
+  var lane = idle()
+  _ = lane.submit(:busy("too many requests", 5s), 0s)
+  expect lane.next_submission_at() == 5s
+  lane.start_submission(id("A"))
+  expect lane.next_submission_at() is none
 }
