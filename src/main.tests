@@ -565,6 +565,30 @@ test "a document with no lines, or with a tax named twice, isn't sent" {
   })
 }
 
+fn untaxed_chair(folio: Str) -> Text {
+  chair(folio).replace(`,"taxes":["iva"]`, "").replace(`"tax":16,"total":116`, `"total":100`)
+}
+
+fn with_field(line: Str, field: Str) -> Text { "{line.trim_suffix(`}`)},{field}\}" }
+
+test "an unknown field isn't blamed on line 1" {
+  with_books([], () => {
+    lines = ["F-1", "F-2", "F-3"].map(folio => untaxed_chair(folio))
+    expect rows_offline([lines[0], lines[1], with_field(lines[2], `"note":1`)]) == [
+      "1,{issuer},F-1,invoice,100.00,{unpaid}",
+      "2,{issuer},F-2,invoice,100.00,{unpaid}",
+      "3,,,,,rejected,,,the name at column 215 isn't allowed here",
+    ]
+
+    discounted = lines[2].replace(`}]`, `,"discount":5}]`)
+    expect rows_offline([with_field(lines[0], `"memo":"x"`), lines[1], "", discounted]) == [
+      "1,,,,,rejected,,,the name at column 215 isn't allowed here",
+      "2,{issuer},F-2,invoice,100.00,{unpaid}",
+      `4,,,,,rejected,,,"""lines[0]"": the name at column 186 isn't allowed here"`,
+    ]
+  })
+}
+
 // ## Recording stamps made elsewhere
 
 const uuid_start = "abcdef00-0000-4000-8000-0000000000"
@@ -695,6 +719,23 @@ test "a stamp from a provider's website settles its doubt, and uses its credit" 
       "1,{issuer},A,invoice,100.00,stamped,alfa,{stamp(77)},",
       "2,{issuer},B,invoice,100.00,blocked,,,alfa: no credits left; beta: no credits left",
     ]
+  })
+}
+
+test "an unknown field in a file of stamps is blamed on its own line" {
+  with_books([], () => {
+    lines = [
+      stamp_line(invoice("F-1", 1160), "01"),
+      stamp_line(credit_note("N-1", "F-1", 100), "02"),
+      with_field(
+        stamp_line(invoice("F-2", 500), "03")
+          .replace("500.00", "500")
+          .replace(`"currency":"MXN",`, ""),
+        `"note":1`,
+      ),
+    ]
+    expect record_lines(lines, exit_code: 1)
+      == ["line 3: the name at column 142 isn't allowed here", "nothing was recorded"]
   })
 }
 
@@ -881,6 +922,32 @@ test "after a uuid is corrected, what was sent keeps its row, and only the new u
     set_peer("alfa", :ok)
     write_file("month", as_lines(notes))
     expect run_month() == "N1 stamped, N2 rejected, N3 stamped"
+  })
+}
+
+test "a credit note whose call never connected is an edit too, once that uuid is corrected" {
+  with_books([], () => {
+    history = [
+      stamp_line(invoice("F-1", 1160), "01"),
+      stamp_line(credit_note("N-1", "F-1", 100), "02"),
+    ]
+    expect record_lines(history) == ["2 recorded, 0 already known"]
+    expect record_lines([correcting(stamp_line(invoice("F-1", 99.99), "01"))], exit_code: 1)
+      == ["line 1: its total is below the 100.00 credited on F-1", "nothing was recorded"]
+
+    note = credit_note("N-2", "F-1", 60)
+    expect rows_offline(
+      [as_lines([note, Document { ..invoice("G-1"), issuer: other_issuer }])],
+      credits: 5,
+    )
+      == [
+        "1,{issuer},N-2,credit_note,60.00,{refused}",
+        "2,{other_issuer},G-1,invoice,100.00,{refused}",
+      ]
+    expect record_lines([correcting(stamp_line(invoice("F-1", 1160), "04"))])
+      == ["1 recorded, 0 already known"]
+    expect rows_offline([as_lines([note, credit_note("N-3", "F-1", 60)])])
+      == ["1,{issuer},N-2,credit_note,60.00,{edited}", "2,{issuer},N-3,credit_note,60.00,{unpaid}"]
   })
 }
 
