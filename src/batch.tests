@@ -39,6 +39,14 @@ test "a damaged line is still accounted for" (position: u16, new_byte: u8) {
     == input.split('\n').filter(part => not part.is_empty()).size
 }
 
+test "no damage to a later line is blamed on line 1" (position: u16, new_byte: u8) {
+  var damaged = json.encode(invoice("A")).into_bytes()
+  damaged[Int(position) % damaged.size] = new_byte
+  for bad in parse(concat(["\n", damaged]), plain_rules()).unreadable {
+    expect not bad.reason.contains("line 1")
+  }
+}
+
 type TaxName = iva | isr | unknown
 
 test "a fault in the lines comes before any in the totals, and names the first tax met again" (
