@@ -64,7 +64,8 @@ pub fn parse(input: [u8], rules: Rules) -> Batch {
     line += 1
     if text.trim().is_empty() { continue }
     document = json.decode_strict<Document>(text) catch e {
-      unreadable.push(Unreadable { line, reason: "{e}", ids: salvage.ids_in(text) })
+      reason = "{e}".replace("line 1: ", "")  // The decoder takes each line for a whole file.
+      unreadable.push(Unreadable { line, reason, ids: salvage.ids_in(text) })
       continue
     }
 
