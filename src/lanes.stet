@@ -45,6 +45,10 @@ pub type Lane {
   has_appointment: Bool = false,  // Its latest failure said when to make the next submission.
 }
   claim every method { @limits == old @limits }
+  claim every method { @keeps_closed(old self) }
+  claim every method except [end_submission, end_lookup, note_verdict, close_to] {
+    identical(@closed_to, old @closed_to) and identical(@rejections, old @rejections)
+  }
   // Only the end of a call can bring a provider back.
   claim every method except [end_submission, end_lookup, note_verdict] {
     if (old self).is_shunned() { @is_shunned() }
@@ -54,6 +58,42 @@ pub type Lane {
 // verdict.
 pub spec fn Lane.is_shunned(self) -> Bool {
   @closed_because is not none or @is_silent or any id in @new_doubts { @unanswered.has(id) }
+}
+
+// Whether it's still closed to each issuer that it was closed to.
+pub spec fn Lane.keeps_closed(self, was: Lane) -> Bool {
+  every issuer: Text {
+    if was.closed_to.has(issuer) { @closed_to.has(issuer) }
+  }
+}
+
+spec fn Lane.rejections_of(self, issuer: Text) -> Int { @rejections.get(issuer) else 0 }
+
+// Whether the answer has counted for or against this issuer, and has left the others as they were.
+pub spec fn Lane.has_counted(
+  self,
+  was: Lane,
+  issuer: Text,
+  answer: Answer,
+  is_submission: Bool,
+) -> Bool {
+  in_a_row = match answer {
+    :report(:stamped(_)) => 0
+    :report(:rejected(_)) => was.rejections_of(issuer) + 1
+    else => was.rejections_of(issuer)
+  }
+
+  is_rejected = answer is :report(:rejected(_))
+  is_forbidden = answer is :forbidden and is_submission
+  closes = is_forbidden or (is_rejected and in_a_row >= 10)
+  @rejections_of(issuer) == in_a_row
+    and @closed_to.has(issuer) == (was.closed_to.has(issuer) or closes)
+    and (if is_rejected or is_forbidden { @closed_because == was.closed_because })
+    and every other: Text {
+      other == issuer
+        or (@closed_to.has(other) == was.closed_to.has(other)
+          and @rejections_of(other) == was.rejections_of(other))
+    }
 }
 
 // How many inquiries about this document, with this time to settle, are waiting to be made.
@@ -89,6 +129,7 @@ pub spec fn follows_verdict(outcome: Outcome?, answer: Answer) -> Bool {
 
 pub fn Lane.new(take limits: Limits) -> Lane {
   claim result.limits == limits and not result.is_shunned()
+  claim result.closed_to.is_empty() and result.rejections.is_empty()
   claim every id: Id {
     every time: Duration { result.waiting(id, time) == 0 }
   }
@@ -189,6 +230,7 @@ pub fn Lane.inherit(edit self, take id: Id) {
 pub fn Lane.end_submission(edit self, id: Id, answer: Answer, now: Duration) -> Outcome? {
   claim (result is some(:unstamped)) == (answer is :busy(_, _) | :closed(_) | :forbidden)
   claim follows_verdict(result, answer)
+  claim @has_counted(old self, id.issuer, answer, is_submission: true)
   claim if (old self).is_shunned() and answer is not :report(_) { @is_shunned() }
 
   // The provider's whole time to settle is counted from the end of the call.
@@ -226,6 +268,7 @@ pub fn Lane.end_lookup(edit self, inquiry: Inquiry, answer: Answer, now: Duratio
   claim (result is some(:unstamped))
     == (answer is :report(:absent) and inquiry.ask_at >= inquiry.settles_at)
   claim follows_verdict(result, answer)
+  claim @has_counted(old self, inquiry.id.issuer, answer, is_submission: false)
 
   // A provider is shunned if it doesn't answer for a new doubt, even at the last lookup.
   claim if old @closed_because is not none
@@ -260,6 +303,7 @@ pub fn Lane.end_lookup(edit self, inquiry: Inquiry, answer: Answer, now: Duratio
     :report(:rejected(rejection)) => return @note_verdict(inquiry.id, :rejected(rejection.reason))
     :report(:absent) if is_settled => {
       @rests_until = max(@rests_until, now + first_pause)  // The others get first pick.
+      @new_doubts.swap_remove(inquiry.id)
       return @let_go(inquiry.id)
     }
     else => {}
@@ -315,7 +359,6 @@ fn Lane.close_to(edit self, issuer: Text, reason: Str) {
 
 // The document isn't stranded here, so if it was a trial, there can be another.
 fn Lane.let_go(edit self, id: Id) -> Outcome {
-  @new_doubts.swap_remove(id)
   if @trial == id { @trial = none }
   :unstamped
 }

@@ -53,6 +53,7 @@ spec fn is_turned_away(sent: web.SendResult) -> Bool {
 
 fn read_submission(sent: web.SendResult, now: Moment) -> Answer {
   claim (result is :busy(_, _) | :closed(_) | :forbidden) == is_turned_away(sent)
+  claim (result is :forbidden) == (sent is :response(refusal) and refusal.status == 403)
 
   match sent {
     :not_sent(_) => :busy(sent.describe(), 0s)

@@ -44,6 +44,7 @@ pub type Scheduler {
     @lanes.size == old @lanes.size
       and every i, lane in @lanes { lane.limits == (old @lanes)[i].limits }
   }
+  claim every method { stay_closed(old @lanes, @lanes) }
   // The register finds all that's in flight by these two lists.
   claim every id, entry in @ledger.entries {
     entry.outcome is not none or @inherited.has(id) or @items.any(item => item.document.id() == id)
@@ -101,6 +102,19 @@ spec fn are_begun(
 spec fn are_sound(calls: [Call], items: [Item], entries: Map<Id, Entry>, now: Moment) -> Bool {
   every call in calls {
     if call.request is :submit(sealed) { is_sound(sealed, items, entries, now) }
+  }
+}
+
+spec fn stay_closed(before: [Lane], after: [Lane]) -> Bool {
+  before.size == after.size and every i, lane in after { lane.keeps_closed(before[i]) }
+}
+
+// Whether no submission is to a provider that's closed to its issuer.
+spec fn are_welcome(calls: [Call], lanes: [Lane]) -> Bool {
+  every call in calls {
+    if call.request is :submit(sealed) {
+      lanes.get(call.provider) is some(lane) and not lane.closed_to.has(sealed.terms.id.issuer)
+    }
   }
 }
 
@@ -199,6 +213,7 @@ pub fn Scheduler.step(edit self, elapsed: Duration, now: Moment) -> Step {
   spec earlier = (old @ledger).entries
   claim are_begun(result.calls, limits, earlier, @ledger.entries)
   claim are_sound(result.calls, @items, @ledger.entries, now)
+  claim are_welcome(result.calls, old @lanes)
   claim before Ledger.begin(_, _, name, prepaid) {
     any lane in old @lanes { lane.limits.name == name and lane.limits.credits == prepaid }
   }
@@ -215,6 +230,7 @@ pub fn Scheduler.step(edit self, elapsed: Duration, now: Moment) -> Step {
   for provider in 0..@lanes.size {
     invariant are_begun(calls, limits, earlier, @ledger.entries)
     invariant are_sound(calls, @items, @ledger.entries, now)
+    invariant are_welcome(calls, old @lanes) and stay_closed(old @lanes, @lanes)
     invariant @unsaved == old @unsaved + beginnings(calls, limits)
     invariant took_lookups(calls, old @lanes, @lanes)
     invariant @lanes.size == limits.size and every i, lane in @lanes { lane.limits == limits[i] }
@@ -225,6 +241,7 @@ pub fn Scheduler.step(edit self, elapsed: Duration, now: Moment) -> Step {
       // Both inner loops repeat the invariants, or the proof takes over a minute.
       invariant are_begun(calls, limits, earlier, @ledger.entries)
       invariant are_sound(calls, @items, @ledger.entries, now)
+      invariant are_welcome(calls, old @lanes) and stay_closed(old @lanes, @lanes)
       invariant @unsaved == old @unsaved + beginnings(calls, limits)
       invariant took_lookups(calls, old @lanes, @lanes)
       invariant @lanes.size == limits.size and every i, lane in @lanes { lane.limits == limits[i] }
@@ -237,6 +254,7 @@ pub fn Scheduler.step(edit self, elapsed: Duration, now: Moment) -> Step {
       // What's begun is in flight, so it can't be begun again in this step.
       invariant are_begun(calls, limits, earlier, @ledger.entries)
       invariant are_sound(calls, @items, @ledger.entries, now)
+      invariant are_welcome(calls, old @lanes) and stay_closed(old @lanes, @lanes)
       invariant @unsaved == old @unsaved + beginnings(calls, limits)
       invariant took_lookups(calls, old @lanes, @lanes)
       invariant @lanes.size == limits.size and every i, lane in @lanes { lane.limits == limits[i] }
@@ -287,6 +305,7 @@ pub fn Scheduler.hear(edit self, call: Call, answer: Answer, elapsed: Duration) 
     }
   }
 
+  claim @lanes[call.provider].has_counted(was, id.issuer, answer, call.request is :submit(_))
   claim every i, other in @lanes { i == call.provider or identical(other, (old @lanes)[i]) }
 
   match call.request {
@@ -352,6 +371,7 @@ fn Scheduler.is_left_for_another(self, position: Int, provider: Size) -> Bool {
 // the provider is closed to its issuer, it stays on offer to the others.
 fn Scheduler.take_nearest(edit self, provider: Size, now: Moment) -> Sealed? {
   claim if result is some(sealed) { is_sound(sealed, @items, @ledger.entries, now) }
+  claim if result is some(sealed) { not @lanes[provider].closed_to.has(sealed.terms.id.issuer) }
   claim identical(@lanes, old @lanes)
 
   position = @queues[provider].pop_first() else panic("the queue has an item")
