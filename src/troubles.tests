@@ -194,6 +194,25 @@ test "wherever one bad document is, the only useful provider stamps the rest in 
   }
 }
 
+test "a provider with one bad document takes over, however long the other's credits last" (
+  credits: Dozen,
+  are_lookups_forbidden: Bool,
+) {
+  month = [Document { ..invoice("Odd", age: 2h), issuer: Customer.second.rfc }] + invoices(1, 20)
+  played = play(
+    month,
+    [account("a", 1), Limits { ..account("b", 1), credits }],
+    Ledger(),
+    asked => {
+      if asked.provider == 1 { return (stamped(), 1m) }
+      if asked.id.folio != "Odd" { return (stamped(), 200ms) }
+      (if are_lookups_forbidden and not asked.is_submission { forbidden() } else { failed() }, 1ms)
+    },
+  )
+
+  expect played.rows.count(row => row.status is :stamped) == 20
+}
+
 test "a dead provider strands a document after its first calls only if the other can't take it" (
   dead: Position,
   times_out: Bool,
