@@ -72,9 +72,9 @@
  until one of its lookups has failed, and it has no call under way.
   If the trial turns out unstamped, there can be another. A provider that holds an earlier run's doubt
   stops being suspect at any answer to a lookup, even "pending" or "absent".
-- When a document's lookups are given up unanswered, its provider is closed to all if this run sent it
-  and has had no verdict from there since. If only earlier runs' doubts are given up, and it has
-  answered nothing, it counts as failing, and gets what's left one at a time until it gives a verdict.
+- When a document's lookups are given up, a suspect provider is closed to all if its trial is in doubt.
+  Otherwise it stays suspect, unless its doubts are all from earlier runs. Once those are all given up,
+  it just counts as failing, and gets what's left one at a time until it gives a verdict.
 - A provider that gives verdicts, but fails the lookups of several documents, only gets what no other
   can take, until those are given up.
 - Another provider can take a document even if it's busy or resting, or has yet to be asked about an

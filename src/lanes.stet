@@ -177,8 +177,11 @@ pub fn Lane.gives_way_to(self, other: Lane) -> Bool {
 }
 
 fn Lane.is_worth_waiting_for(self) -> Bool {
-  has_failed_trial = @is_suspect() and @trial is some(id) and @new_doubts.has(id)
-  @closed_because is none and not has_failed_trial and @trouble?.is_long != true
+  @closed_because is none and not @has_failed_trial() and @trouble?.is_long != true
+}
+
+fn Lane.has_failed_trial(self) -> Bool {
+  @is_suspect() and @trial is some(id) and @new_doubts.has(id)
 }
 
 // Orders providers by how likely they are to strand a document. Equals take their trials in turn.
@@ -310,10 +313,9 @@ pub fn Lane.end_lookup(edit self, inquiry: Inquiry, answer: Answer, now: Duratio
   }
 
   if inquiry.ask_at >= inquiry.settles_at + @limits.patience {
-    // One that still stamps stays open, or a single bad lookup would close it in every run.
-    if answer is not :report(_) and @new_doubts.has(inquiry.id) and @closed_because is none {
-      @closed_because = "doesn't answer"
-    }
+    // It stays suspect, but is only closed after a trial, since one document may be at fault.
+    if answer is not :report(_) and @new_doubts.has(inquiry.id) { @unanswered.add(inquiry.id) }
+    if @has_failed_trial() and @closed_because is none { @closed_because = "doesn't answer" }
 
     // For the same reason, a silent one is tried as a failing one once no lookup is left.
     if @is_silent and @inquiries.is_empty() and @calls == 0 {

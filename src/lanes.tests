@@ -63,16 +63,14 @@ test "a trial that's turned away leaves room for another" {
   expect lane.next_submission_at() is not none
 }
 
-test "giving up on a document closes its provider only if that has given no verdict since" {
+test "giving up on a document closes its provider only if that has failed its trial" {
   var lane = suspect(["A"])
-  has_stamped = each(true, false)
-  if has_stamped {
-    _ = lane.submit(stamped(), 68s, "B")
-    _ = lane.submit(each(:busy("down", 0s), :unclear("lost")), 69s, "C")
-  }
-
-  expect lane.look_up(:unclear("lost"), 70s) is none
-  expect (lane.closed_because is none) == has_stamped
+  lost = Answer.unclear("lost")
+  cases: List<List<Answer>> = [[], [stamped(), :busy("down", 0s)], [stamped(), lost], [lost]]
+  answers = cases[each(0..4)]
+  for number, answer in answers { _ = lane.submit(answer, 50s, "{number}") }
+  expect lane.look_up(lost, 70s) is none
+  expect (lane.closed_because is not none) == (answers == [lost])
 }
 
 test "a provider that stamps gives way to a sound one only if several of its lookups fail" {
