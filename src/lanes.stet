@@ -42,7 +42,7 @@ pub type Lane {
   trial: Id? = none,            // the document that it was given while it was suspect
   trouble: Trouble? = none,
   rests_until: Duration = 0s,
-  has_appointment: Bool = false,  // Its latest failure said when to make the next submission.
+  has_retry_after: Bool = false,  // Its latest failure said when to make the next submission.
 }
   claim every method { @limits == old @limits }
   claim every method { @keeps_closed(old self) }
@@ -54,8 +54,7 @@ pub type Lane {
     if (old self).is_shunned() { @is_shunned() }
   }
 
-// Whether it's closed or silent, or has failed a submission and its lookup since its latest
-// verdict.
+// Whether it's closed or silent, or is failing the lookups of a new doubt.
 pub spec fn Lane.is_shunned(self) -> Bool {
   @closed_because is not none or @is_silent or any id in @new_doubts { @unanswered.has(id) }
 }
@@ -143,7 +142,7 @@ pub fn Lane.next_submission_at(self) -> Duration? {
       or (@is_shunned() and (@calls > 0 or @trial is not none))
       or (@trouble is not none
         and @calls > 0
-        and not (@has_appointment and @new_doubts.is_empty())) {
+        and not (@has_retry_after and @new_doubts.is_empty())) {
     result is none
   }
 
@@ -159,7 +158,7 @@ pub fn Lane.next_submission_at(self) -> Duration? {
   has_room = if @is_suspect() {
     @calls == 0 and @trial is none and not @unanswered.is_empty()
   } else if @trouble is not none {
-    @calls == 0 or (@has_appointment and @new_doubts.is_empty())
+    @calls == 0 or (@has_retry_after and @new_doubts.is_empty())
   } else {
     true
   }
@@ -193,9 +192,10 @@ pub fn Lane.next_lookup_at(self) -> Duration? {
 
 pub fn Lane.start_submission(edit self, id: Id) {
   claim if @is_shunned() { @closed_because is not none or @trial == id }
+  claim not @has_retry_after
 
   @calls += 1
-  @has_appointment = false
+  @has_retry_after = false
   if @is_suspect() { @trial = id }
 }
 
@@ -377,8 +377,8 @@ fn Lane.note_failure(edit self, reason: Str, now: Duration, retry_after: Duratio
   if now + retry_after - trouble.since >= @limits.patience { @closed_because = reason }
   trouble.is_long = now - trouble.since >= long_trouble
 
-  @has_appointment = retry_after >= 1s
-  if @has_appointment {
+  @has_retry_after = retry_after >= 1s
+  if @has_retry_after {
     @rests_until = max(@rests_until, now + retry_after)
   } else {
     @rests_until = max(@rests_until, now + trouble.rest)
