@@ -21,7 +21,8 @@ Once a provider has rejected 10 of one issuer's documents in a run, with no stam
 between them, it's *closed to that issuer* for the rest of the run. Calls under way, lookups and other
 issuers go on. Other providers take that issuer's documents, and what's left is `blocked`.
 **Rejections are final, and each run counts afresh.** At the default `concurrency`, a provider that
-rejects everything can use up 13 of each issuer's folios in every run, so read its reason first.
+rejects every submission can use up 13 of each issuer's folios in every run, so read its reason before
+you run again. It can be more if it says "pending" first, since those documents are already with it.
 
 A 403 to a submission closes the provider to that issuer likewise. A 401 or a 402 closes it to all, and
 so does failing for longer than its `patience_seconds`. **Many urgent documents that all get a 500 can
@@ -168,6 +169,9 @@ way, and prints the register. A second one skips the wait.
   recorded. A record is believed, and is never checked with a provider or the tax authority.
 - Once a folder has a record with no provider, or a correction, releases from before those can't
   open it.
+- A lookup that hangs takes up one of its provider's calls until `timeout_seconds`, and a trial waits
+  for it. A run doesn't end until a bad document's lookups are given up, after `settle_seconds` and
+  `patience_seconds`, though the rest are stamped meanwhile.
 - Canceling a replaced invoice with the tax authority is left to you.
 - A journal that's been cut short opens with only a warning, and what it has lost is sent again.
 - Only the run that settles an earlier month's doubt gives it a row, stamped or not. If that run is
@@ -218,6 +222,12 @@ that was made elsewhere, and has no provider.
 - Each submission is in the journal, with its provider and its hash, before the call is handed to a
   worker. The worker makes that call at most once, and nothing else uses the network.
 
+**Closing a provider to an issuer:**
+- An answer does that if, and only if, it was read as a 403 to that issuer's submission, or as the
+  tenth rejection with no stamp for that issuer between them.
+- It then stays closed, and no further document of that issuer's is scheduled for it.
+- A rejection, or a 403 to a submission, never closes it to another issuer, or to all.
+
 **Recording:**
 - A file is accepted only if each line that isn't blank was read, and the ledger then has its terms
   with its uuid. What's saved is a change for each line that wasn't already known, and nothing else.
@@ -264,16 +274,17 @@ The program stops if either of these checks fails:
   provider's calls go to its own address, with its own token.
 - That a run finishes, and sends all that it can, nearest deadline first, and whose turn it is on an
   invoice. It's only proved that the file's documents are sorted by deadline.
-- That a provider gets no more documents if it fails both submissions and lookups, or hasn't answered
-  for an earlier run's doubt. It's proved that such a provider is marked unavailable, but not that the
-  scheduler heeds the mark.
+- That a suspect provider gets just its trial, and only if no other can take it. It's proved that it's
+  marked unavailable while it has a trial, but not that the scheduler heeds the mark.
+- That other providers take what one is closed to, that one bad document holds up no others, and that
+  submissions resume when a `Retry-After` says.
 
 Generated months are run through the scheduler and the journal, with kills between steps, against
 providers that act as late as they may. Some are edited, respelled, partly recorded or corrected
-between runs, and some are compared with sending one document at a time. The whole program is run
-against fake providers that check the rules at every call, with lost replies, late work, kills, power
-cuts and two runs at once. A script runs it over real sockets. It has never been tried against a real
-provider.
+between runs, and some are compared with sending one document at a time. Others are timed, against
+providers that reject, refuse, fail or limit their rate. The whole program is run against fake
+providers that check the rules at every call, with lost replies, late work, kills, power cuts and two
+runs at once. A script runs it over real sockets. It has never been tried against a real provider.
 
 A month of 300,000 documents took a minute against the stand-ins, with a kill partway. Running it
 again took 2.4 s and 420 MB. Recording a million stamps took 4 s and 1.5 GB, and correcting them all
