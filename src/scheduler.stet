@@ -262,6 +262,13 @@ pub fn Scheduler.step(edit self, elapsed: Duration, now: Moment) -> Step {
 
       sealed = @take_nearest(provider, now) else continue
       @begin(sealed, provider)
+
+      // This is its first submission in this step. Without these the proof is a long search.
+      prove every call in calls {
+        call.request is not :submit(_) or call.request.id() != sealed.terms.id
+      }
+
+      prove submissions(calls, sealed.terms.id) == 0 and is_unsent(earlier, sealed.terms)
       calls.push(Call { provider, request: :submit(sealed) })
     }
   }
