@@ -69,7 +69,7 @@
 - When a `Retry-After` is over, one document goes, and the rest follow its provider's next verdict. It
   only waits for the calls under way if that provider has left a doubt since its latest verdict. A
   longer rest that another failure has begun still holds.
- until one of its lookups has failed, and it has no call under way.
+- A suspect provider's trial waits until one of its lookups has failed, and it has no call under way.
   If the trial turns out unstamped, there can be another. A provider that holds an earlier run's doubt
   stops being suspect at any answer to a lookup, even "pending" or "absent".
 - When a document's lookups are given up, a suspect provider is closed to all if its trial is in doubt.

@@ -26,7 +26,8 @@ you run again. It can be more if it says "pending" first, since those documents 
 
 A 403 to a submission closes the provider to that issuer likewise. A 401 or a 402 closes it to all, and
 so does failing for longer than its `patience_seconds`. **Many urgent documents that all get a 500 can
-still use up that patience,** and leave the good ones behind them blocked.
+still use up that patience,** and leave the good ones behind them blocked. If their lookups fail too,
+it only takes one more in a row than the provider's `concurrency`, or a bad one as its trial (below).
 
 A provider is *suspect* if a submission and its lookup have both failed since it last stamped or
 rejected anything, or if it holds a doubt from an earlier run and hasn't yet answered. It then gets one
