@@ -1,18 +1,16 @@
 // One provider's share of a run: when it may be called, and which documents it still has to answer
 // for. Times are measured from the start of the run, by a clock that can't be set.
 import ./documents { Id }
+import ./health { Health }
 import ./ledger { Outcome }
 import ./providers { Answer }
 
+// The pause between lookups of one document doubles from the first of these to the second.
 const first_pause = 1s
-const max_rest = 8s    // between submissions to a provider that's failing
-const max_pause = 30s  // between lookups of one document
+const max_pause = 30s
 
 // A rejection uses up a folio, and this many of one issuer's in a row may be the provider's fault.
 const max_rejections = 10
-
-// Once a provider has kept failing for this long, no other leaves a document for it.
-const long_trouble = 15s
 
 pub data Limits { name: Text, credits: Int, concurrency: Int, settle: Duration, patience: Duration }
 
@@ -26,23 +24,22 @@ pub type Inquiry {
 
 fn is_sooner(a: Inquiry, b: Inquiry) -> Bool { a.ask_at < b.ask_at }
 
-// A run of failed submissions, with no stamp or rejection between them.
-data Trouble { since: Duration, rest: Duration = first_pause, is_long: Bool = false }
+// Whether it was asked after the provider's last chance to act.
+fn Inquiry.is_settled(self) -> Bool { @ask_at >= @settles_at }
+
+// The next lookup, which doesn't wait past the first moment when "absent" could be believed.
+fn Inquiry.repeated(self, now: Duration) -> Inquiry {
+  ask_at = if @is_settled() { now + @pause } else { min(now + @pause, @settles_at) }
+  Inquiry { ..self, ask_at, pause: min(@pause * 2, max_pause) }
+}
 
 pub type Lane {
   pub readonly limits: Limits,
   pub readonly calls: Int = 0,
-  pub readonly closed_because: Text? = none,        // It gets no more documents in this run.
+  pub readonly health: Health = Health(),
   pub readonly closed_to: Map<Text, Text> = Map(),  // issuers that it gets no more of, and why
   rejections: Map<Text, Int> = Map(),               // by issuer, since that issuer's latest stamp
   inquiries: Heap<Inquiry> = Heap(),
-  unanswered: Set<Id> = Set(),  // documents whose latest lookup failed
-  new_doubts: Set<Id> = Set(),  // documents that it has left in doubt since its latest verdict
-  is_silent: Bool = false,      // It holds an earlier run's doubt, and hasn't answered since.
-  trial: Id? = none,            // the document that it was given while it was suspect
-  trouble: Trouble? = none,
-  rests_until: Duration = 0s,
-  has_retry_after: Bool = false,  // Its latest failure said when to make the next submission.
 }
   claim every method { @limits == old @limits }
   claim every method { @keeps_closed(old self) }
@@ -50,14 +47,9 @@ pub type Lane {
     identical(@closed_to, old @closed_to) and identical(@rejections, old @rejections)
   }
   // Only the end of a call can bring a provider back.
-  claim every method except [end_submission, end_lookup, note_verdict] {
-    if (old self).is_shunned() { @is_shunned() }
+  claim every method except [end_submission, end_lookup, follow_up, note_verdict] {
+    if (old @health).is_closed_or_suspect() { @health.is_closed_or_suspect() }
   }
-
-// Whether it's closed or silent, or is failing the lookups of a new doubt.
-pub spec fn Lane.is_shunned(self) -> Bool {
-  @closed_because is not none or @is_silent or any id in @new_doubts { @unanswered.has(id) }
-}
 
 // Whether it's still closed to each issuer that it was closed to.
 pub spec fn Lane.keeps_closed(self, was: Lane) -> Bool {
@@ -87,7 +79,7 @@ pub spec fn Lane.has_counted(
   closes = is_forbidden or (is_rejected and in_a_row >= 10)
   @rejections_of(issuer) == in_a_row
     and @closed_to.has(issuer) == (was.closed_to.has(issuer) or closes)
-    and (if is_rejected or is_forbidden { @closed_because == was.closed_because })
+    and (if is_rejected or is_forbidden { @health.closed_because == was.health.closed_because })
     and every other: Text {
       other == issuer
         or (@closed_to.has(other) == was.closed_to.has(other)
@@ -127,7 +119,7 @@ pub spec fn follows_verdict(outcome: Outcome?, answer: Answer) -> Bool {
 }
 
 pub fn Lane.new(take limits: Limits) -> Lane {
-  claim result.limits == limits and not result.is_shunned()
+  claim result.limits == limits and not result.health.is_closed_or_suspect()
   claim result.closed_to.is_empty() and result.rejections.is_empty()
   claim every id: Id {
     every time: Duration { result.waiting(id, time) == 0 }
@@ -138,65 +130,38 @@ pub fn Lane.new(take limits: Limits) -> Lane {
 
 // When the provider can take another document, or none if that depends on an answer.
 pub fn Lane.next_submission_at(self) -> Duration? {
-  claim if @closed_because is not none
-      or (@is_shunned() and (@calls > 0 or @trial is not none))
-      or (@trouble is not none
+  claim if @health.closed_because is not none
+      or (@health.is_closed_or_suspect() and (@calls > 0 or @health.trial is not none))
+      or (@health.trouble is some(trouble)
         and @calls > 0
-        and not (@has_retry_after and @new_doubts.is_empty())) {
+        and not (trouble.has_retry_after and @health.new_doubts.is_empty())) {
     result is none
   }
 
   // Failed lookups alone never stop a provider.
-  claim if not @is_shunned() and @trouble is none and @calls < @limits.concurrency {
-    result == @rests_until
+  claim if not @health.is_closed_or_suspect()
+      and @health.trouble is none
+      and @calls < @limits.concurrency {
+    result == @health.rests_until
   }
 
-  if @closed_because is not none or @calls >= @limits.concurrency { return none }
-
-  // Each document that a failing provider takes may be stuck there, so it gets one at a time. A
-  // suspect one gets just one, as a trial, and not before a lookup has had its chance.
-  has_room = if @is_suspect() {
-    @calls == 0 and @trial is none and not @unanswered.is_empty()
-  } else if @trouble is not none {
-    @calls == 0 or (@has_retry_after and @new_doubts.is_empty())
-  } else {
-    true
-  }
-
-  if has_room { @rests_until } else { none }
+  has_room = @calls < @limits.concurrency and @health.has_room(is_idle: @calls == 0)
+  if has_room { @health.rests_until } else { none }
 }
-
-// Whether it may be failing every call. Only another document can show if just one is at fault.
-fn Lane.is_suspect(self) -> Bool { @is_silent or @unanswered.has_any(@new_doubts) }
-
-// Whether a document that's on offer to both should be left for the other.
-pub fn Lane.gives_way_to(self, other: Lane) -> Bool {
-  is_last_resort = @is_suspect() or @unanswered.size > 1
-  is_last_resort and other.is_worth_waiting_for() and other.risk() < @risk()
-}
-
-fn Lane.is_worth_waiting_for(self) -> Bool {
-  @closed_because is none and not @has_failed_trial() and @trouble?.is_long != true
-}
-
-fn Lane.has_failed_trial(self) -> Bool {
-  @is_suspect() and @trial is some(id) and @new_doubts.has(id)
-}
-
-// Orders providers by how likely they are to strand a document. Equals take their trials in turn.
-fn Lane.risk(self) -> (Bool, Int, Bool) { (@is_suspect(), @unanswered.size, @trial is none) }
 
 pub fn Lane.next_lookup_at(self) -> Duration? {
   if @calls < @limits.concurrency { @inquiries.peek()?.ask_at } else { none }
 }
 
 pub fn Lane.start_submission(edit self, id: Id) {
-  claim if @is_shunned() { @closed_because is not none or @trial == id }
-  claim not @has_retry_after
+  claim if @health.is_closed_or_suspect() {
+    @health.closed_because is not none or @health.trial == id
+  }
+
+  claim @health.trouble?.has_retry_after != true
 
   @calls += 1
-  @has_retry_after = false
-  if @is_suspect() { @trial = id }
+  @health.note_submission(id)
 }
 
 pub fn Lane.start_lookup(edit self, now: Duration) -> Inquiry? {
@@ -223,10 +188,10 @@ pub fn Lane.inquire(edit self, take id: Id, now: Duration) {
 // Takes on a doubt from an earlier run. That may have sent the document an instant ago, so the
 // whole time to settle starts again.
 pub fn Lane.inherit(edit self, take id: Id) {
-  claim @has_one_more(old self, id, @limits.settle) and @is_shunned()
+  claim @has_one_more(old self, id, @limits.settle) and @health.is_closed_or_suspect()
 
   @inquire(id, 0s)
-  @is_silent = true
+  @health.note_old_doubt()
 }
 
 // Returns the submission's outcome, or starts an inquiry if the answer doesn't show it.
@@ -234,7 +199,9 @@ pub fn Lane.end_submission(edit self, id: Id, answer: Answer, now: Duration) -> 
   claim (result is some(:unstamped)) == (answer is :busy(_, _) | :closed(_) | :forbidden)
   claim follows_verdict(result, answer)
   claim @has_counted(old self, id.issuer, answer, is_submission: true)
-  claim if (old self).is_shunned() and answer is not :report(_) { @is_shunned() }
+  claim if (old @health).is_closed_or_suspect() and answer is not :report(_) {
+    @health.is_closed_or_suspect()
+  }
 
   // The provider's whole time to settle is counted from the end of the call.
   claim if result is none {
@@ -248,16 +215,16 @@ pub fn Lane.end_submission(edit self, id: Id, answer: Answer, now: Duration) -> 
     :report(:stamped(stamp)) => @note_verdict(id, :stamped(stamp.uuid))
     :report(:rejected(rejection)) => @note_verdict(id, :rejected(rejection.reason))
     :closed(reason) => {
-      @closed_because = reason
-      @let_go(id)
+      @health.close(reason)
+      @turn_away(id)
     }
     :forbidden => {
       @close_to(id.issuer, "refused the token for this issuer")
-      @let_go(id)
+      @turn_away(id)
     }
     :busy(reason, retry_after) => {
-      @note_failure(reason, now, retry_after)
-      @let_go(id)
+      @health.note_failure(reason, now, @limits.patience, retry_after)
+      @turn_away(id)
     }
     :report(:pending | :absent) => @doubt(id, "gave no verdict", now)
     :unclear(reason) => @doubt(id, reason, now)
@@ -273,20 +240,20 @@ pub fn Lane.end_lookup(edit self, inquiry: Inquiry, answer: Answer, now: Duratio
   claim follows_verdict(result, answer)
   claim @has_counted(old self, inquiry.id.issuer, answer, is_submission: false)
 
-  // A provider is shunned if it doesn't answer for a new doubt, even at the last lookup.
-  claim if old @closed_because is not none
-      or ((old @new_doubts).has(inquiry.id) and answer is not :report(_)) {
-    @is_shunned()
+  // A provider is suspect if it doesn't answer for a new doubt, even at the last lookup.
+  claim if old @health.closed_because is not none
+      or ((old @health.new_doubts).has(inquiry.id) and answer is not :report(_)) {
+    @health.is_closed_or_suspect()
   }
 
   // A silent one stays so until it answers, or else counts as failing once no lookup is left.
   claim if answer is :report(_) {
-    not @is_silent
-  } else if old @is_silent {
+    not @health.is_silent
+  } else if old @health.is_silent {
     if @inquiries.is_empty() and @calls == 0 {
-      not @is_silent and @trouble is not none
+      not @health.is_silent and @health.trouble is not none
     } else {
-      @is_silent
+      @health.is_silent
     }
   }
 
@@ -298,53 +265,38 @@ pub fn Lane.end_lookup(edit self, inquiry: Inquiry, answer: Answer, now: Duratio
   }
 
   @calls -= 1
-  @unanswered.swap_remove(inquiry.id)
-  if answer is :report(_) { @is_silent = false }
-  is_settled = inquiry.ask_at >= inquiry.settles_at
-  match answer {
-    :report(:stamped(stamp)) => return @note_verdict(inquiry.id, :stamped(stamp.uuid))
-    :report(:rejected(rejection)) => return @note_verdict(inquiry.id, :rejected(rejection.reason))
-    :report(:absent) if is_settled => {
-      @rests_until = max(@rests_until, now + first_pause)  // The others get first pick.
-      @new_doubts.swap_remove(inquiry.id)
-      return @let_go(inquiry.id)
-    }
-    else => {}
-  }
-
-  if inquiry.ask_at >= inquiry.settles_at + @limits.patience {
-    // It stays suspect, but is only closed after a trial, since one document may be at fault.
-    if answer is not :report(_) and @new_doubts.has(inquiry.id) { @unanswered.add(inquiry.id) }
-    if @has_failed_trial() and @closed_because is none { @closed_because = "doesn't answer" }
-
-    // For the same reason, a silent one is tried as a failing one once no lookup is left.
-    if @is_silent and @inquiries.is_empty() and @calls == 0 {
-      @is_silent = false
-      @trouble = Trouble { since: now }
-    }
-
-    return none
-  }
-
-  if answer is not :report(_) { @unanswered.add(inquiry.id) }
-  ask_at = if is_settled {
-    now + inquiry.pause
+  id = inquiry.id
+  if answer is :report(_) {
+    @health.note_answered_lookup(id)
   } else {
-    min(now + inquiry.pause, inquiry.settles_at)
+    @health.note_failed_lookup(id)
   }
 
-  @inquiries.push(
-    Inquiry { ..inquiry, ask_at, pause: min(inquiry.pause * 2, max_pause) },
-    is_sooner,
-  )
-  none
+  match answer {
+    :report(:stamped(stamp)) => @note_verdict(id, :stamped(stamp.uuid))
+    :report(:rejected(rejection)) => @note_verdict(id, :rejected(rejection.reason))
+    :report(:absent) if inquiry.is_settled() => {
+      @health.note_loss(id, now)
+      :unstamped
+    }
+    else => {
+      @follow_up(inquiry, now)
+      none
+    }
+  }
+}
+
+// Plans the next lookup of a document that's still in doubt, unless patience has run out.
+fn Lane.follow_up(edit self, inquiry: Inquiry, now: Duration) {
+  if inquiry.ask_at < inquiry.settles_at + @limits.patience {
+    @inquiries.push(inquiry.repeated(now), is_sooner)
+  } else {
+    @health.note_given_up(inquiry.id, now, is_last_inquiry: @inquiries.is_empty() and @calls == 0)
+  }
 }
 
 fn Lane.note_verdict(edit self, id: Id, take verdict: Outcome) -> Outcome {
-  @trouble = none
-  @new_doubts.clear()
-  @is_silent = false
-  @trial = none
+  @health.note_verdict()
 
   edit in_a_row = @rejections.get_or_insert(id.issuer, 0)
   in_a_row = if verdict is :rejected(_) { in_a_row + 1 } else { 0 }
@@ -359,31 +311,14 @@ fn Lane.close_to(edit self, issuer: Text, reason: Str) {
   if not @closed_to.has(issuer) { @closed_to[issuer] = reason }
 }
 
-// The document isn't stranded here, so if it was a trial, there can be another.
-fn Lane.let_go(edit self, id: Id) -> Outcome {
-  if @trial == id { @trial = none }
+fn Lane.turn_away(edit self, id: Id) -> Outcome {
+  @health.note_unstamped(id)
   :unstamped
 }
 
 fn Lane.doubt(edit self, id: Id, reason: Str, now: Duration) -> Outcome? {
-  @new_doubts.add(id)
-  @note_failure(reason, now)
+  @health.note_doubt(id)
+  @health.note_failure(reason, now, @limits.patience)
   @inquire(id, now)
   none
-}
-
-fn Lane.note_failure(edit self, reason: Str, now: Duration, retry_after: Duration = 0s) {
-  var trouble = @trouble else Trouble { since: now }
-  if now + retry_after - trouble.since >= @limits.patience { @closed_because = reason }
-  trouble.is_long = now - trouble.since >= long_trouble
-
-  @has_retry_after = retry_after >= 1s
-  if @has_retry_after {
-    @rests_until = max(@rests_until, now + retry_after)
-  } else {
-    @rests_until = max(@rests_until, now + trouble.rest)
-    trouble.rest = min(trouble.rest * 2, max_rest)
-  }
-
-  @trouble = trouble
 }

@@ -17,6 +17,8 @@ fn Lane.look_up(edit self, answer: Answer, asked: Duration, takes: Duration = 0s
   @end_lookup(inquiry, answer, asked + takes)
 }
 
+fn Lane.gives_way_to(self, other: Lane) -> Bool { @health.gives_way_to(other.health) }
+
 test "calls stay within the concurrency" {
   var lane = idle()
   lane.inquire(id("B"), 0s)
@@ -70,7 +72,7 @@ test "giving up on a document closes its provider only if that has failed its tr
   answers = cases[each(0..4)]
   for number, answer in answers { _ = lane.submit(answer, 50s, "{number}") }
   expect lane.look_up(lost, 70s) is none
-  expect (lane.closed_because is not none) == (answers == [lost])
+  expect (lane.health.closed_because is not none) == (answers == [lost])
 }
 
 test "a provider that stamps gives way to a sound one only if several of its lookups fail" {
@@ -133,7 +135,7 @@ test "a failing provider rests for longer each time, and is closed in the end" {
   has_recovered = each(true, false)
   if has_recovered { _ = lane.submit(stamped(), 58s) }
   _ = lane.submit(:busy("down", 0s), 60s)
-  expect (lane.closed_because is none) == has_recovered
+  expect (lane.health.closed_because is none) == has_recovered
 }
 
 test "after a Retry-After just one document goes, until there's a verdict" {

@@ -275,7 +275,7 @@ fn why_not_taken(item: Item, run: Scheduler) -> Text {
   reasons = run.lanes.map(lane => {
     has_credit = run.ledger.has_credit(lane.limits.name, lane.limits.credits)
     reason = lane.closed_to.get(item.document.issuer)
-      else lane.closed_because
+      else lane.health.closed_because
       else if has_credit { "kept losing it" } else { "no credits left" }
     "{lane.limits.name}: {reason}"
   })

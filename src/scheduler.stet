@@ -162,7 +162,7 @@ pub fn Scheduler.new(items: [Item], take ledger: Ledger, providers: [Limits]) ->
 
   // A provider starts with no documents just if it holds a doubt.
   claim every lane in result.lanes {
-    lane.is_shunned() == any id, _ in result.ledger.entries {
+    lane.health.is_closed_or_suspect() == any id, _ in result.ledger.entries {
       is_in_flight_at(result.ledger.entries, id, lane.limits.name)
     }
   }
@@ -190,7 +190,8 @@ fn lane_with_doubts(limits: Limits, entries: Map<Id, Entry>) -> Lane {
     }
   }
 
-  claim result.is_shunned() == any id, _ in entries { is_in_flight_at(entries, id, limits.name) }
+  claim result.health.is_closed_or_suspect()
+    == any id, _ in entries { is_in_flight_at(entries, id, limits.name) }
 
   var lane = Lane(limits)
   for id, entry in entries {
@@ -363,7 +364,7 @@ fn Scheduler.has_credit(self, provider: Size) -> Bool {
 // Whether this provider gives way to one that can take the item, even if that's busy just now.
 fn Scheduler.is_left_for_another(self, position: Int, provider: Size) -> Bool {
   for other, lane in @lanes {
-    if @lanes[provider].gives_way_to(lane)
+    if @lanes[provider].health.gives_way_to(lane.health)
         and @has_credit(other)
         and @queues[other].has(position)
         and not lane.closed_to.has(@items[position].document.issuer) {
