@@ -1,11 +1,8 @@
-import ./providers { Rejection, Stamp }
-import ./samples { id, stamp }
+import ./samples { id, rejected, stamp, stamped }
 
 fn idle() -> Lane {
   Lane(Limits { name: "alfa", credits: 9, concurrency: 2, settle: 10s, patience: 1m })
 }
-
-fn stamped() -> Answer { :report(:stamped(Stamp { uuid: stamp(1) })) }
 
 fn Lane.submit(edit self, answer: Answer, now: Duration, folio: Str = "A") -> Outcome? {
   @start_submission(id(folio))
@@ -39,7 +36,7 @@ test "absent is believed only if it's asked late enough" {
 test "a lookup can show a rejection" {
   var lane = idle()
   expect lane.submit(:unclear("lost"), 0s) is none
-  expect lane.look_up(:report(:rejected(Rejection { reason: "no" })), 1s) == :rejected("no")
+  expect lane.look_up(rejected(), 1s) == :rejected("no")
 }
 
 // It has failed the submission of each of these, and then its lookup.

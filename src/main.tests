@@ -10,7 +10,8 @@ import server/scenarios {
 }
 import ./documents { Document }
 import ./samples {
-  as_lines, as_stamps, correcting, credit_note, invoice, issuer, replacement, stamp,
+  Drafts, as_lines, as_stamps, correcting, credit_note, drafted_month, invoice, invoices, issuer,
+  other_issuer, replacement, stamp,
 }
 
 with scenarios
@@ -234,7 +235,7 @@ test "a later month's credit notes count the earlier ones" {
 }
 
 test "slow providers are called at the same time" {
-  with_books(List.filled_by(8, i => invoice("{i}")), () => {
+  with_books(invoices("F", 8), () => {
     for name in ["alfa", "beta"] { set_peer(name, :slow(3s)) }
     start = Clock.monotonic()
     expect run_command("books month").exit_code == 0
@@ -283,7 +284,7 @@ test "a provider that never answers gets one trial, and no other document when p
 }
 
 fn run_new_invoices(month: Int, count: Int) -> Text {
-  write_file("month", as_lines(List.filled_by(count, number => invoice("{month}-{number}"))))
+  write_file("month", as_lines(invoices("{month}", count)))
   run_month()
 }
 
@@ -300,19 +301,19 @@ test "reruns strand no more documents at a provider that doesn't answer" {
 test "a silent provider gets what's left one at a time" {
   with_books([], beta: 0, () => {
     set_peer("alfa", :status(500))
-    expect run_new_invoices(1, 1) == "1-0 unresolved"
-    expect run_new_invoices(2, 3) == "2-0 unresolved, 2-1 blocked, 2-2 blocked, 1-0 unresolved"
+    expect run_new_invoices(1, 1) == "1-1 unresolved"
+    expect run_new_invoices(2, 3) == "2-1 unresolved, 2-2 blocked, 2-3 blocked, 1-1 unresolved"
   })
 }
 
 test "one bad lookup doesn't shut a provider out" {
   with_books([], beta: 0, () => {
     set_peer("alfa", :status(500))
-    expect run_new_invoices(1, 1) == "1-0 unresolved"
+    expect run_new_invoices(1, 1) == "1-1 unresolved"
 
     set_peer("alfa", :ok)
-    Peers.fail_lookups_of("1-0")
-    expect run_new_invoices(2, 3) == "2-0 stamped, 2-1 stamped, 2-2 stamped, 1-0 unresolved"
+    Peers.fail_lookups_of("1-1")
+    expect run_new_invoices(2, 3) == "2-1 stamped, 2-2 stamped, 2-3 stamped, 1-1 unresolved"
   })
 }
 
@@ -403,16 +404,8 @@ test "a signal lets the calls under way finish, and a second doesn't" {
   })
 }
 
-type Few = Int where 0 <= it <= 3
-type Drafts = List<(documents.Kind, Few, Few, Few)> where it.size <= 12
-
 test "any month comes to rest after flaky providers recover" (drafts: Drafts) {
-  var month: List<Document> = [invoice("0", 3)]
-  for (kind, cited, pesos, hours) in drafts {
-    plain = invoice("{month.size}", documents.Amount.units(pesos * 100), 1h * hours)
-    month.push(if kind is :invoice { plain } else { Document { ..plain, kind, cites: "{cited}" } })
-  }
-
+  month = drafted_month(drafts)
   with_books(month, alfa: 3, () => {
     for name in ["alfa", "beta"] { set_peer(name, :flaky(40), optional: true) }
     _ = run_month()
@@ -1001,10 +994,6 @@ fn quirky(name: Str, quirks: Quirks, concurrency: Int = 4) -> Text {
 
 fn use_providers(all: [Text]) { write_file("books/providers.json", provider_list(all)) }
 
-fn invoices(series: Str, count: Size, age: Duration = 1h) -> List<Document> {
-  List.filled_by(count, number => invoice("{series}-{number}", age: age))
-}
-
 test "a provider that rejects everything uses up 13 folios at most" {
   with_books(invoices("F", 1000), () => {
     use_providers([
@@ -1027,8 +1016,6 @@ test "what it would have rejected next is blocked, and each run counts afresh" {
     }
   })
 }
-
-const other_issuer = "BBB010101BBB"
 
 // Four urgent invoices of one issuer, and 100 of another.
 fn two_customers() -> List<Document> {

@@ -1,16 +1,11 @@
 import sim
-import ./batch { Item }
 import ./documents { Amount, Document, Kind }
 import ./ledger { Outcome }
-import ./samples { as_stamps, correcting, credit_note, id, invoice, morning, replacement, stamp }
-import ./standing { standing_of }
-
-fn Ledger.send(edit self, document: Document, outcome: Outcome?) {
-  item = Item { line: 1, document, deadline: morning(), fault: none }
-  :ready(sealed) = standing_of(item, self, morning()) else panic("it's ready")
-  @begin(sealed.terms, "alfa", 99)
-  if outcome is some(known) { @settle(document.id(), known) }
+import ./samples {
+  as_stamps, correcting, credit_note, id, invoice, item_of, morning, replacement, send,
+  send_spelling, stamp,
 }
+import ./standing { standing_of }
 
 // `corrections` are positions in `lines`.
 fn report_on(edit ledger: Ledger, lines: [(Document, Int)], corrections: [Int] = []) -> Text {
@@ -22,8 +17,8 @@ fn report_on(edit ledger: Ledger, lines: [(Document, Int)], corrections: [Int] =
 // It has A, of 100 pesos, with stamp 1, and the credit note N of 60 on it, which is unresolved.
 fn with_doubt() -> Ledger {
   var ledger = Ledger()
-  ledger.send(invoice("A"), :stamped(stamp(1)))
-  ledger.send(credit_note("N", "A", 60), none)
+  send(edit ledger, invoice("A"), :stamped(stamp(1)))
+  send(edit ledger, credit_note("N", "A", 60), none)
   ledger
 }
 
@@ -87,10 +82,9 @@ test "a chain of replacements can be written backwards, and carries its credit n
 }
 
 test "each of an earlier release's spellings can be settled or known" {
-  var ledger = Ledger(), alone = Ledger()
-  ledger.send(invoice("A"), :stamped(stamp(1)))
-  alone.send(invoice("a"), none)
-  ledger.restore(alone.entries[id("a")].terms, "alfa")
+  var ledger = Ledger()
+  send(edit ledger, invoice("A"), :stamped(stamp(1)))
+  send_spelling(edit ledger, "a", none)
   expect report_on(edit ledger, [(invoice("A"), 1)]) == "0 recorded, 1 already known"
   expect report_on(edit ledger, [(invoice("a"), 2)]) == "1 recorded, 0 already known"
 }
@@ -108,7 +102,7 @@ test "a record may keep its uuid, whatever else has it" {
     == "line 2: its uuid belongs to another document; nothing was recorded"
 
   ledger = with_records()
-  ledger.send(invoice("C"), :stamped(stamp(1)))
+  send(edit ledger, invoice("C"), :stamped(stamp(1)))
   expect report_on(edit ledger, [(invoice("A", 7), 1)], corrections: [0])
     == "1 recorded, 0 already known"
 }
@@ -122,7 +116,7 @@ test "two records can't swap uuids in one file" {
 
 test "a correction needs the record's spelling, and not one that it took the place of" {
   var ledger = Ledger()
-  ledger.send(invoice("a"), :rejected("no"))
+  send(edit ledger, invoice("a"), :rejected("no"))
   _ = report_on(edit ledger, [(invoice("A"), 1)])
   expect report_on(edit ledger, [(invoice("a"), 2)], corrections: [0])
     == "line 1: it differs from what this folder has; nothing was recorded"
@@ -273,14 +267,15 @@ fn any_document(folio: Int) -> Document {
 fn send_some(edit ledger: Ledger, edit books: List<Held>, first_number: Int) {
   for folio in 0..8 {
     document = any_document(folio)
-    item = Item { line: 1, document, deadline: morning(), fault: none }
-    if Sim.below(3) > 0 or standing_of(item, ledger, morning()) is not :ready(_) { continue }
+    if Sim.below(3) > 0 or standing_of(item_of(document), ledger, morning()) is not :ready(_) {
+      continue
+    }
 
     expect not books.any(held => is_same_folio(held.document, document))
     number = first_number + folio
     outcomes: List<Outcome?> = [:stamped(stamp(number)), none, :rejected("no"), :unstamped]
     outcome = sim.one_of(outcomes)
-    ledger.send(document, outcome)
+    send(edit ledger, document, outcome)
     if outcome is none {
       books.push(Held { document, number: none, has_provider: true })
     }

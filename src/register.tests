@@ -2,21 +2,8 @@ import json
 import ./documents { Document, Folio }
 import ./lanes { Limits }
 import ./ledger { Ledger, Outcome }
-import ./samples { as_lines, credit_note, id, invoice, morning, plain_rules, stamp }
-
-fn Ledger.send(edit self, document: Document, outcome: Outcome?, provider: Str = "alfa") {
-  item = Item { line: 1, document, deadline: morning(), fault: none }
-  :ready(sealed) = standing_of(item, self, morning()) else panic("it's ready")
-  @begin(sealed.terms, provider, 9)
-  if outcome is some(known) { @settle(document.id(), known) }
-}
-
-// As an earlier release did, whatever other spellings it had sent.
-fn Ledger.send_spelling(edit self, folio: Str, outcome: Outcome?) {
-  var alone = Ledger()
-  alone.send(invoice(folio), none)
-  @restore(alone.entries[id(folio)].terms, "alfa")
-  if outcome is some(known) { @settle(id(folio), known) }
+import ./samples {
+  as_lines, batch_of, credit_note, id, invoice, morning, plain_rules, send, send_spelling, stamp,
 }
 
 fn register_of(input: [u8], ledger: Ledger) -> List<Row> {
@@ -27,9 +14,9 @@ fn register_of(input: [u8], ledger: Ledger) -> List<Row> {
 
 test "each line has a row, in the file's order" {
   var ledger = Ledger()
-  ledger.send(invoice("A"), :stamped(stamp(1)))
-  ledger.send(invoice("B"), :rejected("unknown RFC"))
-  ledger.send(invoice("C"), none)
+  send(edit ledger, invoice("A"), :stamped(stamp(1)))
+  send(edit ledger, invoice("B"), :rejected("unknown RFC"))
+  send(edit ledger, invoice("C"), none)
   input = as_lines([
     invoice("A"),
     invoice("B"),
@@ -60,16 +47,16 @@ test "a malformed document that a provider has, or may have, keeps its row" {
     each((0, "stamped alfa"), (1, "rejected alfa"), (2, "unresolved alfa"), (3, "rejected "))
 
   var ledger = Ledger()
-  ledger.send(malformed, outcomes[which])
+  send(edit ledger, malformed, outcomes[which])
   all = register_of(as_lines([malformed]), ledger)
   expect all.map(row => "{row.line else 0} {row.status.name} {row.provider}") == ["1 {expected}"]
 }
 
 test "editing or removing a line doesn't hide what was sent" {
   var ledger = Ledger()
-  ledger.send(invoice("Old"), :stamped(stamp(1)))
-  ledger.send(invoice("A"), :stamped(stamp(2)))
-  ledger.send(invoice("B"), none, "gone")
+  send(edit ledger, invoice("Old"), :stamped(stamp(1)))
+  send(edit ledger, invoice("A"), :stamped(stamp(2)))
+  send(edit ledger, invoice("B"), none, "gone")
 
   all = register_of(as_lines([invoice("A", 7)]), ledger)
   expect all.map(row => "{row.line else 0} {row.folio} {row.status.name}")
@@ -79,7 +66,7 @@ test "editing or removing a line doesn't hide what was sent" {
 
 test "nor does an edit that makes the line unreadable" {
   var ledger = Ledger()
-  ledger.send(invoice("A"), :stamped(stamp(1)))
+  send(edit ledger, invoice("A"), :stamped(stamp(1)))
   line = as_lines([invoice("A")])
   edited = [
     line.bytes.replace(`"total"`, `"note":"paid","total"`),
@@ -94,7 +81,7 @@ test "nor does an edit that makes the line unreadable" {
 
 test "nor does damage that leaves the line no longer JSON" {
   var ledger = Ledger()
-  ledger.send(invoice("A"), :stamped(stamp(1)))
+  send(edit ledger, invoice("A"), :stamped(stamp(1)))
   line = as_lines([invoice("A")])
   damaged: List<Text> = [
     line.replace("Work", `A 32" screen`),
@@ -110,7 +97,7 @@ test "nor does damage that leaves the line no longer JSON" {
 
 test "nor does another spelling on a line that can't be read" {
   var ledger = Ledger()
-  ledger.send(invoice("A"), :stamped(stamp(1)))
+  send(edit ledger, invoice("A"), :stamped(stamp(1)))
   all = register_of(as_lines([invoice("a ")]) + ",", ledger)
   expect all.map(row => "{row.line else 0} {row.folio} {row.status.name}")
     == ["1  rejected", "0 A stamped"]
@@ -118,8 +105,8 @@ test "nor does another spelling on a line that can't be read" {
 
 test "two spellings that were both stamped each keep their row" {
   var ledger = Ledger()
-  ledger.send_spelling("A", :stamped(stamp(1)))
-  ledger.send_spelling("a", :stamped(stamp(2)))
+  send_spelling(edit ledger, "A", :stamped(stamp(1)))
+  send_spelling(edit ledger, "a", :stamped(stamp(2)))
   (month, expected) = each(
     (as_lines([invoice("A"), invoice("a")]), "1 A stamped, 2 a stamped"),
     (as_lines([invoice("a")]), "1 a stamped, 0 A stamped"),
@@ -175,7 +162,7 @@ test "other terms or another spelling are an edit of a record" {
 
 test "a rejection has no row once a record has taken its place" {
   var ledger = Ledger()
-  ledger.send(invoice("A"), :rejected("already stamped"))
+  send(edit ledger, invoice("A"), :rejected("already stamped"))
   (folio, expected) = each(("A", "1 A stamped "), ("a", "1 A rejected , 0 a stamped "))
   ledger.record_invoice(folio)
   all = register_of(as_lines([invoice("A")]), ledger)
@@ -208,8 +195,8 @@ fn register_after_absent(input: [u8], ledger: Ledger) -> List<Row> {
 
 test "an unstamped spelling has its row beside one that was stamped" {
   var ledger = Ledger()
-  ledger.send_spelling("A", none)
-  ledger.send_spelling("a", :stamped(stamp(1)))
+  send_spelling(edit ledger, "A", none)
+  send_spelling(edit ledger, "a", :stamped(stamp(1)))
   all = register_after_absent(as_lines([invoice("a")]), ledger)
   expect all.map(row => "{row.line else 0} {row.folio} {row.status.name}")
     == ["1 a stamped", "0 A blocked"]
@@ -222,7 +209,7 @@ test "each doubt that turns out unstamped has one row, whatever became of its li
 ) {
   var ledger = Ledger(), input = ""
   for number, left in traces {
-    ledger.send(invoice("{number}"), none)
+    send(edit ledger, invoice("{number}"), none)
     input.add("{left.line("{number}")}\n")
   }
 
@@ -259,7 +246,7 @@ test "a stamp is shown whatever happens around its issuer and folio" (
   typos: List<(Typo, u8, Bool)>,
 ) {
   var ledger = Ledger()
-  ledger.send(invoice(folio), :stamped(stamp(1)))
+  send(edit ledger, invoice(folio), :stamped(stamp(1)))
   name = `"issuer":` + json.encode(invoice(folio).issuer) + `,"folio":` + json.encode(folio)
   line = as_lines([invoice(folio)])
   (start, some(end)) = line.cut_text(name) else panic("the line has its name")
@@ -276,9 +263,8 @@ test "a stamp is shown whatever happens around its issuer and folio" (
 
 test "a credit note that's held behind an unsent one is blocked, and says so" {
   var ledger = Ledger()
-  ledger.send(invoice("A"), :stamped(stamp(1)))
-  given =
-    batch.parse(as_lines([credit_note("N", "A", 60), credit_note("M", "A", 60)]), plain_rules())
+  send(edit ledger, invoice("A"), :stamped(stamp(1)))
+  given = batch_of([credit_note("N", "A", 60), credit_note("M", "A", 60)])
   alfa = Limits { name: "alfa", credits: 9, concurrency: 2, settle: 1s, patience: 1s }
   var run = Scheduler(given.items, ledger, [alfa])
   for call in run.step(0s, morning()).calls { run.hear(call, :closed("refused the token"), 0s) }

@@ -5,14 +5,15 @@ import sim
 import system { FakeDisk }
 import uuid { Uuid }
 import ./batch { Batch, Item }
-import ./documents { Amount, Document, Kind }
+import ./documents { Amount, Document }
 import ./journal { Journal }
 import ./lanes { Limits }
 import ./ledger { Ledger }
 import ./providers { Answer, Rejection, Report, Stamp }
 import ./recording
 import ./samples {
-  as_lines, as_stamps, correcting, credit_note, invoice, morning, plain_rules, replacement, stamp,
+  Draft, Drafts, Few, as_stamps, batch_of, correcting, credit_note, drafted_month, invoice,
+  invoices, item_of, morning, replacement, stamp,
 }
 import ./scheduler { Call, Scheduler }
 import ./stamps
@@ -268,25 +269,12 @@ fn behave(edit world: World, wait: Duration) -> (Size, Ending)? {
   none
 }
 
-type Few = Int where 0 <= it <= 3
-type Drafts = List<(Kind, Few, Few, Few)> where it.size <= 8
-
-fn drafted_month(drafts: Drafts) -> List<Document> {
-  var month: List<Document> = [invoice("0", 3)]
-  for (kind, cited, pesos, hours) in drafts {
-    plain = invoice("{month.size}", Amount.units(pesos * 100), 1h * hours)
-    month.push(if kind is :invoice { plain } else { Document { ..plain, kind, cites: "{cited}" } })
-  }
-
-  month
-}
-
 test "no rule is broken, however late the providers act and wherever a run is killed" (
   drafts: Drafts,
   credits: Few,
 ) {
   month = drafted_month(drafts)
-  items = batch.parse(as_lines(month), plain_rules()).items
+  items = batch_of(month).items
   var world = World { accounts: accounts(credits) }
   for _ in 0..3 {
     _ = run_once(edit world, items, Sim.below(20), (edit now, _) => misbehave(edit now))
@@ -337,8 +325,8 @@ fn record_one(edit world: World, document: Document) {
 
 test "nor is any broken when stamps are recorded between runs" (drafts: Drafts, credits: Few) {
   // With one deadline for all, a record can't look as if it had passed another document.
-  month = drafted_month(drafts.map(((kind, cited, pesos, _)) => (kind, cited, pesos, Few(1))))
-  items = batch.parse(as_lines(month), plain_rules()).items
+  month = drafted_month(drafts.map(draft => Draft { ..draft, hours: 1 }))
+  items = batch_of(month).items
   var world = World { accounts: accounts(credits) }
   for _ in 0..3 {
     for _ in 0..Sim.below(4) { record_one(edit world, sim.one_of(month)) }
@@ -366,8 +354,8 @@ fn correct_first(edit world: World, pesos: Int, number: Int) {
 }
 
 test "nor when a record is corrected between runs" (drafts: Drafts, credits: Few) {
-  month = drafted_month(drafts.map(((kind, cited, pesos, _)) => (kind, cited, pesos, Few(1))))
-  items = batch.parse(as_lines(month), plain_rules()).items
+  month = drafted_month(drafts.map(draft => Draft { ..draft, hours: 1 }))
+  items = batch_of(month).items
   var world = World { accounts: accounts(credits) }
   record_one(edit world, month[0])
   for _ in 0..4 {
@@ -409,8 +397,7 @@ test "a silent provider gets no document that another could take, after the firs
   for month, size in sizes {
     stranded = world.submissions.count(sent => sent.provider == 0)
     room = 1 + credits - world.submissions.count(sent => sent.provider == 1)
-    invoices = List.filled_by(size, number => invoice("{month}-{number}"))
-    items = batch.parse(as_lines(invoices), plain_rules()).items
+    items = batch_of(invoices("{month}", size)).items
     expect run_once(edit world, items, 999, (edit now, wait) => silence_alfa(edit now, wait))
 
     if stranded > 0 {
@@ -436,7 +423,7 @@ fn Rival.document(self, position: Size, cites: Str = "A") -> Document {
 fn with_invoices(rivals: [Document]) -> List<Item> {
   var month: List<Document> = [invoice("A", 3, age: 2h), invoice("B", 3, age: 2h)]
   month.extend(rivals)
-  batch.parse(as_lines(month), plain_rules()).items
+  batch_of(month).items
 }
 
 type Edit = kept | added | removed | cites_another | rewritten(Rival)
@@ -533,7 +520,7 @@ type Spellings = List<Spelling> where it.size <= 4
 type Months = List<Spellings> where it.size <= 4
 
 fn invoices_spelled(spellings: [Spelling]) -> Batch {
-  batch.parse(as_lines(spellings.map(spelling => invoice(spelling.folio()))), plain_rules())
+  batch_of(spellings.map(spelling => invoice(spelling.folio())))
 }
 
 test "each folio is sent in one spelling, however each month's file writes it" (months: Months) {
@@ -556,8 +543,7 @@ fn send_spellings(edit world: World, fates: [(Text, Fate)]) {
   var (log, _) = journal.open("journal")
   for position, (folio, fate) in fates {
     document = invoice(folio)
-    item = Item { line: 1, document, deadline: morning(), fault: none }
-    :ready(sealed) = standing_of(item, Ledger(), morning()) else panic("it's ready")
+    :ready(sealed) = standing_of(item_of(document), Ledger(), morning()) else panic("it's ready")
     log.save([:began(sealed.terms, "beta")])
     world.old_spellings.push(folio)
     world.submissions.push(Submission { document, content: sealed.content, provider: 1 })
@@ -578,7 +564,7 @@ test "a folder with two spellings gets a stamp for that folio only if it has non
   stamps = world.standing().size
 
   for folio in each(["F", "f"], ["f", "F"]) {
-    items = batch.parse(as_lines([invoice(folio)]), plain_rules()).items
+    items = batch_of([invoice(folio)]).items
     expect run_once(edit world, items, 200, (edit now, wait) => behave(edit now, wait))
     expect world.standing().size == max(stamps, 1)
   }

@@ -1,16 +1,8 @@
-import ./batch { Batch }
-import ./documents { Document }
-import ./providers { Rejection, Stamp }
-import ./samples { as_lines, credit_note, invoice, morning, plain_rules, replacement, stamp }
-
-fn batch_of(all: [Document]) -> Batch { batch.parse(as_lines(all), plain_rules()) }
+import ./samples { batch_of, credit_note, invoice, morning, rejected, replacement, stamped }
 
 fn limits(name: Str, credits: Int = 9, concurrency: Int = 2) -> Limits {
   Limits { name, credits, concurrency, settle: 10s, patience: 1h }
 }
-
-fn stamped() -> Answer { :report(:stamped(Stamp { uuid: stamp(1) })) }
-fn rejected() -> Answer { :report(:rejected(Rejection { reason: "no" })) }
 
 // Takes a step, and checks its calls: "A>0" submits A to the first provider, and "A?0" looks it up.
 fn Scheduler.expect_calls(edit self, elapsed: Duration, expected: Str) -> List<Call> {

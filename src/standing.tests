@@ -1,27 +1,25 @@
 import time { Date, Offset, TimeOfDay }
 import ./ledger { Outcome }
-import ./samples { as_lines, credit_note, id, invoice, morning, plain_rules, replacement, stamp }
-
-fn item(document: Document, fault: Text? = none) -> Item {
-  Item { line: 1, document, deadline: morning(), fault }
+import ./samples {
+  as_lines, credit_note, id, invoice, item_of, morning, plain_rules, replacement, send, stamp,
 }
 
 fn with_in_flight(document: Document) -> Ledger {
   var ledger = Ledger()
-  ledger.begin(seal(document, ledger).terms, "alfa", 1)
+  send(edit ledger, document, none)
   ledger
 }
 
 test "a document can be sent up to its deadline, unless it has a fault" {
-  expect standing_of(item(invoice("A")), Ledger(), morning()) is :ready(_)
-  expect standing_of(item(invoice("A")), Ledger(), morning() + 1ms)
+  expect standing_of(item_of(invoice("A")), Ledger(), morning()) is :ready(_)
+  expect standing_of(item_of(invoice("A")), Ledger(), morning() + 1ms)
     == :rejected("its deadline has passed")
-  expect standing_of(item(invoice("A"), "wrong"), Ledger(), morning()) == :rejected("wrong")
+  expect standing_of(item_of(invoice("A"), "wrong"), Ledger(), morning()) == :rejected("wrong")
 }
 
 test "one that was sent isn't rejected by later rules or by its deadline" {
   ledger = with_in_flight(invoice("A"))
-  expect standing_of(item(invoice("A"), "wrong"), ledger, morning() + 1h) is :sent(_)
+  expect standing_of(item_of(invoice("A"), "wrong"), ledger, morning() + 1h) is :sent(_)
 }
 
 test "an edit after the first try is rejected" {
@@ -29,19 +27,19 @@ test "an edit after the first try is rejected" {
   if each(true, false) { ledger.settle(id("A"), :unstamped) }
   var edited = invoice("A")
   edited.lines[0].description = "Other work"
-  expect standing_of(item(edited), ledger, morning())
+  expect standing_of(item_of(edited), ledger, morning())
     == :rejected("other content has already been sent under this folio")
 }
 
 test "a citing document is blocked until it can carry its invoice's identifier" {
-  citing = item(each(credit_note("N", "A", 100), replacement("R", "A", 5)))
+  citing = item_of(each(credit_note("N", "A", 100), replacement("R", "A", 5)))
   var ledger = with_in_flight(invoice("A"))
   expect standing_of(citing, ledger, morning()) == :blocked("it waits for A to be stamped")
 
   ledger.settle(id("A"), :stamped(stamp(7)))
   expect standing_of(citing, ledger, morning()) is :ready(sealed)
     and sealed.content.contains("{stamp(7)}")
-  expect standing_of(item(credit_note("N", "A", 100.01)), ledger, morning())
+  expect standing_of(item_of(credit_note("N", "A", 100.01)), ledger, morning())
     == :rejected("only 100.00 remains on A")
 }
 
@@ -50,7 +48,7 @@ test "a credit note for another receiver or currency is rejected" {
   ledger.settle(id("A"), :stamped(stamp(7)))
   note = credit_note("N", "A", 1)
   other = each(Document { ..note, receiver: "XEXX010101000" }, Document { ..note, currency: "USD" })
-  expect standing_of(item(other), ledger, morning())
+  expect standing_of(item_of(other), ledger, morning())
     == :rejected("its receiver or currency isn't that of A")
 }
 
@@ -60,8 +58,7 @@ test "a credit note for another receiver or currency is rejected" {
 fn with_corrected_uuid(document: Document, outcome: Outcome?) -> Ledger {
   var ledger = Ledger()
   ledger.record(Terms { ..seal(invoice("A"), ledger).terms, hash: none }, stamp(1))
-  ledger.begin(seal(document, ledger).terms, "alfa", 1)
-  if outcome is some(known) { ledger.settle(document.id(), known) }
+  send(edit ledger, document, outcome)
   ledger.correct(id("A"), 100_00, stamp(2))
   ledger
 }
@@ -69,23 +66,23 @@ fn with_corrected_uuid(document: Document, outcome: Outcome?) -> Ledger {
 test "what was sent with the old uuid still matches its line, and no other" {
   citing = each(credit_note("N", "A", 5), replacement("R", "A", 5))
   ledger = with_corrected_uuid(citing, each(none, some(:stamped(stamp(3))), some(:rejected("no"))))
-  expect standing_of(item(citing), ledger, morning()) is :sent(_)
+  expect standing_of(item_of(citing), ledger, morning()) is :sent(_)
 
   var edited = citing
   edited.lines[0].description = "Other work"
-  expect standing_of(item(edited), ledger, morning()) is :rejected(_)
+  expect standing_of(item_of(edited), ledger, morning()) is :rejected(_)
 }
 
 test "what wasn't stamped is retried with neither uuid, until the old one is right again" {
   note = credit_note("N", "A", 5)
   var ledger = with_corrected_uuid(note, :unstamped)
-  expect standing_of(item(note), ledger, morning())
+  expect standing_of(item_of(note), ledger, morning())
     == :rejected("other content has already been sent under this folio")
-  expect standing_of(item(credit_note("M", "A", 5)), ledger, morning()) is :ready(fresh)
+  expect standing_of(item_of(credit_note("M", "A", 5)), ledger, morning()) is :ready(fresh)
     and fresh.content.contains("{stamp(2)}")
 
   ledger.correct(id("A"), 100_00, stamp(1))
-  expect standing_of(item(note), ledger, morning()) is :ready(retry)
+  expect standing_of(item_of(note), ledger, morning()) is :ready(retry)
     and retry.content == note.content(stamp(1))
 }
 

@@ -1,13 +1,12 @@
 // Timed runs of the scheduler against providers in trouble. They're judged by the calls that were
 // made and by the register, and never by what the scheduler thinks of a provider.
 import web
-import ./batch
 import ./documents { Document, Id }
 import ./lanes { Limits }
 import ./ledger { Ledger }
-import ./providers { Answer, Rejection, Stamp }
+import ./providers { Answer }
 import ./register { Row }
-import ./samples { as_lines, invoice, morning, plain_rules, stamp }
+import ./samples { batch_of, invoice, invoices, morning, rejected, stamped }
 import ./scheduler { Call, Scheduler }
 
 data Asked { provider: Size, id: Id, is_submission: Bool, at: Duration }
@@ -32,7 +31,7 @@ fn play(
   take ledger: Ledger,
   respond: fn(Asked) -> (Answer, Duration),
 ) -> Played {
-  given = batch.parse(as_lines(month), plain_rules())
+  given = batch_of(month)
   var run = Scheduler(given.items, ledger, accounts), now = 0s
   var under_way = List<(Call, Exchange)>(), exchanges = List<Exchange>()
   loop {
@@ -56,8 +55,6 @@ fn play(
   Played { exchanges, rows: register.rows(given, run, morning() + now), ledger: run.ledger }
 }
 
-fn stamped() -> Answer { :report(:stamped(Stamp { uuid: stamp(1) })) }
-fn rejected() -> Answer { :report(:rejected(Rejection { reason: "no" })) }
 fn failed() -> Answer { :unclear("status 500") }
 
 fn forbidden() -> Answer {
@@ -82,8 +79,8 @@ table Pace | takes: Duration {
 // ## Trouble with one issuer
 
 table Customer | rfc: Str {
-  first        | "AAA010101AAA"
-  second       | "BBB010101BBB"
+  first        | samples.issuer
+  second       | samples.other_issuer
 }
 
 type Treatment = rejects | stamps | rejects_unheard | stamps_unheard | forbids
@@ -164,10 +161,6 @@ fn Useless.answer(self) -> Answer {
   }
 }
 
-fn invoices(month: Int, count: Size) -> List<Document> {
-  List.filled_by(count, number => invoice("{month}-{number + 1}"))
-}
-
 test "wherever one bad document is, the only useful provider stamps the rest in 30 s" (
   bad: Dozen,
   useful: Position,
@@ -178,7 +171,7 @@ test "wherever one bad document is, the only useful provider stamps the rest in 
   var accounts = [account("a", concurrency), account("b", concurrency)], ledger = Ledger()
   if other is :has_no_credits { accounts[1 - useful].credits = 0 }
   for month in 1..=2 {
-    played = play(invoices(month, 30), accounts, ledger, asked => {
+    played = play(invoices("{month}", 30), accounts, ledger, asked => {
       if asked.provider != useful { return (other.answer(), paces[0].takes) }
       if asked.id.folio == "1-{bad}" {
         (failed(), paces[0].takes)
@@ -198,7 +191,7 @@ test "a provider with one bad document takes over, however long the other's cred
   credits: Dozen,
   are_lookups_forbidden: Bool,
 ) {
-  month = [Document { ..invoice("Odd", age: 2h), issuer: Customer.second.rfc }] + invoices(1, 20)
+  month = [Document { ..invoice("Odd", age: 2h), issuer: Customer.second.rfc }] + invoices("1", 20)
   played = play(
     month,
     [account("a", 1), Limits { ..account("b", 1), credits }],
@@ -224,7 +217,7 @@ test "a dead provider strands a document after its first calls only if the other
   var accounts = [account("a", concurrency), account("b", concurrency)], ledger = Ledger()
   if credits is some(few) { accounts[1 - dead].credits = few }
   for month in 1..=3 {
-    played = play(invoices(month, 30), accounts, ledger, asked => {
+    played = play(invoices("{month}", 30), accounts, ledger, asked => {
       if asked.provider == dead {
         return (failed(), if times_out { 30s } else { 1ms })
       }
@@ -255,7 +248,7 @@ test "submissions resume just when a 429 says, even if other calls are slow" (
 ) {
   var counts = Map<Int, Int>()
   too_many = Answer.busy("too many requests", 1s * seconds_to_wait)
-  played = play(invoices(1, 40), [account("a", concurrency)], Ledger(), asked => {
+  played = play(invoices("1", 40), [account("a", concurrency)], Ledger(), asked => {
     counts.increment(asked.at.seconds())
     if counts[asked.at.seconds()] > per_second { return (too_many, paces[0].takes) }
     (stamped(), paces[1].takes * 25)
