@@ -31,7 +31,7 @@ test "the ledger comes back after a power cut" {
   expect ledger.has_credit("alfa", 2) and not ledger.has_credit("alfa", 1)
 }
 
-test "so does a stamp that was recorded in place of a rejection" {
+test "a stamp that was recorded in place of a rejection comes back after a power cut" {
   ledger = reopened_after([
     began("A", "alfa"),
     :settled(id("A"), :rejected("no")),
@@ -40,13 +40,13 @@ test "so does a stamp that was recorded in place of a rejection" {
   expect ledger.stamp_of(id("A")) == stamp(1) and ledger.entries[id("A")].provider is none
 }
 
-test "so does a correction" {
+test "a correction comes back after a power cut" {
   ledger =
     reopened_after([:recorded(terms_of("A", none), stamp(1)), :corrected(id("A"), 7, stamp(2))])
   expect ledger.stamp_of(id("A")) == stamp(2) and ledger.entries[id("A")].terms.cents == 7
 }
 
-test "one from an earlier release may have two spellings of a folio" {
+test "a journal from an earlier release may have two spellings of a folio" {
   ledger = reopened_after([
     began("F-1", "alfa"),
     :settled(id("F-1"), :stamped(stamp(1))),

@@ -107,7 +107,7 @@ test "any answer about an earlier run's doubt lets a provider have documents" {
   expect lane.next_submission_at() == 0s
 }
 
-test "with no answer it waits for the last lookup to be given up, and then counts as failing" {
+test "a silent provider waits for its last lookup to be given up, and then counts as failing" {
   var lane = idle()
   for folio in ["A", "B"] { lane.inherit(id(folio)) }
   last = lane.start_lookup(70s) else panic("both are due")

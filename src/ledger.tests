@@ -163,7 +163,7 @@ test "a recorded invoice can be corrected again and again" {
   }
 }
 
-test "nothing else can be corrected" {
+test "only a recorded invoice can be corrected" {
   var ledger = with_recorded([invoice("A"), note("N", "A", 30), replacement("R", "A", 100)])
   ledger.begin(invoice("B"), "alfa", 9)
   if each(true, false) { ledger.settle(id("B"), :stamped(stamp(8))) }

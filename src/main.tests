@@ -177,7 +177,7 @@ fn run_month() -> Text { statuses(run_command("books month")) }
 
 // ## Tests
 
-test "a month with every kind of document" {
+test "each kind of document gets its status, and a second run changes nothing" {
   month = [
     credit_note("N1", "A", 60, age: 2h),
     credit_note("N2", "A", 60),
@@ -918,7 +918,7 @@ test "after a uuid is corrected, what was sent keeps its row, and only the new u
   })
 }
 
-test "a credit note whose call never connected is an edit too, once that uuid is corrected" {
+test "a credit note whose call never connected is an edit once the uuid that it cites is corrected" {
   with_books([], () => {
     history = [
       stamp_line(invoice("F-1", 1160), "01"),
@@ -1006,7 +1006,7 @@ test "a provider that rejects everything uses up 13 folios at most" {
   })
 }
 
-test "what it would have rejected next is blocked, and each run counts afresh" {
+test "after 10 rejections in a row the rest are blocked, and each run counts afresh" {
   with_books(invoices("F", 25), () => {
     use_providers([quirky("beta", Quirks { rejects_all: true }, concurrency: 1)])
     for left in [15, 5] {
@@ -1032,7 +1032,7 @@ test "a 403 for one issuer blocks no other" {
   })
 }
 
-test "a 401 or a 402 blocks them all" {
+test "a 401 or a 402 blocks every issuer's documents" {
   with_books(two_customers(), () => {
     (status, reason) = each((401, "refused the token"), (402, "says that its credits are used up"))
     use_providers([quirky("alfa", Quirks {})])

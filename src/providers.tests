@@ -14,7 +14,7 @@ fn looked_up(status: u16, body: Str = "") -> Answer {
   with Http = edit http { look_up(api(), id("A")) }
 }
 
-test "a submission's plain answers" {
+test "a submission's verdicts and refusals are read from its response" {
   expect submitted(201, stamped_body) == :report(:stamped(Stamp { uuid: stamp(10) }))
   expect submitted(422, `{"status":"rejected","reason":"bad RFC"}`)
     == :report(:rejected(Rejection { reason: "bad RFC" }))
@@ -24,7 +24,7 @@ test "a submission's plain answers" {
   expect submitted(403) is :forbidden
 }
 
-test "any other response leaves a submission in doubt" {
+test "a response with no verdict or refusal leaves a submission in doubt" {
   expect submitted(each(302, 400, 404, 409, 500, 503), stamped_body) is :unclear(_)
   expect submitted(each(200, 422), each("<html>", `{"status":"stamped","uuid":""}`)) is :unclear(_)
   expect read_submission(:timed_out, Moment.epoch()) is :unclear(_)

@@ -58,7 +58,7 @@ test "only a line of over nine trillion is too large" {
   expect usual().check_totals(bill([line(3_000_000, 3_100_000, [])], 1, 0)) fails :too_large
 }
 
-test "agrees with a sum in whole cents" (items: List<(u8, u16, Bool)>) {
+test "the check of totals agrees with a sum in whole cents" (items: List<(u8, u16, Bool)>) {
   var lines = List<Line>(), subtotal = 0, tax = 0
   for (more, cents, is_taxed) in items {
     count = Int(more) + 1

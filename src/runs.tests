@@ -323,7 +323,7 @@ fn record_one(edit world: World, document: Document) {
   world.expect_no_excess()
 }
 
-test "nor is any broken when stamps are recorded between runs" (drafts: Drafts, credits: Few) {
+test "no rule is broken when stamps are recorded between runs" (drafts: Drafts, credits: Few) {
   // With one deadline for all, a record can't look as if it had passed another document.
   month = drafted_month(drafts.map(draft => Draft { ..draft, hours: 1 }))
   items = batch_of(month).items
@@ -353,7 +353,7 @@ fn correct_first(edit world: World, pesos: Int, number: Int) {
   world.expect_no_excess()
 }
 
-test "nor when a record is corrected between runs" (drafts: Drafts, credits: Few) {
+test "no rule is broken when a record is corrected between runs" (drafts: Drafts, credits: Few) {
   month = drafted_month(drafts.map(draft => Draft { ..draft, hours: 1 }))
   items = batch_of(month).items
   var world = World { accounts: accounts(credits) }

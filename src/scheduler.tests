@@ -112,7 +112,7 @@ test "a later credit note doesn't pass a replacement that's waiting" {
   }
 }
 
-test "nor does it take the cents of one that a provider keeps losing, when a third is settled" {
+test "a credit note that keeps getting lost keeps its cents when another on its invoice is settled" {
   given = batch_of([
     invoice("A"),
     credit_note("N", "A", 60),

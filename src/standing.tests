@@ -17,7 +17,7 @@ test "a document can be sent up to its deadline, unless it has a fault" {
   expect standing_of(item_of(invoice("A"), "wrong"), Ledger(), morning()) == :rejected("wrong")
 }
 
-test "one that was sent isn't rejected by later rules or by its deadline" {
+test "a document that was sent isn't rejected by later rules or by its deadline" {
   ledger = with_in_flight(invoice("A"))
   expect standing_of(item_of(invoice("A"), "wrong"), ledger, morning() + 1h) is :sent(_)
 }
