@@ -1,179 +1,23 @@
 // These tests run the real main against two fake providers, on a simulated disk, network and clock.
-import csv
-import json { Json }
+import json
 import tasks
-import uuid { Uuid }
 import server/scenarios {
-  set_peer, set_disk_fault, start_command, wait, move_clock, CommandResult, FakeResponse,
-  check_all_or_nothing, PeerRequest, Peers, peer_address, run_command, set_peer_deadline,
-  write_file,
+  set_peer, set_disk_fault, start_command, wait, move_clock, CommandResult, check_all_or_nothing,
+  Peers, run_command, write_file,
 }
 import ./documents { Document }
+import ./end_to_end/books {
+  Listing, account, provider_list, record_lines, rows_offline, run_month, statuses, use_providers,
+  with_books,
+}
+import ./end_to_end/fake_providers { Providers, Quirks }
 import ./samples {
   Drafts, as_lines, as_stamps, correcting, credit_note, drafted_month, invoice, invoices, issuer,
   other_issuer, replacement, stamp,
 }
 
 with scenarios
-
-// ## The fake providers, which check the rules at every call
-
-data Submission is Json { document: Document, cited_uuid: Uuid? }
-data Stamped { document: Document, provider: Text, uuid: Uuid }
-
-// How a provider differs from one that stamps every sound document at once.
-data Quirks {
-  delay_ms: Int = 0,
-  rejects_all: Bool = false,
-  forbidden_issuer: Text? = none,
-  failing_folio: Text? = none,
-  stamps_per_second: Int? = none,
-}
-
-shared type Providers {
-  credits: Map<Text, Int> = Map(),
-  quirks: Map<Text, Quirks> = Map(),
-  bodies: Map<Text, Text> = Map(),
-  stamped: Map<Text, Stamped> = Map(),
-  bad_lookups: Set<Text> = Set(),
-  submissions: Map<(Text, Int), Int> = Map(),  // by provider and second
-}
-
-Providers is Peers {
-  fn respond(edit self, request: PeerRequest) -> FakeResponse {
-    expect request.header("authorization") == "Bearer token-of-{request.peer}"
-    quirks = @quirks.get(request.peer) else Quirks {}
-    response = match request.route {
-      ["POST", "stamps"] => @take_submission(request.peer, request.body, quirks)
-      ["GET", "stamps"] if @bad_lookups.has(request.query["folio"]) => FakeResponse { status: 500 }
-      ["GET", "stamps"] => @report(request.peer, request.query["folio"])
-      else => FakeResponse { status: 404 }
-    }
-
-    FakeResponse { ..response, delay_ms: quirks.delay_ms }
-  }
-}
-
-fn Providers.take_submission(
-  edit self,
-  provider: Text,
-  body: Text,
-  quirks: Quirks,
-) -> FakeResponse {
-  Submission { document, cited_uuid } = json.try_decode<Submission>(body) else panic("bad content")
-  folio = document.folio
-  expect @bodies.get_or_insert(folio, body) == body
-  expect not @stamped.has(folio)
-  expect @stamped.count((_, done) => done.provider == provider) < @credits[provider]
-  expect document.total == document.subtotal
-
-  if document.cites is some(cited) {
-    expect cited_uuid == @stamped[cited].uuid
-    citing = @stamped.values().map(done => done.document) + [document]
-    notes = citing.filter(other => other.kind is :credit_note and other.cites == cited)
-    expect notes.sum(note => note.total.units) <= @stamped[cited].document.total.units
-  }
-
-  if document.issuer == quirks.forbidden_issuer { return FakeResponse { status: 403 } }
-  if quirks.stamps_per_second is some(limit) {
-    second = Clock.now().seconds()
-    @submissions.increment((provider, second))
-    if @submissions[(provider, second)] > limit {
-      return FakeResponse { status: 429, headers: [("retry-after", "1")] }
-    }
-  }
-
-  if folio == quirks.failing_folio { return FakeResponse { status: 500 } }
-  if quirks.rejects_all {
-    return FakeResponse {
-      status: 422,
-      body: `{"status":"rejected","reason":"certificate expired"}`,
-    }
-  }
-
-  if folio.starts_with("Bad") {
-    return FakeResponse { status: 422, body: `{"status":"rejected","reason":"unknown RFC"}` }
-  }
-
-  @stamped[folio] = Stamped { document, provider, uuid: stamp(@stamped.size + 1) }
-  @report(provider, folio)
-}
-
-fn Providers.report(self, provider: Text, folio: Text) -> FakeResponse {
-  if @stamped.get(folio) is some(done) and done.provider == provider {
-    return FakeResponse { body: "\{\"status\":\"stamped\",\"uuid\":\"{done.uuid}\"\}" }
-  }
-
-  FakeResponse { body: `{"status":"absent"}` }
-}
-
-fn Providers.stamp_elsewhere(edit self, document: Document, uuid: Uuid, provider: Text = "") {
-  @stamped[document.folio] = Stamped { document, provider, uuid }
-}
-
-fn Providers.sell(edit self, provider: Text, credits: Int) { @credits[provider] = credits }
-
-fn Providers.set_quirks(edit self, provider: Text, quirks: Quirks) { @quirks[provider] = quirks }
-
-fn Providers.fail_lookups_of(edit self, folio: Text) { @bad_lookups.add(folio) }
-
-with Peers = Providers {}
-
-// ## Running the tool
-
-fn account(name: Str, credits: Int) -> Text {
-  Peers.sell(name, credits)
-  json.object()
-    .put("name", name)
-    .put("url", peer_address(name))
-    .put("token_file", "{name}.token")
-    .put("credits", credits)
-    .put("concurrency", 2)
-    .put("timeout_seconds", 5)
-    .put("settle_seconds", 20)
-    .put("patience_seconds", 60)
-    .finish()
-}
-
-fn provider_list(all: [Text]) -> Text { json.object().raw_list("providers", all).finish() }
-
-fn with_books(month: [Document], alfa: Int = 99, beta: Int = 99, story: fn()) {
-  listed = provider_list([account("alfa", alfa), account("beta", beta)])
-  lines = as_lines(month)
-  for name in ["alfa", "beta"] { set_peer_deadline(name, 20s) }
-  scenarios.run(
-    main,
-    autostart: false,
-    files: [
-      ("books/rules.json", `{"stamp_within_hours":72,"taxes":{}}`),
-      ("books/providers.json", listed),
-      ("books/alfa.token", "token-of-alfa\n"),
-      ("books/beta.token", "token-of-beta\n"),
-      ("month", lines),
-    ],
-    story,
-  )
-}
-
-// Checks the register against what the providers did, and returns each row's folio and status.
-fn statuses(result: CommandResult) -> Text {
-  rows = csv.decode<Row>(result.stdout, ',') catch _ { panic("the register can't be read") }
-  for row in rows {
-    if row.status is :stamped { expect Peers.stamped[row.folio].uuid == row.uuid }
-    if Peers.stamped.get(row.folio) is some(done) {
-      expect rows.any(other => {
-        other.folio == row.folio
-          and other.provider == done.provider
-          and other.status is :stamped | :unresolved
-      })
-    }
-  }
-
-  expect result.exit_code == if rows.all(row => row.status is :stamped) { 0 } else { 1 }
-  rows.map(row => "{row.folio} {row.status.name}").join(", ")
-}
-
-fn run_month() -> Text { statuses(run_command("books month")) }
+with Peers = Providers()
 
 // ## Tests
 
@@ -203,12 +47,13 @@ test "each kind of document gets its status, and a second run changes nothing" {
 test "a bad setup stops the run before anything is sent" {
   with_books([invoice("A")], () => {
     alfa = account("alfa", 9)
+    ftp = alfa.url.replace("http", "ftp")
     (file, contents, complaint) = each(
       ("rules.json", `{"taxes":{}}`, "stamp_within_hours"),
       ("providers.json", provider_list([]), "at least one"),
       ("providers.json", provider_list([alfa, alfa]), "same name"),
-      ("providers.json", provider_list([alfa.replace(`s":20`, `s":0`)]), "settle_seconds"),
-      ("providers.json", provider_list([alfa.replace("http", "ftp")]), "provider alfa"),
+      ("providers.json", provider_list([Listing { ..alfa, settle_seconds: 0 }]), "settle_seconds"),
+      ("providers.json", provider_list([Listing { ..alfa, url: ftp }]), "provider alfa"),
       ("beta.token", "", "provider beta"),
     )
     write_file("books/{file}", contents)
@@ -221,7 +66,7 @@ test "credits are counted across runs, and buying more unblocks the rest" {
   month = [invoice("A"), invoice("B", age: 3h), invoice("C", age: 2h)]
   with_books(month, alfa: 1, beta: 1, () => {
     for _ in 0..2 { expect run_month() == "A blocked, B stamped, C stamped" }
-    write_file("books/providers.json", provider_list([account("alfa", 1), account("beta", 2)]))
+    use_providers([account("alfa", 1), account("beta", 2)])
     expect run_month() == "A stamped, B stamped, C stamped"
   })
 }
@@ -290,8 +135,7 @@ fn run_new_invoices(month: Int, count: Int) -> Text {
 
 test "reruns strand no more documents at a provider that doesn't answer" {
   with_books([], () => {
-    four_at_once = account("alfa", 99).replace(`"concurrency":2`, `"concurrency":4`)
-    write_file("books/providers.json", provider_list([four_at_once, account("beta", 99)]))
+    use_providers([Listing { ..account("alfa", 99), concurrency: 4 }, account("beta", 99)])
     set_peer("alfa", each(:drop, :status(500)))
     expect [1, 2, 3].map(month => run_new_invoices(month, 10).count("unresolved")) == [4, 4, 4]
     expect Peers.stamped.count((_, done) => done.provider == "beta") == 26
@@ -445,29 +289,6 @@ fn chair(folio: Str, issued_at: Str = new_years_eve) -> Text {
     .finish()
 }
 
-// Runs these lines against one provider that can't be reached, and returns the register's rows.
-fn rows_offline(lines: [Text], credits: Int = 0, exit_code: Int = 1) -> List<Text> {
-  write_file(
-    "books/rules.json",
-    `{"stamp_within_hours":876000,"taxes":{"iva":{"rate":0.16},"isr":{"rate":0.1,"withheld":true}}}`,
-  )
-  offline = json.object()
-    .put("name", "a")
-    .put("url", peer_address("alfa"))
-    .put("credits", credits)
-    .put("settle_seconds", 1)
-    .put("timeout_seconds", 1)
-    .put("patience_seconds", 1)
-    .finish()
-  write_file("books/providers.json", provider_list([offline]))
-  write_file("month", lines.join("\n"))
-  if credits > 0 { set_peer("alfa", :down) }
-
-  result = run_command("books month")
-  expect result.exit_code == exit_code
-  result.stdout.lines()[1..].map(row => "{row}")
-}
-
 fn chair_row(folio: Str, ending: Str, line: Int = 1) -> Text {
   "{line},AAA010101AAA,{folio},invoice,116.00,{ending}"
 }
@@ -590,14 +411,6 @@ fn stamp_line(document: Document, uuid_end: Str, is_upper: Bool = false) -> Text
   written = "{uuid_start}{uuid_end}"
   as_stamps([(document, 0)])
     .replace("{stamp(0)}", if is_upper { written.upper_ascii() } else { written })
-}
-
-// Records these lines, and returns those that it prints.
-fn record_lines(lines: [Text], exit_code: Int = 0) -> List<Text> {
-  write_file("stamps", lines.join("\n"))
-  result = run_command("--record books stamps")
-  expect result.exit_code == exit_code
-  result.stdout.lines().map(line => "{line}")
 }
 
 test "a new customer's stamps are recorded, refused, known and cited" {
@@ -744,7 +557,7 @@ fn prepare_recording() {
   set_peer("alfa", :status(500))
   expect run_month() == "A unresolved"
 
-  write_file("books/providers.json", provider_list([account("beta", 0)]))
+  use_providers([account("beta", 0)])
   write_file("month", as_lines([invoice("A"), invoice("B"), credit_note("N", "A", 5)]))
   write_file("stamps", as_stamps([
     (credit_note("N", "A", 5), 3),
@@ -979,27 +792,21 @@ test "of a lower total and a credit note that it has no room for, at once, just 
 // ## One provider's trouble
 
 // An account with ample credits, and the default timeout and patience.
-fn quirky(name: Str, quirks: Quirks, concurrency: Int = 4) -> Text {
-  Peers.sell(name, 9999)
-  Peers.set_quirks(name, quirks)
-  json.object()
-    .put("name", name)
-    .put("url", peer_address(name))
-    .put("token_file", "{name}.token")
-    .put("credits", 9999)
-    .put("concurrency", concurrency)
-    .put("settle_seconds", 60)
-    .finish()
+fn realistic(name: Str, concurrency: Int = 4) -> Listing {
+  Listing {
+    ..account(name, 9999),
+    concurrency,
+    timeout_seconds: none,
+    settle_seconds: 60,
+    patience_seconds: none,
+  }
 }
-
-fn use_providers(all: [Text]) { write_file("books/providers.json", provider_list(all)) }
 
 test "a provider that rejects everything uses up 13 folios at most" {
   with_books(invoices("F", 1000), () => {
-    use_providers([
-      quirky("alfa", Quirks { delay_ms: 200 }),
-      quirky("beta", Quirks { rejects_all: true }),
-    ])
+    use_providers([realistic("alfa"), realistic("beta")])
+    Peers.set_quirks("alfa", Quirks { delay_ms: 200 })
+    Peers.set_quirks("beta", Quirks { rejects_all: true })
     rows = run_month()
     expect 10 <= rows.count("rejected") <= 13
     expect rows.count("stamped") == 1000 - rows.count("rejected")
@@ -1008,7 +815,8 @@ test "a provider that rejects everything uses up 13 folios at most" {
 
 test "after 10 rejections in a row the rest are blocked, and each run counts afresh" {
   with_books(invoices("F", 25), () => {
-    use_providers([quirky("beta", Quirks { rejects_all: true }, concurrency: 1)])
+    use_providers([realistic("beta", concurrency: 1)])
+    Peers.set_quirks("beta", Quirks { rejects_all: true })
     for left in [15, 5] {
       rows = run_command("books month").stdout
       expect rows.count("blocked,,,beta: rejected 10 of this issuer's in a row\n") == left
@@ -1025,7 +833,8 @@ fn two_customers() -> List<Document> {
 
 test "a 403 for one issuer blocks no other" {
   with_books(two_customers(), () => {
-    use_providers([quirky("alfa", Quirks { forbidden_issuer: other_issuer }, each(1, 4))])
+    use_providers([realistic("alfa", concurrency: each(1, 4))])
+    Peers.set_quirks("alfa", Quirks { forbidden_issuer: other_issuer })
     result = run_command("books month")
     expect statuses(result).count("stamped") == 100
     expect result.stdout.count("blocked,,,alfa: refused the token for this issuer\n") == 4
@@ -1035,7 +844,7 @@ test "a 403 for one issuer blocks no other" {
 test "a 401 or a 402 blocks every issuer's documents" {
   with_books(two_customers(), () => {
     (status, reason) = each((401, "refused the token"), (402, "says that its credits are used up"))
-    use_providers([quirky("alfa", Quirks {})])
+    use_providers([realistic("alfa")])
     set_peer("alfa", :status(status))
     expect run_command("books month").stdout.count("blocked,,,alfa: {reason}\n") == 104
   })
@@ -1043,7 +852,8 @@ test "a 401 or a 402 blocks every issuer's documents" {
 
 test "one bad document doesn't stop a working provider, in this run or the next" {
   with_books([], () => {
-    use_providers([quirky("alfa", Quirks { delay_ms: 200, failing_folio: "Odd" }, each(1, 4))])
+    use_providers([realistic("alfa", concurrency: each(1, 4))])
+    Peers.set_quirks("alfa", Quirks { delay_ms: 200, failing_folio: "Odd" })
     Peers.fail_lookups_of("Odd")
     for month in 1..=2 {
       age = 72h - 3m - (Clock.now() - samples.morning())  // The deadlines are three minutes away.
@@ -1061,7 +871,8 @@ test "one bad document doesn't stop a working provider, in this run or the next"
 
 test "a rate limit costs little more than the time that it asks for" {
   with_books(invoices("F", 300), () => {
-    use_providers([quirky("alfa", Quirks { delay_ms: 20, stamps_per_second: 10 }, each(1, 4))])
+    use_providers([realistic("alfa", concurrency: each(1, 4))])
+    Peers.set_quirks("alfa", Quirks { delay_ms: 20, stamps_per_second: 10 })
     start = Clock.monotonic()
     expect run_command("books month").exit_code == 0
     expect 29s <= Clock.monotonic() - start < 45s
@@ -1070,7 +881,8 @@ test "a rate limit costs little more than the time that it asks for" {
 
 test "a provider that only ever answers 429 runs out of patience" {
   with_books(invoices("F", 5), () => {
-    use_providers([quirky("alfa", Quirks { stamps_per_second: 0 })])
+    use_providers([realistic("alfa")])
+    Peers.set_quirks("alfa", Quirks { stamps_per_second: 0 })
     start = Clock.monotonic()
     expect run_command("books month").stdout.count("blocked,,,alfa: too many requests\n") == 5
     expect 299s <= Clock.monotonic() - start < 310s
