@@ -8,7 +8,7 @@ import server/scenarios {
 import ../documents { Document }
 import ../main
 import ../register { Row }
-import ../samples { as_lines }
+import ../samples { as_lines, as_stamps, stamp }
 import ./fake_providers { Providers }
 
 with scenarios
@@ -93,6 +93,11 @@ pub fn statuses(result: CommandResult) -> Text {
 
 pub fn run_month() -> Text { statuses(run_command("books month")) }
 
+// How rows of `rows_offline` end.
+pub const refused = `blocked,,,"a: not sent, because the connection failed: connection refused"`
+pub const unpaid = "blocked,,,a: no credits left"
+pub const edited = "rejected,,,other content has already been sent under this folio"
+
 // Runs these lines against one provider that can't be reached, and returns the register's rows.
 pub fn rows_offline(lines: [Text], credits: Int = 0, exit_code: Int = 1) -> List<Text> {
   write_file(
@@ -125,3 +130,15 @@ pub fn record_lines(lines: [Text], exit_code: Int = 0) -> List<Text> {
   expect result.exit_code == exit_code
   result.stdout.lines().map(line => "{line}")
 }
+
+// ## Lines for their files
+
+pub const uuid_start = "abcdef00-0000-4000-8000-0000000000"
+
+pub fn stamp_line(document: Document, uuid_end: Str, is_upper: Bool = false) -> Text {
+  written = "{uuid_start}{uuid_end}"
+  as_stamps([(document, 0)])
+    .replace("{stamp(0)}", if is_upper { written.upper_ascii() } else { written })
+}
+
+pub fn with_field(line: Str, field: Str) -> Text { "{line.trim_suffix(`}`)},{field}\}" }
