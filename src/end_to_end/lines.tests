@@ -1,87 +1,12 @@
-// These tests run the real main against two fake providers, on a simulated disk, network and clock.
+// Exact registers, for lines as a user writes them.
 import json
-import server/scenarios { CommandResult, Peers, run_command, set_peer, write_file }
-import ./documents { Document }
-import ./samples { as_lines, credit_note, invoice, invoices, issuer, replacement }
-import ./end_to_end/books {
-  Listing, account, edited, provider_list, refused, rows_offline, run_month, statuses, unpaid,
-  use_providers, with_books, with_field,
-}
-import ./end_to_end/fake_providers { Providers }
+import server/scenarios { Peers, write_file }
+import ../samples { as_lines, credit_note, invoice, issuer }
+import ./books { edited, refused, rows_offline, run_month, unpaid, with_books, with_field }
+import ./fake_providers { Providers }
 
 with scenarios
 with Peers = Providers()
-
-// ## Tests
-
-test "each kind of document gets its status, and a second run changes nothing" {
-  month = [
-    credit_note("N1", "A", 60, age: 2h),
-    credit_note("N2", "A", 60),
-    replacement("R", "B", 90),
-    invoice("A"),
-    invoice("B"),
-    invoice("Bad"),
-    credit_note("N3", "Bad", 1),
-    Document { ..invoice("Wrong"), total: 1 },
-    invoice("Late", age: 73h),
-  ]
-  with_books(month, () => {
-    first = run_command("books month")
-    expect statuses(first)
-      == "N1 stamped, N2 rejected, R stamped, A stamped, B stamped, Bad rejected, N3 blocked, "
-        + "Wrong rejected, Late rejected"
-    expect first.stderr.contains("a new empty one was created")
-    expect run_command("books month")
-      == CommandResult { ..first, stderr: "4 stamped, 4 rejected, 1 blocked, 0 unresolved\n" }
-  })
-}
-
-test "a bad setup stops the run before anything is sent" {
-  with_books([invoice("A")], () => {
-    alfa = account("alfa", 9)
-    ftp = alfa.url.replace("http", "ftp")
-    (file, contents, complaint) = each(
-      ("rules.json", `{"taxes":{}}`, "stamp_within_hours"),
-      ("providers.json", provider_list([]), "at least one"),
-      ("providers.json", provider_list([alfa, alfa]), "same name"),
-      ("providers.json", provider_list([Listing { ..alfa, settle_seconds: 0 }]), "settle_seconds"),
-      ("providers.json", provider_list([Listing { ..alfa, url: ftp }]), "provider alfa"),
-      ("beta.token", "", "provider beta"),
-    )
-    write_file("books/{file}", contents)
-    result = run_command("books month")
-    expect result.exit_code == 2 and result.stderr.contains(complaint) and Peers.bodies.is_empty()
-  })
-}
-
-test "credits are counted across runs, and buying more unblocks the rest" {
-  month = [invoice("A"), invoice("B", age: 3h), invoice("C", age: 2h)]
-  with_books(month, alfa: 1, beta: 1, () => {
-    for _ in 0..2 { expect run_month() == "A blocked, B stamped, C stamped" }
-    use_providers([account("alfa", 1), account("beta", 2)])
-    expect run_month() == "A stamped, B stamped, C stamped"
-  })
-}
-
-test "a later month's credit notes count the earlier ones" {
-  with_books([invoice("A"), credit_note("N1", "A", 70)], () => {
-    expect run_month() == "A stamped, N1 stamped"
-    write_file("month", as_lines([credit_note("N2", "A", 30.01), credit_note("N3", "A", 30)]))
-    expect run_month() == "N2 rejected, N3 stamped"
-  })
-}
-
-test "slow providers are called at the same time" {
-  with_books(invoices("F", 8), () => {
-    for name in ["alfa", "beta"] { set_peer(name, :slow(3s)) }
-    start = Clock.monotonic()
-    expect run_command("books month").exit_code == 0
-    expect 6s <= Clock.monotonic() - start < 9s
-  })
-}
-
-// ## Exact registers, for lines as a user writes them
 
 const new_years_eve = "2026-12-31T20:00:00-06:00"
 const same_moment_in_utc = "2027-01-01T02:00:00Z"
@@ -104,6 +29,8 @@ fn chair(folio: Str, issued_at: Str = new_years_eve) -> Text {
 fn chair_row(folio: Str, ending: Str, line: Int = 1) -> Text {
   "{line},AAA010101AAA,{folio},invoice,116.00,{ending}"
 }
+
+// ## Times of issue
 
 test "an evening invoice reaches the provider with its own date" {
   with_books([], () => {
@@ -130,6 +57,8 @@ test "a document first tried in UTC matches a line with another offset" {
     expect rows_offline([chair("U-1")]) == [chair_row("U-1", unpaid)]
   })
 }
+
+// ## Spellings of a folio
 
 test "a stamped invoice isn't stamped again under another spelling" {
   with_books([invoice("F-1")], () => {
@@ -167,6 +96,8 @@ test "a citation needs the exact spelling" {
   month = [invoice("F 1 "), credit_note("N", "f 1", 5), credit_note("M", "F 1 ", 5)]
   with_books(month, () => { expect run_month() == "F 1  stamped, N blocked, M stamped" })
 }
+
+// ## Faulty lines
 
 test "a document with no lines, or with a tax named twice, isn't sent" {
   with_books([], () => {
