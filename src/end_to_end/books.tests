@@ -99,11 +99,16 @@ pub const unpaid = "blocked,,,a: no credits left"
 pub const edited = "rejected,,,other content has already been sent under this folio"
 
 // Runs these lines against one provider that can't be reached, and returns the register's rows.
-pub fn rows_offline(lines: [Text], credits: Int = 0, exit_code: Int = 1) -> List<Text> {
-  write_file(
-    "books/rules.json",
-    `{"stamp_within_hours":876000,"taxes":{"iva":{"rate":0.16},"isr":{"rate":0.1,"withheld":true}}}`,
-  )
+// `more_rules` is a field or two for rules.json.
+pub fn rows_offline(
+  lines: [Text],
+  credits: Int = 0,
+  exit_code: Int = 1,
+  more_rules: Str? = none,
+) -> List<Text> {
+  rules =
+    `{"stamp_within_hours":876000,"taxes":{"iva":{"rate":0.16},"isr":{"rate":0.1,"withheld":true}}}`
+  write_file("books/rules.json", more_rules.map(fields => with_field(rules, fields)) else rules)
   offline = Listing {
     ..account("alfa", credits),
     name: "a",

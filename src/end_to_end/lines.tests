@@ -1,6 +1,7 @@
 // Exact registers, for lines as a user writes them.
 import json
 import server/scenarios { Peers, write_file }
+import ../documents { Document, Line, Price }
 import ../samples { as_lines, credit_note, invoice, issuer }
 import ./books { edited, refused, rows_offline, run_month, unpaid, with_books, with_field }
 import ./fake_providers { Providers }
@@ -140,6 +141,74 @@ test "an unknown field isn't blamed on line 1" {
       "1,,,,,rejected,,,the name at column 215 isn't allowed here",
       "2,{issuer},F-2,invoice,100.00,{unpaid}",
       `4,,,,,rejected,,,"""lines[0]"": the name at column 186 isn't allowed here"`,
+    ]
+  })
+}
+
+test "a byte order mark, CR LF and blank lines are allowed, and a comma is quoted" {
+  with_books([], () => {
+    lines: List<Text> = [
+      "\u{feff}{untaxed_chair("F-1")}",
+      " ",
+      untaxed_chair("F-2"),
+      untaxed_chair("f-2").replace(`"total"`, `"memo":"x","total"`),
+      untaxed_chair("F,3"),
+    ]
+    expect rows_offline([lines.join("\r\n")]) == [
+      "1,{issuer},F-1,invoice,100.00,{unpaid}",
+      "3,{issuer},F-2,invoice,100.00,{repeated}",
+      "4,,,,,rejected,,,the name at column 203 isn't allowed here",
+      "5,{issuer},\"F,3\",invoice,100.00,{unpaid}",
+    ]
+  })
+}
+
+// ## Totals
+
+fn work(unit_price: Price, take taxes: List<Text>) -> Line {
+  Line { description: "Work", quantity: 1, unit_price, taxes }
+}
+
+// Invoices whose figures are right, or are a cent or two off by one way of rounding or another.
+fn close_totals() -> Text {
+  small = Document { ..invoice("T", 30.09), lines: List.filled(3, work(10.03, ["iva"])) }
+  large = Document { ..invoice("T", 1000), lines: [work(1000, ["iva", "isr"])], tax: 160 }
+  as_lines([
+    Document { ..small, folio: "T-1", tax: 4.81, total: 34.90 },
+    Document { ..small, folio: "T-2", tax: 4.80, total: 34.89 },
+    Document { ..invoice("T-3", 10.13), lines: [work(10.125, [])] },
+    Document { ..large, folio: "T-4", withheld: 100, total: 1060 },
+    Document { ..large, folio: "T-5", withheld: 100, total: 1060.01 },
+    Document { ..large, folio: "T-6", withheld: 99.98, total: 1060.02 },
+    Document { ..invoice("T-7"), lines: [work(100, ["ieps"])] },
+  ])
+}
+
+test "rules.json says how and where amounts are rounded" {
+  with_books([], () => {
+    more_rules = `"rounding":"half_even","round_taxes_by":"document"`
+    expect rows_offline([close_totals()], more_rules: more_rules) == [
+      "1,{issuer},T-1,invoice,34.90,{unpaid}",
+      "2,{issuer},T-2,invoice,34.89,rejected,,,its tax is 4.80 but should be 4.81",
+      "3,{issuer},T-3,invoice,10.13,rejected,,,its subtotal is 10.13 but should be 10.12",
+      "4,{issuer},T-4,invoice,1060.00,{unpaid}",
+      "5,{issuer},T-5,invoice,1060.01,rejected,,,its total is 1060.01 but should be 1060.00",
+      "6,{issuer},T-6,invoice,1060.02,rejected,,,its withheld is 99.98 but should be 100.00",
+      "7,{issuer},T-7,invoice,100.00,rejected,,,the rules have no tax named ieps",
+    ]
+  })
+}
+
+test "the tolerance in rules.json lets a figure be a cent off, but not the total" {
+  with_books([], () => {
+    expect rows_offline([close_totals()], more_rules: `"tolerance":0.01`) == [
+      "1,{issuer},T-1,invoice,34.90,{unpaid}",
+      "2,{issuer},T-2,invoice,34.89,{unpaid}",
+      "3,{issuer},T-3,invoice,10.13,{unpaid}",
+      "4,{issuer},T-4,invoice,1060.00,{unpaid}",
+      "5,{issuer},T-5,invoice,1060.01,rejected,,,its total is 1060.01 but should be 1060.00",
+      "6,{issuer},T-6,invoice,1060.02,rejected,,,its withheld is 99.98 but should be 100.00",
+      "7,{issuer},T-7,invoice,100.00,rejected,,,the rules have no tax named ieps",
     ]
   })
 }

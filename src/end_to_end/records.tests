@@ -88,6 +88,35 @@ test "a new customer's stamps are recorded, refused, known and cited" {
   })
 }
 
+test "records from a file with a byte order mark and CR LF obey the rules for citing" {
+  with_books([], () => {
+    history: List<Text> = [
+      "\u{feff}{stamp_line(invoice("F-1"), "01")}",
+      "",
+      stamp_line(credit_note("N-1", "F-1", 60), "02"),
+      stamp_line(invoice("F-2"), "03"),
+    ]
+    expect record_lines([history.join("\r\n")]) == ["3 recorded, 0 already known"]
+
+    citing = as_lines([
+      replacement("R-1", "F-1", 59.99),
+      credit_note("N-2", "N-1", 1),
+      Document { ..credit_note("N-3", "F-1", 1), currency: "USD" },
+      Document { ..replacement("R-2", "F-2", 50), currency: "USD" },
+    ])
+    unreadable = as_lines([invoice("F-2")]).replace(`"total"`, `"memo":"x","total"`)
+    expect rows_offline([citing, unreadable]) == [
+      "1,{issuer},R-1,replacement,59.99,rejected,,,its total is below the 60.00 credited on F-1",
+      "2,{issuer},N-2,credit_note,1.00,rejected,,,N-1 is a credit note and can't be cited",
+      "3,{issuer},N-3,credit_note,1.00,rejected,,,its receiver or currency isn't that of F-1",
+      "4,{issuer},R-2,replacement,50.00,{unpaid}",
+      "5,,,,,rejected,,,the name at column 273 isn't allowed here",
+      ",{issuer},F-2,invoice,100.00,stamped,,{uuid_start}03,stamped elsewhere",
+    ]
+    expect rows_offline([], exit_code: 0).is_empty()
+  })
+}
+
 test "a record takes the place of a document that was tried and not stamped" {
   with_books([], () => {
     tried = [invoice("G-1", 100)]

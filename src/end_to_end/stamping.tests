@@ -1,7 +1,7 @@
 // A month with providers that work, and what a run needs in order to start.
 import server/scenarios { CommandResult, Peers, run_command, set_peer, write_file }
 import ../documents { Document }
-import ../samples { as_lines, credit_note, invoice, invoices, replacement }
+import ../samples { issuer, as_lines, credit_note, invoice, invoices, replacement }
 import ./books { Listing, account, provider_list, run_month, statuses, use_providers, with_books }
 import ./fake_providers { Providers }
 
@@ -31,6 +31,35 @@ test "each kind of document gets its status, and a second run changes nothing" {
   })
 }
 
+test "an empty month has just the register's header" {
+  with_books([], () => {
+    result = run_command("books month")
+    expect result.stdout == "line,issuer,folio,kind,total,status,provider,uuid,detail\n"
+    expect result.exit_code == 0 and result.stderr.contains("0 stamped")
+  })
+}
+
+test "a late invoice is rejected, a future one isn't, and what cites either waits" {
+  past = 24h * 365 * 7
+  future = 24h * 365 * -93
+  month = [
+    invoice("F-1", age: past),
+    invoice("F-2", age: future),
+    credit_note("N-1", "F-1", 10, age: past),
+    replacement("R-2", "F-2", 100, age: future),
+  ]
+  with_books(month, alfa: 0, beta: 0, () => {
+    result = run_command("books month")
+    expect result.exit_code == 1
+      and result.stdout.lines()[1..] == [
+        "1,{issuer},F-1,invoice,100.00,rejected,,,its deadline has passed",
+        "2,{issuer},F-2,invoice,100.00,blocked,,,alfa: no credits left; beta: no credits left",
+        "3,{issuer},N-1,credit_note,10.00,blocked,,,it waits for F-1 to be stamped",
+        "4,{issuer},R-2,replacement,100.00,blocked,,,it waits for F-2 to be stamped",
+      ]
+  })
+}
+
 test "a bad setup stops the run before anything is sent" {
   with_books([invoice("A")], () => {
     alfa = account("alfa", 9)
@@ -46,6 +75,7 @@ test "a bad setup stops the run before anything is sent" {
     write_file("books/{file}", contents)
     result = run_command("books month")
     expect result.exit_code == 2 and result.stderr.contains(complaint) and Peers.bodies.is_empty()
+    expect result.stdout.is_empty()
   })
 }
 
