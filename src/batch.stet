@@ -1,16 +1,12 @@
-// Reads the run's documents, one on each line. A bad line doesn't hold up the others.
-import json
+// Reads the run's documents, one on each line.
 import ./documents { Document, FolioKey, Id }
+import ./json_lines { Unreadable, has_line }
 import ./rules { Rules, check_lines, has_right_totals, has_sound_lines }
-import ./salvage
 
 pub const repeated_folio = "its folio is on more than one line"
 
 // `fault` says why the document must not be sent, if the file alone shows that.
 pub data Item { line: Int, document: Document, deadline: Moment, fault: Text? }
-
-// `ids` are the documents that the line can still be seen to name. They may have been sent before.
-pub data Unreadable { line: Int, reason: Text, ids: List<Id> }
 
 // The items are in order of deadline, and then of line.
 pub data Batch { items: List<Item>, unreadable: List<Unreadable> }
@@ -43,34 +39,29 @@ pub fn parse(input: [u8], rules: Rules) -> Batch {
   }
 
   // Each line that isn't blank is there once, whether or not it can be read.
-  spec lines = (input.strip_prefix("\u{feff}") else input).parts('\n')
   claim every number: Int {
     result.items.count(item => item.line == number)
         + result.unreadable.count(bad => bad.line == number)
-      == if 1 <= number <= lines.size and not lines[number - 1].trim().is_empty() { 1 } else { 0 }
+      == if has_line(input, number) { 1 } else { 0 }
   }
 
-  var items = List<Item>(), unreadable = List<Unreadable>(), line = 0
-  for text in (input.strip_prefix("\u{feff}") else input).split('\n') {
-    // The lines so far are each there once, and checked. Without these the proof is a long search.
-    invariant 0 <= line <= lines.size and _rest.remaining() == lines[line..]
+  var items = List<Item>(), unreadable = List<Unreadable>()
+  lines = json_lines.split(input)
+  for at, line in lines {
     invariant every item in items { is_checked(item, rules) }
     invariant every item in items { item.fault == fault_in(item.document, rules) }
     invariant every number: Int {
       items.count(item => item.line == number) + unreadable.count(bad => bad.line == number)
-        == if 1 <= number <= line and not lines[number - 1].trim().is_empty() { 1 } else { 0 }
+        == lines[..at].count(done => done.number == number)
     }
 
-    line += 1
-    if text.trim().is_empty() { continue }
-    document = json.decode_strict<Document>(text) catch e {
-      reason = "{e}".replace("line 1: ", "")  // The decoder takes each line for a whole file.
-      unreadable.push(Unreadable { line, reason, ids: salvage.ids_in(text) })
+    document = line.decode<Document>() catch bad {
+      unreadable.push(bad)
       continue
     }
 
     deadline = rules.deadline(document)
-    items.push(Item { line, deadline, fault: fault_in(document, rules), document })
+    items.push(Item { line: line.number, deadline, fault: fault_in(document, rules), document })
   }
 
   mark_repeats(edit items, unreadable)

@@ -1,3 +1,4 @@
+import json
 import ./documents { Line }
 import ./rules { Tax }
 import ./samples { as_lines, invoice, plain_rules }

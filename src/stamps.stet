@@ -1,10 +1,9 @@
 // Reads a file of stamps that were made elsewhere, one on each line.
 import json { Json }
 import uuid { Uuid }
-import ./batch { Unreadable }
 import ./documents { Folio, FolioKey, Id, Kind, Money, Rfc }
+import ./json_lines { Unreadable, has_line }
 import ./ledger { Role, Terms }
-import ./salvage
 
 // A line as the user writes it. All but `uuid` and `correct` are as in a Document.
 pub data Written {
@@ -23,8 +22,10 @@ pub data Written {
 
 pub Written is Json
 
-fn Written.terms(self) -> Terms {
-  Terms {
+pub data Stamp { line: Int, terms: Terms, uuid: Uuid, is_correction: Bool = false }
+
+fn Written.on_line(self, line: Int) -> Stamp {
+  terms = Terms {
     id: Id { issuer: @issuer, folio: @folio },
     role: Role.of(@kind, @cites.map(folio => Id { issuer: @issuer, folio })),
     receiver: @receiver,
@@ -32,44 +33,35 @@ fn Written.terms(self) -> Terms {
     cents: @total.units,
     hash: none,
   }
-}
 
-pub data Stamp { line: Int, terms: Terms, uuid: Uuid, is_correction: Bool = false }
+  Stamp { line, terms, uuid: @uuid, is_correction: @correct }
+}
 
 // Both lists are in line order.
 pub data Stamps { readable: List<Stamp>, unreadable: List<Unreadable> }
 
 pub fn parse(input: [u8]) -> Stamps {
   // Each line that isn't blank is there once, whether or not it can be read.
-  spec lines = (input.strip_prefix("\u{feff}") else input).parts('\n')
   claim every number: Int {
     result.readable.count(stamp => stamp.line == number)
         + result.unreadable.count(bad => bad.line == number)
-      == if 1 <= number <= lines.size and not lines[number - 1].trim().is_empty() { 1 } else { 0 }
+      == if has_line(input, number) { 1 } else { 0 }
   }
 
-  var readable = List<Stamp>(), unreadable = List<Unreadable>(), line = 0
-  for text in (input.strip_prefix("\u{feff}") else input).split('\n') {
-    invariant 0 <= line <= lines.size and _rest.remaining() == lines[line..]
+  var readable = List<Stamp>(), unreadable = List<Unreadable>()
+  lines = json_lines.split(input)
+  for at, line in lines {
     invariant every number: Int {
       readable.count(stamp => stamp.line == number) + unreadable.count(bad => bad.line == number)
-        == if 1 <= number <= line and not lines[number - 1].trim().is_empty() { 1 } else { 0 }
+        == lines[..at].count(done => done.number == number)
     }
 
-    line += 1
-    if text.trim().is_empty() { continue }
-    written = json.decode_strict<Written>(text) catch e {
-      reason = "{e}".trim_prefix("line 1: ")  // The decoder takes each line for a whole file.
-      unreadable.push(Unreadable { line, reason, ids: salvage.ids_in(text) })
+    given = line.decode<Written>() catch bad {
+      unreadable.push(bad)
       continue
     }
 
-    readable.push(Stamp {
-      line,
-      terms: written.terms(),
-      uuid: written.uuid,
-      is_correction: written.correct,
-    })
+    readable.push(given.on_line(line.number))
   }
 
   Stamps { readable, unreadable }
