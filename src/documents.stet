@@ -57,6 +57,9 @@ pub LocalTime is FromText {
 
 pub type Kind = invoice | credit_note | replacement
 
+// Whether a document of this kind may have this in `cites`.
+pub fn Kind.allows(self, cites: Folio?) -> Bool { (self is :invoice) == (cites is none) }
+
 pub data Line { description: Text, quantity: Quantity, unit_price: Price, taxes: List<Text> = [] }
 
 pub data Document {
@@ -74,7 +77,7 @@ pub data Document {
   total: Money,
   extra: json.RawJson? = none,  // whatever else the providers need, which is passed on unread
 }
-  where (kind is :invoice) == (cites is none),
+  where kind.allows(cites),
     "a credit note or a replacement needs `cites`, and an invoice can't have it"
 
 pub Document is Json

@@ -4,7 +4,7 @@ import ./batch { repeated_folio }
 import ./documents { Id }
 import ./journal { Event }
 import ./ledger { Entry, Ledger, Refusal, Terms }
-import ./stamps { Stamp, Stamps }
+import ./stamps { StampLine, StampFile }
 import ./standing { citation_text }
 
 pub data RefusedLine { line: Int, reason: Text }
@@ -15,7 +15,7 @@ pub type Decision = accepted(events: List<Event>, known: Int) | refused(List<Ref
 // How a line compares with what the ledger has under its folio.
 type Comparison = known | settles | corrects | differs | not_correctable | free
 
-fn compare(stamp: Stamp, ledger: Ledger) -> Comparison {
+fn compare(stamp: StampLine, ledger: Ledger) -> Comparison {
   if stamp.is_correction { return compare_correction(stamp, ledger) }
   if ledger.entries.get(stamp.terms.id) is some(entry) and entry.terms.agrees_with(stamp.terms) {
     if entry.outcome == :stamped(stamp.uuid) { return :known }
@@ -25,7 +25,7 @@ fn compare(stamp: Stamp, ledger: Ledger) -> Comparison {
   if ledger.is_taken(stamp.terms.id) { :differs } else { :free }
 }
 
-fn compare_correction(stamp: Stamp, ledger: Ledger) -> Comparison {
+fn compare_correction(stamp: StampLine, ledger: Ledger) -> Comparison {
   spellings = ledger.spellings_of(stamp.terms.id)
   id = spellings.first_where(other => ledger.entries[other].is_recorded_invoice())
     else return :not_correctable
@@ -41,18 +41,18 @@ fn compare_correction(stamp: Stamp, ledger: Ledger) -> Comparison {
   }
 }
 
-fn keeps_uuid(stamp: Stamp, ledger: Ledger) -> Bool {
+fn keeps_uuid(stamp: StampLine, ledger: Ledger) -> Bool {
   ledger.stamp_of(stamp.terms.id) == stamp.uuid
 }
 
 // Whether the ledger has this line's terms, stamped with its uuid.
-spec fn is_held(stamp: Stamp, entries: Map<Id, Entry>) -> Bool {
+spec fn is_held(stamp: StampLine, entries: Map<Id, Entry>) -> Bool {
   entries.get(stamp.terms.id) is some(entry)
     and Terms { ..entry.terms, hash: none } == Terms { ..stamp.terms, hash: none }
     and entry.outcome == :stamped(stamp.uuid)
 }
 
-spec fn is_event_of(event: Event, stamp: Stamp) -> Bool {
+spec fn is_event_of(event: Event, stamp: StampLine) -> Bool {
   if stamp.is_correction {
     return event == :corrected(stamp.terms.id, stamp.terms.cents, stamp.uuid)
   }
@@ -63,7 +63,7 @@ spec fn is_event_of(event: Event, stamp: Stamp) -> Bool {
 
 // Whether it's in the ledger now, and either was before or has an event.
 spec fn is_entered(
-  stamp: Stamp,
+  stamp: StampLine,
   events: [Event],
   before: Map<Id, Entry>,
   after: Map<Id, Entry>,
@@ -72,13 +72,17 @@ spec fn is_entered(
     and (is_held(stamp, before) or any event in events { is_event_of(event, stamp) })
 }
 
-spec fn are_from(events: [Event], lines: [Stamp]) -> Bool {
+spec fn are_from(events: [Event], lines: [StampLine]) -> Bool {
   every event in events {
     any stamp in lines { is_event_of(event, stamp) }
   }
 }
 
-spec fn keeps_uncorrected(lines: [Stamp], before: Map<Id, Entry>, after: Map<Id, Entry>) -> Bool {
+spec fn keeps_uncorrected(
+  lines: [StampLine],
+  before: Map<Id, Entry>,
+  after: Map<Id, Entry>,
+) -> Bool {
   every id, entry in before {
     entry.outcome is not some(:stamped(_))
       or after.get(id) == entry
@@ -87,7 +91,7 @@ spec fn keeps_uncorrected(lines: [Stamp], before: Map<Id, Entry>, after: Map<Id,
 }
 
 // The lines are tried on the ledger as they're judged, so after a refusal it has to be thrown away.
-pub fn decide(file: Stamps, edit ledger: Ledger) -> Decision {
+pub fn decide(file: StampFile, edit ledger: Ledger) -> Decision {
   // A file is only accepted whole, and no stamp is made up.
   spec earlier = (old ledger).entries
   claim if result is :accepted(events, known) {
@@ -101,7 +105,7 @@ pub fn decide(file: Stamps, edit ledger: Ledger) -> Decision {
   claim keeps_uncorrected(file.readable, earlier, ledger.entries)
 
   var refused = file.unreadable.map(bad => RefusedLine { line: bad.line, reason: bad.reason })
-  var events = List<Event>(), fresh = List<Stamp>(), known = 0
+  var events = List<Event>(), fresh = List<StampLine>(), known = 0
   repeated = file.repeated_folios()
   uses = uuid_uses(file.readable, ledger)
   for at, stamp in file.readable {
@@ -172,7 +176,7 @@ pub fn decide(file: Stamps, edit ledger: Ledger) -> Decision {
 }
 
 // How many of these lines and of the ledger's stamps have each uuid.
-fn uuid_uses(lines: [Stamp], ledger: Ledger) -> Map<Uuid, Int> {
+fn uuid_uses(lines: [StampLine], ledger: Ledger) -> Map<Uuid, Int> {
   var uses = Map<Uuid, Int>()
   for stamp in lines { uses.increment(stamp.uuid) }
   for _, entry in ledger.entries {
@@ -184,7 +188,7 @@ fn uuid_uses(lines: [Stamp], ledger: Ledger) -> Map<Uuid, Int> {
 
 // For each line, how many of these lines it cites, directly or through others. It's left at 0 if
 // that leads round a circle, since such a line is refused in any order.
-fn citing_depths(lines: [Stamp]) -> Map<Id, Int> {
+fn citing_depths(lines: [StampLine]) -> Map<Id, Int> {
   var depths = Map.of(lines, stamp => (stamp.terms.id, 0))
   var citing = Map<Id, List<Id>>(), reached = List<Id>()
   for stamp in lines {
@@ -205,7 +209,7 @@ fn citing_depths(lines: [Stamp]) -> Map<Id, Int> {
   depths
 }
 
-fn explain(refusal: Refusal, stamp: Stamp) -> Text {
+fn explain(refusal: Refusal, stamp: StampLine) -> Text {
   cited = stamp.terms.role.cited() else panic("a free folio is only refused for what it cites")
   if refusal is :cited_not_stamped { return "{cited.folio} isn't known to be stamped" }
   citation_text(refusal, cited.folio)

@@ -7,7 +7,7 @@ import ./documents { Amount, Document, Id, Kind, Line, LocalTime, Money, Precise
 import ./ledger { Ledger, Outcome }
 import ./providers { Answer, Rejection, Stamp }
 import ./rules { Rules }
-import ./stamps { Written }
+import ./stamps { StampJson }
 import ./standing { standing_of }
 
 pub const issuer = "AAA010101AAA"
@@ -75,7 +75,7 @@ pub fn as_lines(all: [Document]) -> Text { all.map(document => json.encode(docum
 
 // A file of stamps: each document's terms, with the stamp that has this number.
 pub fn as_stamps(all: [(Document, Int)]) -> Text {
-  lines = all.map(((document, number)) => json.encode(Written {
+  lines = all.map(((document, number)) => json.encode(StampJson {
     kind: document.kind,
     issuer: document.issuer,
     folio: document.folio,

@@ -6,7 +6,7 @@ import ./json_lines { Unreadable, has_line }
 import ./ledger { Role, Terms }
 
 // A line as the user writes it. All but `uuid` and `correct` are as in a Document.
-pub data Written {
+pub data StampJson {
   kind: Kind,
   issuer: Rfc,
   folio: Folio,
@@ -17,14 +17,15 @@ pub data Written {
   uuid: Uuid,
   correct: Bool = false,
 }
-  where (kind is :invoice) == (cites is none),
+  where kind.allows(cites),
     "a credit note or a replacement needs `cites`, and an invoice can't have it"
 
-pub Written is Json
+pub StampJson is Json
 
-pub data Stamp { line: Int, terms: Terms, uuid: Uuid, is_correction: Bool = false }
+// A line as the ledger needs it.
+pub data StampLine { line: Int, terms: Terms, uuid: Uuid, is_correction: Bool = false }
 
-fn Written.on_line(self, line: Int) -> Stamp {
+fn StampJson.on_line(self, line: Int) -> StampLine {
   terms = Terms {
     id: Id { issuer: @issuer, folio: @folio },
     role: Role.of(@kind, @cites.map(folio => Id { issuer: @issuer, folio })),
@@ -34,13 +35,13 @@ fn Written.on_line(self, line: Int) -> Stamp {
     hash: none,
   }
 
-  Stamp { line, terms, uuid: @uuid, is_correction: @correct }
+  StampLine { line, terms, uuid: @uuid, is_correction: @correct }
 }
 
 // Both lists are in line order.
-pub data Stamps { readable: List<Stamp>, unreadable: List<Unreadable> }
+pub data StampFile { readable: List<StampLine>, unreadable: List<Unreadable> }
 
-pub fn parse(input: [u8]) -> Stamps {
+pub fn parse(input: [u8]) -> StampFile {
   // Each line that isn't blank is there once, whether or not it can be read.
   claim every number: Int {
     result.readable.count(stamp => stamp.line == number)
@@ -48,7 +49,7 @@ pub fn parse(input: [u8]) -> Stamps {
       == if has_line(input, number) { 1 } else { 0 }
   }
 
-  var readable = List<Stamp>(), unreadable = List<Unreadable>()
+  var readable = List<StampLine>(), unreadable = List<Unreadable>()
   lines = json_lines.split(input)
   for at, line in lines {
     invariant every number: Int {
@@ -56,7 +57,7 @@ pub fn parse(input: [u8]) -> Stamps {
         == lines[..at].count(done => done.number == number)
     }
 
-    given = line.decode<Written>() catch bad {
+    given = line.decode<StampJson>() catch bad {
       unreadable.push(bad)
       continue
     }
@@ -64,10 +65,10 @@ pub fn parse(input: [u8]) -> Stamps {
     readable.push(given.on_line(line.number))
   }
 
-  Stamps { readable, unreadable }
+  StampFile { readable, unreadable }
 }
 
-spec fn has_repeats_of(keys: Set<FolioKey>, lines: [Stamp]) -> Bool {
+spec fn has_repeats_of(keys: Set<FolioKey>, lines: [StampLine]) -> Bool {
   every later, stamp in lines {
     every sooner in 0..later {
       if lines[sooner].terms.id.key() == stamp.terms.id.key() { keys.has(stamp.terms.id.key()) }
@@ -76,7 +77,7 @@ spec fn has_repeats_of(keys: Set<FolioKey>, lines: [Stamp]) -> Bool {
 }
 
 // The readable lines' folios that another line names too, even one that can't be read.
-pub fn Stamps.repeated_folios(self) -> Set<FolioKey> {
+pub fn StampFile.repeated_folios(self) -> Set<FolioKey> {
   claim has_repeats_of(result, @readable)
 
   var seen = Set.of(@unreadable.flat_map(bad => bad.ids).map(id => id.key()))

@@ -1,4 +1,5 @@
-import ./samples { as_stamps, credit_note, id, invoice, stamp }
+import ./batch
+import ./samples { as_lines, as_stamps, credit_note, id, invoice, plain_rules, stamp }
 
 test "a line gives its terms and its uuid, in either case" {
   line = `{"kind":"credit_note","issuer":"AAA010101AAA","folio":"N","cites":"A",`
@@ -13,7 +14,7 @@ test "a line gives its terms and its uuid, in either case" {
   }
 
   expect parse("\u{feff} \r\n{line.replace("ab", each("ab", "AB"))}\r\n")
-    == Stamps { readable: [Stamp { line: 2, terms, uuid: stamp(0xab) }], unreadable: [] }
+    == StampFile { readable: [StampLine { line: 2, terms, uuid: stamp(0xab) }], unreadable: [] }
 }
 
 test "a line is only a correction if it says so" {
@@ -41,6 +42,14 @@ test "a malformed line isn't read" {
   expect parse(as_stamps([(invoice("A"), 1)]).replace(part, changed)).unreadable is [bad]
     and bad.reason.contains(complaint)
     and not bad.reason.contains("line 1")
+}
+
+// A condition's message can't be a constant, so each type spells it out.
+test "a wrong `cites` is refused in the same words as a document's" {
+  (part, changed) = each((`"invoice"`, `"credit_note"`), (`"total"`, `"cites":"B","total"`))
+  document = batch.parse(as_lines([invoice("A")]).replace(part, changed), plain_rules())
+  expect parse(as_stamps([(invoice("A"), 1)]).replace(part, changed)).unreadable is [bad]
+    and bad.reason == document.unreadable[0].reason
 }
 
 test "a folio is repeated in any spelling, even on a line that can't be read" {
