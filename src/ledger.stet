@@ -2,6 +2,7 @@
 // until `begin` has allowed it.
 import uuid { Uuid }
 import ./documents { FolioKey, Id, Kind }
+import ./refusals { CitationRefusal, CorrectionRefusal, RecordRefusal, SendRefusal }
 
 pub type Cents = Int where it >= 0
 
@@ -55,20 +56,7 @@ pub fn Entry.is_of(self, terms: Terms) -> Bool {
   if @provider is none { @terms.agrees_with(terms) } else { @terms == terms }
 }
 
-// Why a document can't be sent, recorded or corrected.
-pub type Refusal =
-  | content_changed
-  | already_sent
-  | no_credits
-  | cited_not_stamped
-  | awaits_others  // It depends on others in flight that cite the same invoice.
-  | cites_credit_note
-  | already_replaced
-  | other_receiver_or_currency
-  | exceeds_remaining(cents: Int)
-  | below_credited(cents: Int)
-  | not_correctable
-
+pub data NoCredits {}
 pub data NotInFlight {}
 
 // Adds up the documents that cite one invoice, and are stamped or in flight.
@@ -267,7 +255,7 @@ pub fn Ledger.is_taken(self, id: Id) -> Bool {
 fn Ledger.tally(self, id: Id) -> Tally { @tallies.get(id) else Tally {} }
 
 // Says why this document can't be sent to any provider now, or returns none if it can.
-pub fn Ledger.refusal(self, terms: Terms) -> Refusal? {
+pub fn Ledger.refusal(self, terms: Terms) -> SendRefusal? {
   claim (result is none) == may_send(@entries, terms)
   claim (result is some(:already_sent))
     == (@entries.get(terms.id) is some(earlier)
@@ -283,13 +271,13 @@ pub fn Ledger.refusal(self, terms: Terms) -> Refusal? {
       and not is_respelled(@entries, terms.id)
       and terms.role is :credit_note(id) | :replacement(id) {
     if @entries.get(id) is some(cited) and cited.outcome is some(:stamped(_)) {
-      result is not some(:cited_not_stamped)
-        and (result is some(:awaits_others))
+      result is not some(:citation(:cited_not_stamped))
+        and (result is some(:citation(:awaits_others)))
           == (result is not none
             and cited.terms.role is not :credit_note(_)
             and in_flight_on(@entries, id) > 0)
     } else {
-      result is some(:cited_not_stamped)
+      result is some(:citation(:cited_not_stamped))
     }
   }
 
@@ -307,16 +295,16 @@ pub fn Ledger.refusal(self, terms: Terms) -> Refusal? {
 }
 
 // The same, without looking at the other spellings of its folio.
-fn Ledger.refusal_as_spelled(self, terms: Terms) -> Refusal? {
+fn Ledger.refusal_as_spelled(self, terms: Terms) -> SendRefusal? {
   if @entries.get(terms.id) is some(earlier) {
     if not earlier.is_of(terms) { return :content_changed }
     if earlier.outcome is not some(:unstamped) { return :already_sent }
   }
 
-  @refusal_to_cite(terms)
+  :citation(try @refusal_to_cite(terms))
 }
 
-fn Ledger.refusal_to_cite(self, terms: Terms) -> Refusal? {
+fn Ledger.refusal_to_cite(self, terms: Terms) -> CitationRefusal? {
   cited_id = try terms.role.cited()
   cited = @entries.get(cited_id) else return :cited_not_stamped
   if cited.outcome is not some(:stamped(_)) { return :cited_not_stamped }
@@ -334,7 +322,7 @@ fn Ledger.refusal_to_cite(self, terms: Terms) -> Refusal? {
 }
 
 // Compares a credit note or a replacement with the stamped invoice that it cites.
-fn conflict(terms: Terms, cited: Entry, tally: Tally) -> Refusal? {
+fn conflict(terms: Terms, cited: Entry, tally: Tally) -> CitationRefusal? {
   if tally.replacements > 0 { return :already_replaced }
 
   credited = cited.carried + tally.credited
@@ -352,7 +340,7 @@ fn conflict(terms: Terms, cited: Entry, tally: Tally) -> Refusal? {
   none
 }
 
-// Puts a document in flight, or fails with a Refusal.
+// Puts a document in flight, or fails with a SendRefusal or NoCredits.
 pub fn Ledger.begin(edit self, terms: Terms, provider: Text, prepaid: Int) {
   claim if succeeds and (old @entries).get(terms.id) is some(earlier) {
     earlier.outcome is some(:unstamped) and earlier.terms == terms
@@ -395,7 +383,7 @@ pub fn Ledger.begin(edit self, terms: Terms, provider: Text, prepaid: Int) {
   claim succeeds == (may_send(old @entries, terms) and stamps_at(old @entries, provider) < prepaid)
 
   if @refusal(terms) is some(refusal) { fail refusal }
-  if not @has_credit(provider, prepaid) { fail Refusal.no_credits }
+  if not @has_credit(provider, prepaid) { fail NoCredits {} }
   @restore(terms, provider)
 }
 
@@ -440,7 +428,7 @@ pub fn Ledger.settle(edit self, id: Id, outcome: Outcome) {
 }
 
 // Enters a stamp that was made elsewhere, in place of all that was tried under its folio, or fails
-// with a Refusal.
+// with a RecordRefusal.
 pub fn Ledger.record(edit self, terms: Terms, stamp: Uuid) {
   claim succeeds == (not may_be_stamped(old @entries, terms.id) and fits_cited(old @entries, terms))
   claim if fails { identical(self, old self) }
@@ -474,8 +462,8 @@ pub fn Ledger.record(edit self, terms: Terms, stamp: Uuid) {
     }
   }
 
-  if @is_taken(terms.id) { fail Refusal.already_sent }
-  if @refusal_to_cite(terms) is some(refusal) { fail refusal }
+  if @is_taken(terms.id) { fail RecordRefusal.folio_taken }
+  if @refusal_to_cite(terms) is some(refusal) { fail RecordRefusal.citation(refusal) }
 
   var carried = 0
   if terms.role.cited() is some(cited) {
@@ -519,7 +507,7 @@ spec fn are_withdrawn(ids: [Id], before: Map<Id, Entry>, after: Map<Id, Entry>) 
     and (every id: Id { in_flight_on(after, id) == in_flight_on(before, id) })
 }
 
-// Gives a recorded invoice this total and this stamp, or fails with a Refusal.
+// Gives a recorded invoice this total and this stamp, or fails with a CorrectionRefusal.
 pub fn Ledger.correct(edit self, id: Id, cents: Cents, stamp: Uuid) {
   claim succeeds
     == ((old @entries).get(id) is some(was)
@@ -537,11 +525,11 @@ pub fn Ledger.correct(edit self, id: Id, cents: Cents, stamp: Uuid) {
     other == id or @entries.get(other) == (old @entries).get(other)
   }
 
-  entry = @entries.get(id) else fail Refusal.not_correctable
-  if not entry.is_recorded_invoice() { fail Refusal.not_correctable }
+  entry = @entries.get(id) else fail CorrectionRefusal.not_correctable
+  if not entry.is_recorded_invoice() { fail CorrectionRefusal.not_correctable }
 
   credited = entry.carried + @tally(id).credited
-  if cents < credited { fail Refusal.below_credited(credited) }
+  if cents < credited { fail CorrectionRefusal.below_credited(credited) }
   @entries[id] = Entry { ..entry, terms: Terms { ..entry.terms, cents }, outcome: :stamped(stamp) }
 }
 

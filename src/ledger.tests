@@ -43,7 +43,7 @@ test "a stamp or a rejection is final" {
 test "a credit is held in flight, and only a stamp spends it" {
   var ledger = Ledger()
   ledger.begin(invoice("A"), "alfa", 1)
-  expect ledger.begin(invoice("B"), "alfa", 1) fails :no_credits
+  expect ledger.begin(invoice("B"), "alfa", 1) fails NoCredits {}
 
   ledger.settle(id("A"), each(:unstamped, :rejected("no")))
   ledger.begin(invoice("B"), "alfa", 1)
@@ -54,31 +54,34 @@ test "a credit is held in flight, and only a stamp spends it" {
 test "a citing document waits for its invoice's stamp" {
   citing = each(note("N", "A", 1), replacement("R", "A", 1), note("N", "N", 0))
   var ledger = Ledger()
-  expect ledger.refusal(citing) == :cited_not_stamped
+  expect ledger.refusal(citing) == :citation(:cited_not_stamped)
   ledger.begin(invoice("A"), "alfa", 9)
-  expect ledger.refusal(citing) == :cited_not_stamped
+  expect ledger.refusal(citing) == :citation(:cited_not_stamped)
   ledger.settle(id("A"), each(:unstamped, :rejected("no")))
-  expect ledger.refusal(citing) == :cited_not_stamped
+  expect ledger.refusal(citing) == :citation(:cited_not_stamped)
 }
 
 test "a credit note in flight holds its cents until it's settled" {
   var ledger = with_stamped([invoice("A", 100)])
   ledger.begin(note("N1", "A", 60), "alfa", 9)
   expect ledger.refusal(note("N2", "A", 40)) is none
-  expect ledger.refusal(note("N2", "A", 41)) == :awaits_others
+  expect ledger.refusal(note("N2", "A", 41)) == :citation(:awaits_others)
 
   ledger.settle(id("N1"), :unstamped)
   ledger.begin(note("N2", "A", 41), "alfa", 9)
   ledger.settle(id("N2"), :stamped(stamp(2)))
-  expect ledger.refusal(note("N1", "A", 60)) == :exceeds_remaining(59)
+  expect ledger.refusal(note("N1", "A", 60)) == :citation(:exceeds_remaining(59))
 }
 
 test "a credit note is for its invoice's receiver and currency, and can't be cited" {
   ledger = with_stamped([invoice("A"), note("N", "A", 1)])
   citing = each(note("M", "A", 1), replacement("R", "A", 1))
-  expect ledger.refusal(Terms { ..citing, receiver: "Bo" }) == :other_receiver_or_currency
-  expect ledger.refusal(Terms { ..citing, currency: "USD" }) == :other_receiver_or_currency
-  expect ledger.refusal(each(note("M", "N", 1), replacement("R", "N", 1))) == :cites_credit_note
+  expect ledger.refusal(Terms { ..citing, receiver: "Bo" })
+    == :citation(:other_receiver_or_currency)
+  expect ledger.refusal(Terms { ..citing, currency: "USD" })
+    == :citation(:other_receiver_or_currency)
+  expect ledger.refusal(each(note("M", "N", 1), replacement("R", "N", 1)))
+    == :citation(:cites_credit_note)
 }
 
 test "an invoice with no credit notes can be replaced for another receiver" {
@@ -94,9 +97,10 @@ test "replacing an invoice doesn't let it be credited again" {
     note("N2", "B", 20),
     replacement("C", "B", 80),
   ])
-  expect ledger.refusal(each(note("N3", "A", 1), replacement("D", "B", 90))) == :already_replaced
-  expect ledger.refusal(note("N3", "C", 31)) == :exceeds_remaining(30)
-  expect ledger.refusal(replacement("D", "C", 49)) == :below_credited(50)
+  expect ledger.refusal(each(note("N3", "A", 1), replacement("D", "B", 90)))
+    == :citation(:already_replaced)
+  expect ledger.refusal(note("N3", "C", 31)) == :citation(:exceeds_remaining(30))
+  expect ledger.refusal(replacement("D", "C", 49)) == :citation(:below_credited(50))
   expect ledger.refusal(replacement("D", "C", 50)) is none
 }
 
@@ -105,7 +109,7 @@ test "a replacement and a credit note aren't in flight together" {
   first = each(0, 1)
   var ledger = with_stamped([invoice("A")])
   ledger.begin(pair[first], "alfa", 9)
-  expect ledger.refusal(pair[1 - first]) == :awaits_others
+  expect ledger.refusal(pair[1 - first]) == :citation(:awaits_others)
   ledger.settle(pair[first].id, :rejected("no"))
   expect ledger.refusal(pair[1 - first]) is none
 }
@@ -128,7 +132,7 @@ test "a record can't take a folio that has a stamp, or may have" {
   var ledger = Ledger()
   ledger.begin(invoice("A"), "alfa", 9)
   if each(true, false) { ledger.settle(id("A"), :stamped(stamp(1))) }
-  expect ledger.record(invoice(each("A", "a")), stamp(2)) fails :already_sent
+  expect ledger.record(invoice(each("A", "a")), stamp(2)) fails :folio_taken
 }
 
 test "a record takes the place of what wasn't stamped, and uses no credit" {
@@ -139,19 +143,19 @@ test "a record takes the place of what wasn't stamped, and uses no credit" {
   ledger.record(invoice(folio, 120), stamp(1))
   expect ledger.stamp_of(id(folio)) == stamp(1) and ledger.has_credit("alfa", 1)
   expect ledger.refusal(invoice("A")) == :content_changed
-  expect ledger.refusal(note("N", folio, 121)) == :exceeds_remaining(120)
+  expect ledger.refusal(note("N", folio, 121)) == :citation(:exceeds_remaining(120))
 }
 
 test "recorded credit notes, ours and those in flight count together" {
   var ledger = with_recorded([invoice("A", 100), note("N1", "A", 30)])
   ledger.begin(note("N2", "A", 30), "alfa", 9)
-  expect ledger.record(note("N3", "A", 41), stamp(3)) fails :awaits_others
+  expect ledger.record(note("N3", "A", 41), stamp(3)) fails :citation(:awaits_others)
 
   ledger.settle(id("N2"), :stamped(stamp(2)))
-  expect ledger.record(note("N3", "A", 41), stamp(3)) fails :exceeds_remaining(40)
+  expect ledger.record(note("N3", "A", 41), stamp(3)) fails :citation(:exceeds_remaining(40))
   ledger.record(replacement("B", "A", 70), stamp(4))
-  expect ledger.refusal(note("N3", "A", 1)) == :already_replaced
-  expect ledger.refusal(note("N3", "B", 11)) == :exceeds_remaining(10)
+  expect ledger.refusal(note("N3", "A", 1)) == :citation(:already_replaced)
+  expect ledger.refusal(note("N3", "B", 11)) == :citation(:exceeds_remaining(10))
 }
 
 test "a recorded invoice can be corrected again and again" {
@@ -159,7 +163,7 @@ test "a recorded invoice can be corrected again and again" {
   for number, cents in [1000, 30, 100] {
     ledger.correct(id("A"), cents, stamp(10 + number))
     expect ledger.stamp_of(id("A")) == stamp(10 + number)
-    expect ledger.refusal(note("N2", "A", 999)) == :exceeds_remaining(cents - 30)
+    expect ledger.refusal(note("N2", "A", 999)) == :citation(:exceeds_remaining(cents - 30))
   }
 }
 
@@ -177,5 +181,5 @@ test "a correction leaves room for the credit notes, counting those in flight" {
 
   ledger.settle(id("N2"), :unstamped)
   ledger.correct(id("A"), 49, stamp(0))
-  expect ledger.refusal(note("N2", "A", 20)) == :exceeds_remaining(19)
+  expect ledger.refusal(note("N2", "A", 20)) == :citation(:exceeds_remaining(19))
 }

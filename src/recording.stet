@@ -3,9 +3,9 @@ import uuid { Uuid }
 import ./batch { repeated_folio }
 import ./documents { Id }
 import ./journal { Event }
-import ./ledger { Entry, Ledger, Refusal, Terms }
+import ./ledger { Entry, Ledger, Terms }
+import ./refusals { CorrectionRefusal, RecordRefusal }
 import ./stamps { StampLine, StampFile }
-import ./standing { citation_text }
 
 pub data RefusedLine { line: Int, reason: Text }
 
@@ -127,8 +127,10 @@ pub fn decide(file: StampFile, edit ledger: Ledger) -> Decision {
     match compare(stamp, ledger) {
       _ if repeated.has(stamp.terms.id.key()) =>
         refused.push(RefusedLine { line, reason: repeated_folio })
-      :not_correctable =>
-        refused.push(RefusedLine { line, reason: "only a recorded invoice can be corrected" })
+      :not_correctable => refused.push(RefusedLine {
+        line,
+        reason: CorrectionRefusal.not_correctable.reason(stamp.terms.id.folio),
+      })
       :differs => refused.push(RefusedLine { line, reason: "it differs from what this folder has" })
       :known => known += 1
       _ if uses[stamp.uuid] > 1 and not keeps_uuid(stamp, ledger) =>
@@ -139,7 +141,7 @@ pub fn decide(file: StampFile, edit ledger: Ledger) -> Decision {
       }
       :corrects => {
         ledger.correct(stamp.terms.id, stamp.terms.cents, stamp.uuid) catch refusal {
-          refused.push(RefusedLine { line, reason: citation_text(refusal, stamp.terms.id.folio) })
+          refused.push(RefusedLine { line, reason: refusal.reason(stamp.terms.id.folio) })
           continue
         }
 
@@ -209,10 +211,13 @@ fn citing_depths(lines: [StampLine]) -> Map<Id, Int> {
   depths
 }
 
-fn explain(refusal: Refusal, stamp: StampLine) -> Text {
-  cited = stamp.terms.role.cited() else panic("a free folio is only refused for what it cites")
-  if refusal is :cited_not_stamped { return "{cited.folio} isn't known to be stamped" }
-  citation_text(refusal, cited.folio)
+fn explain(refusal: RecordRefusal, stamp: StampLine) -> Text {
+  (:citation(misfit), some(cited)) =
+    (refusal, stamp.terms.role.cited()) else panic("a free folio is only refused for what it cites")
+
+  // A record doesn't wait for its invoice, as a document does.
+  if misfit is :cited_not_stamped { return "{cited.folio} isn't known to be stamped" }
+  misfit.reason(cited.folio)
 }
 
 pub fn Decision.report(self) -> Text {

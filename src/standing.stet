@@ -2,8 +2,9 @@
 import sha256
 import uuid { Uuid }
 import ./batch { Item }
-import ./documents { Amount, Document, Id }
-import ./ledger { Entry, Ledger, Refusal, Role, Terms, may_send }
+import ./documents { Document, Id }
+import ./ledger { Entry, Ledger, Role, Terms, may_send }
+import ./refusals { CitationRefusal }
 
 // A document's content, and the terms that the ledger holds it to.
 pub type Sealed { pub readonly terms: Terms, pub readonly content: Text }
@@ -94,7 +95,7 @@ pub fn standing_of(item: Item, ledger: Ledger, now: Moment) -> Standing {
   spec own_terms = seal(item.document, ledger).terms
   claim (result is :blocked(_))
     == (item.fault is none
-      and ledger.refusal(own_terms) is some(:cited_not_stamped | :awaits_others))
+      and ledger.refusal(own_terms) is some(:citation(:cited_not_stamped | :awaits_others)))
 
   claim (result is :sent(_)) == is_sent(item.document, ledger)
   claim if result is :sent(entry) {
@@ -102,14 +103,15 @@ pub fn standing_of(item: Item, ledger: Ledger, now: Moment) -> Standing {
   }
 
   sealed = seal(item.document, ledger)
-  refusal = ledger.refusal(sealed.terms)
-
-  // What a provider has done, or may have, comes before today's rules and the time.
-  if refusal is some(:already_sent) { return :sent(ledger.entries[sealed.terms.id]) }
-  if item.fault is some(fault) { return :rejected(fault) }
-  if refusal is some(reason) { return explain(reason, item.document) }
-  if now > item.deadline { return :rejected("its deadline has passed") }
-  :ready(sealed)
+  match ledger.refusal(sealed.terms) {
+    // What a provider has done, or may have, comes before today's rules and the time.
+    some(:already_sent) => :sent(ledger.entries[sealed.terms.id])
+    _ if item.fault is some(fault) => :rejected(fault)
+    some(:content_changed) => :rejected("other content has already been sent under this folio")
+    some(:citation(refusal)) => explain(refusal, item.document)
+    none if now > item.deadline => :rejected("its deadline has passed")
+    none => :ready(sealed)
+  }
 }
 
 // Earlier releases sent every time in UTC, so what was first tried in UTC stays that way.
@@ -148,26 +150,7 @@ fn uuid_to_cite(id: Id, role: Role, ledger: Ledger) -> Uuid? {
   ledger.stamp_of(cited)
 }
 
-fn explain(refusal: Refusal, document: Document) -> Standing {
-  if refusal is :content_changed {
-    return :rejected("other content has already been sent under this folio")
-  }
-
-  cited = document.cites else panic("the other refusals are about a cited document")
-  reason = citation_text(refusal, cited)
-  if refusal is :cited_not_stamped | :awaits_others { :blocked(reason) } else { :rejected(reason) }
-}
-
-pub fn citation_text(refusal: Refusal, cited: Str) -> Text {
-  match refusal {
-    :cited_not_stamped => "it waits for {cited} to be stamped"
-    :awaits_others => "it waits for an unresolved document that also cites {cited}"
-    :cites_credit_note => "{cited} is a credit note and can't be cited"
-    :already_replaced => "{cited} has been replaced"
-    :other_receiver_or_currency => "its receiver or currency isn't that of {cited}"
-    :exceeds_remaining(cents) => "only {Amount.units(cents)} remains on {cited}"
-    :below_credited(cents) => "its total is below the {Amount.units(cents)} credited on {cited}"
-    :content_changed | :already_sent | :no_credits | :not_correctable =>
-      panic("that refusal isn't about a citation")
-  }
+fn explain(refusal: CitationRefusal, document: Document) -> Standing {
+  reason = refusal.reason(document.cites else panic("the refusal is about what it cites"))
+  if refusal.is_temporary() { :blocked(reason) } else { :rejected(reason) }
 }
