@@ -49,6 +49,9 @@ pub data Entry {
 
 pub fn Entry.is_in_flight(self) -> Bool { @outcome is none }
 
+// Whether it's in flight, has a verdict or is a record. Otherwise nothing came of its last try.
+pub fn Entry.counts_as_sent(self) -> Bool { @outcome is not some(:unstamped) }
+
 pub fn Entry.is_recorded_invoice(self) -> Bool { @provider is none and @terms.role is :invoice }
 
 // Whether it's about the document with these terms. A stamp made elsewhere may have any content.
@@ -254,6 +257,14 @@ pub fn Ledger.is_taken(self, id: Id) -> Bool {
 
 fn Ledger.tally(self, id: Id) -> Tally { @tallies.get(id) else Tally {} }
 
+// The cents that may have been credited on this invoice, or on those that it replaces.
+fn Ledger.credited(self, id: Id) -> Int { @entries[id].carried + @tally(id).credited }
+
+// What a new entry with this role takes over from the invoice that it replaces.
+fn Ledger.carried_by(self, role: Role) -> Int {
+  if role is :replacement(replaced) { @credited(replaced) } else { 0 }
+}
+
 // Says why this document can't be sent to any provider now, or returns none if it can.
 pub fn Ledger.refusal(self, terms: Terms) -> SendRefusal? {
   claim (result is none) == may_send(@entries, terms)
@@ -286,7 +297,7 @@ pub fn Ledger.refusal(self, terms: Terms) -> SendRefusal? {
 
   is_new = not @entries.has(terms.id)
   for other in @spellings_of(terms.id) {
-    if other != terms.id and (is_new or @entries[other].outcome is not some(:unstamped)) {
+    if other != terms.id and (is_new or @entries[other].counts_as_sent()) {
       return :content_changed
     }
   }
@@ -298,7 +309,7 @@ pub fn Ledger.refusal(self, terms: Terms) -> SendRefusal? {
 fn Ledger.refusal_as_spelled(self, terms: Terms) -> SendRefusal? {
   if @entries.get(terms.id) is some(earlier) {
     if not earlier.is_of(terms) { return :content_changed }
-    if earlier.outcome is not some(:unstamped) { return :already_sent }
+    if earlier.counts_as_sent() { return :already_sent }
   }
 
   :citation(try @refusal_to_cite(terms))
@@ -392,11 +403,11 @@ pub fn Ledger.begin(edit self, terms: Terms, provider: Text, prepaid: Int) {
 pub fn Ledger.restore(edit self, terms: Terms, provider: Text) {
   if @refusal_as_spelled(terms) is some(refusal) { fail refusal }
 
-  var carried = 0, cited_uuid: Uuid? = none
+  carried = @carried_by(terms.role)
+  var cited_uuid: Uuid? = none
   if terms.role.cited() is some(cited) {
     cited_uuid = @stamp_of(cited)
     tally = @tally(cited)
-    if terms.role is :replacement(_) { carried = @entries[cited].carried + tally.credited }
     @tallies[cited] = Tally { ..tally.counting(terms, 1), in_flight: tally.in_flight + 1 }
   }
 
@@ -465,12 +476,8 @@ pub fn Ledger.record(edit self, terms: Terms, stamp: Uuid) {
   if @is_taken(terms.id) { fail RecordRefusal.folio_taken }
   if @refusal_to_cite(terms) is some(refusal) { fail RecordRefusal.citation(refusal) }
 
-  var carried = 0
-  if terms.role.cited() is some(cited) {
-    tally = @tally(cited)
-    if terms.role is :replacement(_) { carried = @entries[cited].carried + tally.credited }
-    @tallies[cited] = tally.counting(terms, 1)
-  }
+  carried = @carried_by(terms.role)
+  if terms.role.cited() is some(cited) { @tallies[cited] = @tally(cited).counting(terms, 1) }
 
   edit tried = @spellings.get_or_insert(terms.id.key(), [])
   withdraw_rejections(edit @entries, tried)
@@ -528,7 +535,7 @@ pub fn Ledger.correct(edit self, id: Id, cents: Cents, stamp: Uuid) {
   entry = @entries.get(id) else fail CorrectionRefusal.not_correctable
   if not entry.is_recorded_invoice() { fail CorrectionRefusal.not_correctable }
 
-  credited = entry.carried + @tally(id).credited
+  credited = @credited(id)
   if cents < credited { fail CorrectionRefusal.below_credited(credited) }
   @entries[id] = Entry { ..entry, terms: Terms { ..entry.terms, cents }, outcome: :stamped(stamp) }
 }

@@ -152,7 +152,7 @@ pub fn rows(batch: Batch, run: Scheduler, now: Moment) -> List<Row> {
     }
 
     entry = run.ledger.entries.get(id) else continue
-    if entry.outcome is not some(:unstamped) and shown.add(id) { all.push(sent_row(entry, run)) }
+    if entry.counts_as_sent() and shown.add(id) { all.push(sent_row(entry, run)) }
   }
 
   all + unstamped_rows(batch.items, run)
@@ -177,7 +177,7 @@ fn unstamped_rows(items: [Item], run: Scheduler) -> List<Row> {
     }
   }
 
-  unstamped = run.inherited.filter(id => run.ledger.entries[id].outcome is some(:unstamped))
+  unstamped = run.inherited.filter(id => not run.ledger.entries[id].counts_as_sent())
   if unstamped.is_empty() { return [] }
 
   in_file = ids_with_lines(items, run.ledger)

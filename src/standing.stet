@@ -143,9 +143,7 @@ fn seal_as_written(document: Document, ledger: Ledger) -> Sealed {
 // What's yet to be sent needs the invoice's present uuid, even if it was first tried with another.
 fn uuid_to_cite(id: Id, role: Role, ledger: Ledger) -> Uuid? {
   cited = try role.cited()
-  if ledger.entries.get(id) is some(sent) and sent.outcome is not some(:unstamped) {
-    return sent.cited_uuid
-  }
+  if ledger.entries.get(id) is some(sent) and sent.counts_as_sent() { return sent.cited_uuid }
 
   ledger.stamp_of(cited)
 }
