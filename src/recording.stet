@@ -12,37 +12,26 @@ pub data RefusedLine { line: Int, reason: Text }
 // There's an event for each line that isn't already known.
 pub type Decision = accepted(events: List<Event>, known: Int) | refused(List<RefusedLine>)
 
-// How a line compares with what the ledger has under its folio.
-type Comparison = known | settles | corrects | differs | not_correctable | free
-
-fn compare(stamp: StampLine, ledger: Ledger) -> Comparison {
-  if stamp.is_correction { return compare_correction(stamp, ledger) }
-  if ledger.entries.get(stamp.terms.id) is some(entry) and entry.terms.agrees_with(stamp.terms) {
-    if entry.outcome == :stamped(stamp.uuid) { return :known }
-    if entry.is_in_flight() { return :settles }
-  }
-
-  if ledger.is_taken(stamp.terms.id) { :differs } else { :free }
-}
-
-fn compare_correction(stamp: StampLine, ledger: Ledger) -> Comparison {
-  spellings = ledger.spellings_of(stamp.terms.id)
-  id = spellings.first_where(other => ledger.entries[other].is_recorded_invoice())
-    else return :not_correctable
-  entry = ledger.entries[id]
-  if not entry.terms.agrees_with(Terms { ..stamp.terms, cents: entry.terms.cents }) {
-    return :differs
-  }
-
-  if entry.terms.cents == stamp.terms.cents and keeps_uuid(stamp, ledger) {
-    :known
-  } else {
-    :corrects
+pub fn Decision.report(self) -> Text {
+  match self {
+    :accepted(events, known) => "{events.size} recorded, {known} already known\n"
+    :refused(lines) =>
+      lines.map(bad => "line {bad.line}: {bad.reason}\n").join("") + "nothing was recorded\n"
   }
 }
 
-fn keeps_uuid(stamp: StampLine, ledger: Ledger) -> Bool {
-  ledger.stamp_of(stamp.terms.id) == stamp.uuid
+// What's been made of a file's lines so far. A line that's entered in the ledger has an event.
+data Findings { refused: List<RefusedLine>, events: List<Event> = [], known: Int = 0 }
+
+spec fn Findings.count(self) -> Int { @refused.size + @events.size + @known }
+
+fn Findings.refuse(edit self, stamp: StampLine, take reason: Text) {
+  @refused.push(RefusedLine { line: stamp.line, reason })
+}
+
+fn Findings.decision(take self) -> Decision {
+  @refused.sort_by(bad => bad.line)
+  if @refused.is_empty() { :accepted(@events, @known) } else { :refused(@refused) }
 }
 
 // Whether the ledger has this line's terms, stamped with its uuid.
@@ -104,77 +93,96 @@ pub fn decide(file: StampFile, edit ledger: Ledger) -> Decision {
   // A stamp only changes by a line that says that it's a correction.
   claim keeps_uncorrected(file.readable, earlier, ledger.entries)
 
-  var refused = file.unreadable.map(bad => RefusedLine { line: bad.line, reason: bad.reason })
-  var events = List<Event>(), fresh = List<StampLine>(), known = 0
+  var (findings, fresh) = judge_lines(file, edit ledger)
+  sort_for_citing(edit fresh)
+  record_fresh(fresh, edit ledger, edit findings)
+  findings.decision()
+}
+
+// ## Judging each line by what the folder has
+
+// Whether each of these lines is refused, is entered, or is fresh and has yet to be recorded.
+spec fn are_judged(
+  lines: [StampLine],
+  file: StampFile,
+  findings: Findings,
+  fresh: [StampLine],
+  before: Map<Id, Entry>,
+  after: Map<Id, Entry>,
+) -> Bool {
+  findings.count() + fresh.size == file.unreadable.size + lines.size
+    and findings.refused.size >= file.unreadable.size
+    and are_from(findings.events, file.readable)
+    and keeps_uncorrected(file.readable, before, after)
+    and (every stamp in fresh { file.readable.has(stamp) and not stamp.is_correction })
+    and (not findings.refused.is_empty() or every stamp in lines {
+      fresh.has(stamp) or is_entered(stamp, findings.events, before, after)
+    })
+}
+
+// Settles doubts and makes corrections. The fresh lines, whose folios are free, are returned.
+fn judge_lines(file: StampFile, edit ledger: Ledger) -> (Findings, List<StampLine>) {
+  spec earlier = (old ledger).entries
+  claim are_judged(file.readable, file, result.0, result.1, earlier, ledger.entries)
+
+  unreadable = file.unreadable.map(bad => RefusedLine { line: bad.line, reason: bad.reason })
+  var findings = Findings { refused: unreadable }, fresh = List<StampLine>()
   repeated = file.repeated_folios()
   uses = uuid_uses(file.readable, ledger)
   for at, stamp in file.readable {
-    invariant refused.size + events.size + known + fresh.size == file.unreadable.size + at
-    invariant refused.size >= file.unreadable.size
-    invariant are_from(events, file.readable)
-    invariant every waiting in fresh { file.readable.has(waiting) and not waiting.is_correction }
-    invariant keeps_uncorrected(file.readable, earlier, ledger.entries)
+    invariant are_judged(file.readable[..at], file, findings, fresh, earlier, ledger.entries)
     invariant every id: Id {
       ledger.entries.get(id) == earlier.get(id)
         or any done in file.readable[..at] { done.terms.id == id }
     }
 
-    invariant not refused.is_empty() or every done in file.readable[..at] {
-      fresh.has(done) or is_entered(done, events, earlier, ledger.entries)
-    }
-
-    line = stamp.line
     match compare(stamp, ledger) {
-      _ if repeated.has(stamp.terms.id.key()) =>
-        refused.push(RefusedLine { line, reason: repeated_folio })
-      :not_correctable => refused.push(RefusedLine {
-        line,
-        reason: CorrectionRefusal.not_correctable.reason(stamp.terms.id.folio),
-      })
-      :differs => refused.push(RefusedLine { line, reason: "it differs from what this folder has" })
-      :known => known += 1
+      _ if repeated.has(stamp.terms.id.key()) => findings.refuse(stamp, repeated_folio)
+      :not_correctable => findings.refuse(stamp, explain_correction(:not_correctable, stamp))
+      :differs => findings.refuse(stamp, "it differs from what this folder has")
+      :known => findings.known += 1
       _ if uses[stamp.uuid] > 1 and not keeps_uuid(stamp, ledger) =>
-        refused.push(RefusedLine { line, reason: "its uuid belongs to another document" })
-      :settles => {
-        ledger.settle(stamp.terms.id, :stamped(stamp.uuid)) catch _ { panic("it's in flight") }
-        events.push(:settled(stamp.terms.id, :stamped(stamp.uuid)))
-      }
-      :corrects => {
-        ledger.correct(stamp.terms.id, stamp.terms.cents, stamp.uuid) catch refusal {
-          refused.push(RefusedLine { line, reason: refusal.reason(stamp.terms.id.folio) })
-          continue
-        }
-
-        events.push(:corrected(stamp.terms.id, stamp.terms.cents, stamp.uuid))
-      }
+        findings.refuse(stamp, "its uuid belongs to another document")
+      :settles => settle(stamp, edit ledger, edit findings)
+      :corrects => correct(stamp, edit ledger, edit findings)
       :free => fresh.push(stamp)
     }
   }
 
-  // A line comes after the one that it cites, and an invoice's credit notes before its
-  // replacements.
-  depths = citing_depths(fresh)
-  fresh.sort_by(stamp => (depths[stamp.terms.id], stamp.terms.role is :replacement(_)))
-  for at, stamp in fresh {
-    invariant refused.size + events.size + known + fresh.size - at
-      == file.unreadable.size + file.readable.size
-    invariant refused.size >= file.unreadable.size
-    invariant are_from(events, file.readable)
-    invariant keeps_uncorrected(file.readable, earlier, ledger.entries)
-    invariant not refused.is_empty() or every done in file.readable {
-      fresh[at..].has(done) or is_entered(done, events, earlier, ledger.entries)
-    }
+  (findings, fresh)
+}
 
-    ledger.record(stamp.terms, stamp.uuid) catch refusal {
-      refused.push(RefusedLine { line: stamp.line, reason: explain(refusal, stamp) })
-      continue
-    }
+// How a line compares with what the ledger has under its folio.
+type Comparison = known | settles | corrects | differs | not_correctable | free
 
-    events.push(:recorded(stamp.terms, stamp.uuid))
+fn compare(stamp: StampLine, ledger: Ledger) -> Comparison {
+  if stamp.is_correction { return compare_correction(stamp, ledger) }
+  if ledger.entries.get(stamp.terms.id) is some(entry) and entry.terms.agrees_with(stamp.terms) {
+    if entry.outcome == :stamped(stamp.uuid) { return :known }
+    if entry.is_in_flight() { return :settles }
   }
 
-  refused.sort_by(bad => bad.line)
-  if refused.is_empty() { :accepted(events, known) } else { :refused(refused) }
+  if ledger.is_taken(stamp.terms.id) { :differs } else { :free }
+}
+
+fn compare_correction(stamp: StampLine, ledger: Ledger) -> Comparison {
+  spellings = ledger.spellings_of(stamp.terms.id)
+  id = spellings.first_where(other => ledger.entries[other].is_recorded_invoice())
+    else return :not_correctable
+  entry = ledger.entries[id]
+  if not entry.terms.agrees_with(Terms { ..stamp.terms, cents: entry.terms.cents }) {
+    return :differs
+  }
+
+  if entry.terms.cents == stamp.terms.cents and keeps_uuid(stamp, ledger) {
+    :known
+  } else {
+    :corrects
+  }
+}
+
+fn keeps_uuid(stamp: StampLine, ledger: Ledger) -> Bool {
+  ledger.stamp_of(stamp.terms.id) == stamp.uuid
 }
 
 // How many of these lines and of the ledger's stamps have each uuid.
@@ -186,6 +194,32 @@ fn uuid_uses(lines: [StampLine], ledger: Ledger) -> Map<Uuid, Int> {
   }
 
   uses
+}
+
+fn settle(stamp: StampLine, edit ledger: Ledger, edit findings: Findings) {
+  ledger.settle(stamp.terms.id, :stamped(stamp.uuid)) catch _ { panic("it's in flight") }
+  findings.events.push(:settled(stamp.terms.id, :stamped(stamp.uuid)))
+}
+
+fn correct(stamp: StampLine, edit ledger: Ledger, edit findings: Findings) {
+  ledger.correct(stamp.terms.id, stamp.terms.cents, stamp.uuid) catch refusal {
+    findings.refuse(stamp, explain_correction(refusal, stamp))
+    return
+  }
+
+  findings.events.push(:corrected(stamp.terms.id, stamp.terms.cents, stamp.uuid))
+}
+
+fn explain_correction(refusal: CorrectionRefusal, stamp: StampLine) -> Text {
+  refusal.reason(stamp.terms.id.folio)
+}
+
+// ## Recording the fresh lines
+
+// A line comes after the one that it cites, and an invoice's credit notes before its replacements.
+fn sort_for_citing(edit lines: [StampLine]) {
+  depths = citing_depths(lines)
+  lines.sort_by(stamp => (depths[stamp.terms.id], stamp.terms.role is :replacement(_)))
 }
 
 // For each line, how many of these lines it cites, directly or through others. It's left at 0 if
@@ -211,19 +245,49 @@ fn citing_depths(lines: [StampLine]) -> Map<Id, Int> {
   depths
 }
 
-fn explain(refusal: RecordRefusal, stamp: StampLine) -> Text {
+// Whether each of these lines has been refused or recorded, and all that was found before stands.
+spec fn are_recorded(
+  lines: [StampLine],
+  was: Findings,
+  findings: Findings,
+  before: Map<Id, Entry>,
+  after: Map<Id, Entry>,
+) -> Bool {
+  findings.count() == was.count() + lines.size
+    and findings.refused.size >= was.refused.size
+    and (every event in was.events { findings.events.has(event) })
+    and (every event in findings.events {
+      was.events.has(event) or any stamp in lines { is_event_of(event, stamp) }
+    })
+    and keeps_uncorrected([], before, after)
+    and (not findings.refused.is_empty() or every stamp in lines {
+      is_held(stamp, after) and any event in findings.events { is_event_of(event, stamp) }
+    })
+}
+
+fn record_fresh(lines: [StampLine], edit ledger: Ledger, edit findings: Findings) {
+  proved require every stamp in lines { not stamp.is_correction }
+
+  spec earlier = (old ledger).entries
+  claim are_recorded(lines, old findings, findings, earlier, ledger.entries)
+
+  for at, stamp in lines {
+    invariant are_recorded(lines[..at], old findings, findings, earlier, ledger.entries)
+
+    ledger.record(stamp.terms, stamp.uuid) catch refusal {
+      findings.refuse(stamp, explain_record(refusal, stamp))
+      continue
+    }
+
+    findings.events.push(:recorded(stamp.terms, stamp.uuid))
+  }
+}
+
+fn explain_record(refusal: RecordRefusal, stamp: StampLine) -> Text {
   (:citation(misfit), some(cited)) =
     (refusal, stamp.terms.role.cited()) else panic("a free folio is only refused for what it cites")
 
   // A record doesn't wait for its invoice, as a document does.
   if misfit is :cited_not_stamped { return "{cited.folio} isn't known to be stamped" }
   misfit.reason(cited.folio)
-}
-
-pub fn Decision.report(self) -> Text {
-  match self {
-    :accepted(events, known) => "{events.size} recorded, {known} already known\n"
-    :refused(lines) =>
-      lines.map(bad => "line {bad.line}: {bad.reason}\n").join("") + "nothing was recorded\n"
-  }
 }
