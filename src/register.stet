@@ -108,54 +108,100 @@ pub fn rows(batch: Batch, run: Scheduler, now: Moment) -> List<Row> {
     if run.ledger.entries.has(id) { has_folio(result, id) }
   }
 
-  var all = batch.items.map(item => item_row(item, run, now))
-  for at, bad in batch.unreadable {
-    invariant every number: Int {
-      rows_on(all, number)
-        == batch.items.count(item => item.line == number)
-          + batch.unreadable[..at].count(done => done.line == number)
+  (of_lines, matched) = line_rows(batch, run, now)
+  in_question = tried_spellings(batch, run.ledger) + run.inherited
+  of_lines + unmatched_rows(in_question, matched, run) + unstamped_rows(batch.items, run)
+}
+
+// ## Rows for the file's lines
+
+// Whether the rows are those of these items, and show each of the matched entries.
+spec fn are_rows_of(all: [Row], items: [Item], matched: Set<Id>, ledger: Ledger) -> Bool {
+  all.size == items.size
+    and (every at, item in items { is_row_of(all[at], item, ledger) })
+    and every id: Id {
+      if matched.has(id) { has_row(all, id, ledger) }
     }
+}
 
-    invariant every row in all { is_borne_out(row, run.ledger) }
-
-    all.push(Row { line: bad.line, status: :rejected, detail: bad.reason })
+// Returns the rows in the file's order, and which of the ledger's entries were matched to a line.
+fn line_rows(batch: Batch, run: Scheduler, now: Moment) -> (List<Row>, Set<Id>) {
+  claim every item in batch.items {
+    any row in result.0 { is_row_of(row, item, run.ledger) }
   }
 
+  claim every bad in batch.unreadable {
+    any row in result.0 { row.line == bad.line and row.status is :rejected }
+  }
+
+  claim every number: Int {
+    rows_on(result.0, number)
+      == batch.items.count(item => item.line == number)
+        + batch.unreadable.count(bad => bad.line == number)
+  }
+
+  claim every row in result.0 { is_borne_out(row, run.ledger) }
+  claim every id: Id {
+    if result.1.has(id) { has_row(result.0, id, run.ledger) }
+  }
+
+  var (all, matched) = item_rows(batch.items, run, now)
+  all += batch.unreadable.map(bad => Row { line: bad.line, status: :rejected, detail: bad.reason })
   all.sort_by(row => row.line else panic("these rows come from lines"))
+  (all, matched)
+}
 
-  // What was sent gets a row of its own if its line has since been edited, or if the line was
-  // removed while it was unresolved.
-  spec by_line = all
-  var shown = Set<Id>()
-  for row in all {
-    invariant every id: Id {
-      if shown.has(id) { has_row(all, id, run.ledger) }
-    }
+fn item_rows(items: [Item], run: Scheduler, now: Moment) -> (List<Row>, Set<Id>) {
+  claim are_rows_of(result.0, items, result.1, run.ledger)
 
-    if row.status is :stamped or not row.provider.is_empty() {
-      shown.add(Id { issuer: row.issuer, folio: row.folio })
+  var all = List<Row>(), matched = Set<Id>()
+  all.reserve(items.size)
+  for at, item in items {
+    invariant are_rows_of(all, items[..at], matched, run.ledger)
+
+    all.push(match standing_of(item, run.ledger, now) {
+      :sent(entry) => {
+        matched.add(entry.terms.id)
+        Row { ..sent_row(entry, run), line: item.line }
+      }
+      :ready(_) => unsent_row(item, :blocked, why_not_taken(item, run))
+      :blocked(reason) => unsent_row(item, :blocked, reason)
+      :rejected(reason) => unsent_row(item, :rejected, reason)
+    })
+  }
+
+  (all, matched)
+}
+
+// ## Rows with no line
+
+// A row for each of these that was sent and that no line shows. Its line has since been edited, or
+// was removed while it was unresolved.
+fn unmatched_rows(ids: [Id], matched: Set<Id>, run: Scheduler) -> List<Row> {
+  claim every row in result { row.line is none and is_borne_out(row, run.ledger) }
+  claim every id in ids {
+    if run.ledger.entries.get(id) is some(entry) and entry.outcome is not some(:unstamped) {
+      matched.has(id) or has_row(result, id, run.ledger)
     }
   }
 
-  ids = tried_spellings(batch, run.ledger) + run.inherited
+  var all = List<Row>(), seen = Set<Id>()
   for at, id in ids {
-    invariant every number: Int { rows_on(all, number) == rows_on(by_line, number) }
-    invariant every row in all { is_borne_out(row, run.ledger) }
+    invariant every row in all { row.line is none and is_borne_out(row, run.ledger) }
+    invariant every done in ids[..at] { matched.has(done) or seen.has(done) }
     invariant every other: Id {
-      if shown.has(other) { has_row(all, other, run.ledger) }
-    }
-
-    invariant every done in ids[..at] {
-      if run.ledger.entries.get(done) is some(sent) {
-        sent.outcome is some(:unstamped) or shown.has(done)
+      if seen.has(other) and run.ledger.entries.get(other) is some(sent) {
+        sent.outcome is some(:unstamped) or has_row(all, other, run.ledger)
       }
     }
 
-    entry = run.ledger.entries.get(id) else continue
-    if entry.counts_as_sent() and shown.add(id) { all.push(sent_row(entry, run)) }
+    if matched.has(id) or not seen.add(id) { continue }
+    if run.ledger.entries.get(id) is some(entry) and entry.counts_as_sent() {
+      all.push(sent_row(entry, run))
+    }
   }
 
-  all + unstamped_rows(batch.items, run)
+  all
 }
 
 // Each spelling that's been tried of a folio that the batch names.
@@ -203,16 +249,9 @@ fn ids_with_lines(items: [Item], ledger: Ledger) -> Set<Id> {
   ids
 }
 
-fn item_row(item: Item, run: Scheduler, now: Moment) -> Row {
-  claim is_row_of(result, item, run.ledger)
+// ## One row
 
-  (status, detail) = match standing_of(item, run.ledger, now) {
-    :sent(entry) => return Row { ..sent_row(entry, run), line: item.line }
-    :ready(_) => (Status.blocked, why_not_taken(item, run))
-    :blocked(reason) => (Status.blocked, reason)
-    :rejected(reason) => (Status.rejected, reason)
-  }
-
+fn unsent_row(item: Item, status: Status, take detail: Text) -> Row {
   document = item.document
   Row {
     line: item.line,
@@ -282,6 +321,8 @@ fn why_not_taken(item: Item, run: Scheduler) -> Text {
 
   reasons.join("; ")
 }
+
+// ## Output
 
 // Folios and identifiers have to come out exactly, so cells aren't escaped for spreadsheets.
 pub fn to_csv(all: [Row]) -> Text {
