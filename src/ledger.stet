@@ -258,11 +258,13 @@ pub fn Ledger.is_taken(self, id: Id) -> Bool {
 fn Ledger.tally(self, id: Id) -> Tally { @tallies.get(id) else Tally {} }
 
 // The cents that may have been credited on this invoice, or on those that it replaces.
-fn Ledger.credited(self, id: Id) -> Int { @entries[id].carried + @tally(id).credited }
+fn Ledger.credited(self, invoice: Entry) -> Int {
+  invoice.carried + @tally(invoice.terms.id).credited
+}
 
 // What a new entry with this role takes over from the invoice that it replaces.
 fn Ledger.carried_by(self, role: Role) -> Int {
-  if role is :replacement(replaced) { @credited(replaced) } else { 0 }
+  if role is :replacement(replaced) { @credited(@entries[replaced]) } else { 0 }
 }
 
 // Says why this document can't be sent to any provider now, or returns none if it can.
@@ -535,7 +537,7 @@ pub fn Ledger.correct(edit self, id: Id, cents: Cents, stamp: Uuid) {
   entry = @entries.get(id) else fail CorrectionRefusal.not_correctable
   if not entry.is_recorded_invoice() { fail CorrectionRefusal.not_correctable }
 
-  credited = @credited(id)
+  credited = @credited(entry)
   if cents < credited { fail CorrectionRefusal.below_credited(credited) }
   @entries[id] = Entry { ..entry, terms: Terms { ..entry.terms, cents }, outcome: :stamped(stamp) }
 }

@@ -265,14 +265,14 @@ spec fn are_recorded(
     })
 }
 
-fn record_fresh(lines: [StampLine], edit ledger: Ledger, edit findings: Findings) {
+fn record_fresh(take lines: List<StampLine>, edit ledger: Ledger, edit findings: Findings) {
   proved require every stamp in lines { not stamp.is_correction }
 
   spec earlier = (old ledger).entries
-  claim are_recorded(lines, old findings, findings, earlier, ledger.entries)
+  claim are_recorded(old lines, old findings, findings, earlier, ledger.entries)
 
-  for at, stamp in lines {
-    invariant are_recorded(lines[..at], old findings, findings, earlier, ledger.entries)
+  for at, stamp in take lines {
+    invariant are_recorded((old lines)[..at], old findings, findings, earlier, ledger.entries)
 
     ledger.record(stamp.terms, stamp.uuid) catch refusal {
       findings.refuse(stamp, explain_record(refusal, stamp))

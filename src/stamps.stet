@@ -25,7 +25,7 @@ pub StampJson is Json
 // A line as the ledger needs it.
 pub data StampLine { line: Int, terms: Terms, uuid: Uuid, is_correction: Bool = false }
 
-fn StampJson.on_line(self, line: Int) -> StampLine {
+fn StampJson.on_line(take self, line: Int) -> StampLine {
   terms = Terms {
     id: Id { issuer: @issuer, folio: @folio },
     role: Role.of(@kind, @cites.map(folio => Id { issuer: @issuer, folio })),
