@@ -94,12 +94,28 @@ stamped, rejected or unresolved keeps its row, and still cites the old uuid. One
 wasn't stamped can't change its content, so it's rejected as an edit. Give that one a new folio.
 
 ## Try it
-`stet build` writes the program to tmp/main. This runs it against two stand-in providers:
+Run `stet build`, which writes the program to tmp/main. Then these commands start two stand-in
+providers, and send them a month of four documents:
 
     python3 example/provider.py 8701 8702 &
-    sed "s/TODAY/$(date +%F)/" example/month.template > example/month.jsonl
+    sleep 1
     tmp/main example/books example/month.jsonl
     kill $!
+
+The program prints this register:
+
+    line,issuer,folio,kind,total,status,provider,uuid,detail
+    1,AAA010101AAA,F-1,invoice,1160.00,stamped,alfa,75dbc956-af6b-5762-9f0d-a5d840f81f97,
+    2,AAA010101AAA,N-1,credit_note,580.00,stamped,beta,2639aa10-acfd-57ef-975b-80eae5969373,
+    3,AAA010101AAA,F-2,invoice,2300.00,rejected,,,its tax is 300.00 but should be 320.00
+    4,AAA010101AAA,N-2,credit_note,116.00,blocked,,,it waits for F-2 to be stamped
+
+The invoice F-1 used alfa's only credit, so its credit note went to beta. F-2 has the wrong tax and
+was never sent, which leaves N-2 with no stamp to cite. The exit code is 1, since some weren't stamped.
+
+If you run it again, on any day, it sends nothing and prints the same register. To start afresh,
+remove example/books/journal. The example's rules allow 100 years for a stamp so that it never
+expires, where real ones might allow 72 hours.
 
 ## The register
 It has a row for each line of DOCUMENTS, with the columns `line`, `issuer`, `folio`, `kind`, `total`,

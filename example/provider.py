@@ -21,7 +21,9 @@ class Handler(http.server.BaseHTTPRequestHandler):
     def stamp(self):
         document = json.loads(self.rfile.read(int(self.headers["Content-Length"])))["document"]
         stamps = self.server.stamps.setdefault((document["issuer"], document["folio"]), [])
-        stamps.append(str(uuid.uuid4()))
+        # The example's register is the same on every machine, but a second stamp would differ.
+        name = f"{document['issuer']}/{document['folio']}/{len(stamps)}"
+        stamps.append(str(uuid.uuid5(uuid.NAMESPACE_OID, name)))
         return stamps
 
     def report(self, stamps):
