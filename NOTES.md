@@ -62,8 +62,8 @@ README.md explains the terms.
 ### Providers
 - A verdict is believed for good, and only a stamp costs a credit. A document that one provider has
   rejected isn't offered to another.
-- A failing provider gets one document at a time. "Pending" for a submission counts as failing, so a
-  provider that always says so gets about one document every two seconds.
+- "Pending" for a submission counts as failing, so a provider that always says so gets about one
+  document every two seconds.
 - Only a submission's `Retry-After` is obeyed. A 429 to a lookup is just a failed lookup.
 - When a `Retry-After` is over, one document goes, and the rest follow its provider's next verdict. It
   only waits for the calls under way if that provider has left a doubt since its latest verdict. A
