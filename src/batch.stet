@@ -1,5 +1,5 @@
 // Reads the run's documents, one on each line.
-import ./documents { Document, FolioKey, Id }
+import ./documents { Document, FolioKey }
 import ./json_lines { Unreadable, has_line }
 import ./rules { Rules, check_lines, has_right_totals, has_sound_lines }
 

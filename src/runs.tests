@@ -6,7 +6,7 @@ import system { FakeDisk }
 import uuid { Uuid }
 import ./batch { Batch, Item }
 import ./documents { Amount, Document }
-import ./journal { Journal }
+import ./journal
 import ./lanes { Limits }
 import ./ledger { Ledger }
 import ./providers { Answer, Rejection, Report, Stamp }
